@@ -1,0 +1,118 @@
+// Exact fractions of a turn, which serve both as angles and as amounts of rotation.
+
+import math { tau }
+
+// A fraction is always in lowest terms, so == compares values. It may be negative or more than a
+// whole turn. It isn't Ordered, because < would compare the fields and not the values.
+pub type Turn { pub readonly numerator: Int, pub readonly denominator: Int } where denominator > 0
+
+pub Turn is Shown {
+  fn text(self) -> Text {
+    if @denominator == 1 { "{@numerator}" } else { "{@numerator}/{@denominator}" }
+  }
+}
+
+// An exact answer would need a numerator or a common denominator that doesn't fit in an Int.
+pub data FractionOverflow {}
+
+pub FractionOverflow is Shown {
+  fn text(self) -> Text { "an exact fraction of a turn would need more than 64 bits" }
+}
+
+pub fn Turn.new(numerator: Int, denominator: Int = 1) -> Turn {
+  require denominator > 0
+
+  claim result.equals(numerator, denominator)
+
+  // Taking the remainder first lets the numerator be the lowest Int, which gcd refuses.
+  divisor = numerator.floor_mod(denominator).gcd(denominator)
+  Turn { numerator: numerator / divisor, denominator: denominator / divisor }
+}
+
+pub fn Turn.degrees(degrees: Int) -> Turn {
+  claim result.equals(degrees, 360)
+
+  Turn(degrees, 360)
+}
+
+// Rounds a measured angle to the nearest of a turn's equal steps. Returns none if the angle isn't
+// finite, or is too many steps for an Int.
+pub fn Turn.nearest(radians: F64, steps_per_turn: Int) -> Turn? {
+  require steps_per_turn > 0
+
+  Turn(try (radians / tau * F64(steps_per_turn)).round().to_int(), steps_per_turn)
+}
+
+// The result is rounded, so it suits drawing and not further arithmetic.
+pub fn Turn.radians(self) -> F64 { F64(@numerator) / F64(@denominator) * tau }
+
+pub fn Turn.is_less_than(self, other: Turn) -> Bool {
+  claim result == (@numerator * other.denominator < other.numerator * @denominator)
+
+  i128(@numerator) * other.denominator < i128(other.numerator) * @denominator
+}
+
+pub fn Turn.plus(self, other: Turn) -> Turn fails FractionOverflow {
+  claim if succeeds {
+    result.equals(
+      @numerator * other.denominator + other.numerator * @denominator,
+      @denominator * other.denominator,
+    )
+  }
+
+  ticks = common_multiple(@denominator, other.denominator)
+  from_wide(@in_ticks(ticks) + other.in_ticks(ticks), ticks)
+}
+
+pub fn Turn.minus(self, other: Turn) -> Turn fails FractionOverflow {
+  claim if succeeds {
+    result.equals(
+      @numerator * other.denominator - other.numerator * @denominator,
+      @denominator * other.denominator,
+    )
+  }
+
+  ticks = common_multiple(@denominator, other.denominator)
+  from_wide(@in_ticks(ticks) - other.in_ticks(ticks), ticks)
+}
+
+pub fn Turn.times(self, factor: Int) -> Turn fails FractionOverflow {
+  claim if succeeds { result.equals(@numerator * factor, @denominator) }
+
+  from_wide(i128(@numerator) * factor, @denominator)
+}
+
+// The package computes in ticks, which are equal parts of a turn that are small enough for every
+// fraction at hand to be a whole number of them. This returns that number.
+internal fn Turn.in_ticks(self, ticks: Int) -> i128 {
+  proved require ticks > 0 and ticks % @denominator == 0
+
+  claim result * @denominator == @numerator * ticks
+
+  i128(@numerator) * (ticks / @denominator)
+}
+
+// Returns the least common multiple.
+internal fn common_multiple(a: Int, b: Int) -> Int fails FractionOverflow {
+  require a > 0, b > 0
+
+  claim if succeeds { result > 0 and result % a == 0 and result % b == 0 }
+  claim if a * b <= Int.max_value() { succeeds }
+
+  (a / a.gcd(b)).checked_mul(b) else fail FractionOverflow {}
+}
+
+fn from_wide(numerator: i128, denominator: Int) -> Turn fails FractionOverflow {
+  require denominator > 0
+
+  claim if succeeds { result.equals(numerator, denominator) }
+
+  divisor = Int(numerator.floor_mod(denominator)).gcd(denominator)
+  reduced = Int.of(numerator / divisor) else fail FractionOverflow {}
+  Turn { numerator: reduced, denominator: denominator / divisor }
+}
+
+// Whether this has the same value as numerator / denominator.
+pub spec fn Turn.equals(self, numerator: Int, denominator: Int) -> Bool {
+  @numerator * denominator == numerator * @denominator
+}
