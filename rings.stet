@@ -2,7 +2,10 @@
 
 pub module
 
+import ./arc
 import ./turn
 
 pub type Turn = turn.Turn
+pub type Arc = arc.Arc
+pub type InvalidLength = arc.InvalidLength
 pub type FractionOverflow = turn.FractionOverflow

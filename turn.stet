@@ -92,6 +92,17 @@ internal fn Turn.in_ticks(self, ticks: Int) -> i128 {
   i128(@numerator) * (ticks / @denominator)
 }
 
+// Returns the tick that this angle lies in, counting from angle 0 and ignoring whole turns.
+internal fn Turn.tick(self, ticks: Int) -> Int {
+  require ticks > 0
+
+  claim 0 <= result < ticks
+  claim result * @denominator <= @past_zero() * ticks < (result + 1) * @denominator
+  claim if ticks % @denominator == 0 { result * @denominator == @past_zero() * ticks }
+
+  Int(i128(@numerator.floor_mod(@denominator)) * ticks / @denominator)
+}
+
 // Returns the least common multiple.
 internal fn common_multiple(a: Int, b: Int) -> Int fails FractionOverflow {
   require a > 0, b > 0
@@ -116,3 +127,6 @@ fn from_wide(numerator: i128, denominator: Int) -> Turn fails FractionOverflow {
 pub spec fn Turn.equals(self, numerator: Int, denominator: Int) -> Bool {
   @numerator * denominator == numerator * @denominator
 }
+
+// The numerator that's left once whole turns are taken away.
+pub spec fn Turn.past_zero(self) -> Int { @numerator.floor_mod(@denominator) }

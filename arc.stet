@@ -1,0 +1,114 @@
+// Arcs of the circle, with exact ends.
+
+part proofs/arc
+
+import ./turn { FractionOverflow, Turn, common_multiple }
+
+// An arc runs forward from its start, and may cross angle 0. It holds its start but not its end.
+//
+// It's measured in ticks, of which `ticks` make a turn. An arc that's given to a user always has
+// the fewest ticks possible, so == compares starts and lengths.
+pub type Arc { internal first: Int, internal size: Int, internal ticks: Int }
+  where 0 <= first < ticks, 0 <= size <= ticks
+
+Arc is Equal
+
+pub Arc is Shown {
+  fn text(self) -> Text { "{@length()} of a turn from {@start()}" }
+}
+
+pub data InvalidLength { length: Turn }
+
+pub InvalidLength is Shown {
+  fn text(self) -> Text { "an arc's length must be from 0 to 1 turn, but is {@length}" }
+}
+
+pub fn Arc.new(start: Turn, length: Turn) -> Arc fails InvalidLength | FractionOverflow {
+  claim (fails InvalidLength) == not (0 <= length.numerator <= length.denominator)
+  claim if succeeds {
+    length.equals(result.size, result.ticks) and result.starts_at(start)
+  }
+
+  if not (0 <= length.numerator <= length.denominator) { fail InvalidLength { length } }
+  ticks = common_multiple(start.denominator, length.denominator)
+  Arc { first: start.tick(ticks), size: Int(length.in_ticks(ticks)), ticks }.reduced()
+}
+
+// Returns the arc that runs forward from one angle until it reaches the other, so from 350 to 10
+// degrees is 20 degrees long. If `to` is a turn or more above `from`, it's the whole circle.
+pub fn Arc.between(from: Turn, to: Turn) -> Arc fails FractionOverflow {
+  ticks = common_multiple(from.denominator, to.denominator)
+  distance = to.in_ticks(ticks) - from.in_ticks(ticks)
+  size = if distance >= ticks { ticks } else { Int(distance.floor_mod(ticks)) }
+  Arc { first: from.tick(ticks), size, ticks }.reduced()
+}
+
+// The start and the end are at least 0, and less than a turn.
+pub fn Arc.start(self) -> Turn {
+  claim result.equals(@first, @ticks)
+
+  Turn(@first, @ticks)
+}
+
+pub fn Arc.end(self) -> Turn {
+  claim result.equals((@first + @size) % @ticks, @ticks)
+
+  Turn(ticks_from(@ticks - @size, @first, @ticks), @ticks)
+}
+
+pub fn Arc.length(self) -> Turn {
+  claim result.equals(@size, @ticks)
+
+  Turn(@size, @ticks)
+}
+
+// The angle may be negative or more than a turn.
+pub fn Arc.has(self, angle: Turn) -> Bool {
+  claim result == @holds(angle)
+
+  proof holds_by_tick(self, angle)
+  ticks_from(@first, angle.tick(@ticks), @ticks) < @size
+}
+
+// Returns the same arc with the fewest ticks possible.
+internal fn Arc.reduced(self) -> Arc {
+  claim result.is_same_as(self)
+
+  common = @size.gcd(@first)
+  divisor = common.gcd(@ticks)
+  proof divides_multiple(divisor, common, @first)
+  proof divides_multiple(divisor, common, @size)
+  proof same_ratio(@first, @ticks, divisor)
+  proof same_ratio(@size, @ticks, divisor)
+  Arc { first: @first / divisor, size: @size / divisor, ticks: @ticks / divisor }
+}
+
+// Counts the ticks going forward from one tick to another. It's written so that nothing overflows.
+internal fn ticks_from(from: Int, to: Int, ticks: Int) -> Int {
+  require 0 <= from <= ticks, 0 <= to < ticks
+
+  if from <= to { to - from } else { to + (ticks - from) }
+}
+
+// The claims are written in terms of these definitions.
+
+// Whether the angle, less some whole turns, is at or after the start and before the end.
+pub spec fn Arc.holds(self, angle: Turn) -> Bool {
+  position = angle.past_zero() * @ticks
+  end = (@first + @size) * angle.denominator
+  @first * angle.denominator <= position < end or position + @ticks * angle.denominator < end
+}
+
+internal spec fn Arc.covers(self, tick: Int) -> Bool {
+  @first <= tick < @first + @size or tick + @ticks < @first + @size
+}
+
+// Whether the start is this angle, less some whole turns.
+pub spec fn Arc.starts_at(self, angle: Turn) -> Bool {
+  @first * angle.denominator == angle.past_zero() * @ticks
+}
+
+// Whether two arcs have the same start and the same length.
+pub spec fn Arc.is_same_as(self, other: Arc) -> Bool {
+  @first * other.ticks == other.first * @ticks and @size * other.ticks == other.size * @ticks
+}

@@ -1,0 +1,54 @@
+fn between(from: Int, to: Int) -> Arc { Arc.between(Turn.degrees(from), Turn.degrees(to)) }
+
+test "an arc may cross angle 0" {
+  arc = between(350, 10)
+  expect arc == Arc(Turn.degrees(-10), Turn.degrees(20))
+  expect arc.start() == Turn.degrees(350) and arc.end() == Turn.degrees(10)
+  expect "{arc}" == "1/18 of a turn from 35/36"
+}
+
+test "an arc has its start but not its end, on any lap" {
+  degrees = each(0..360)
+  angle = Turn.degrees(degrees + 360 * each(-2, 0, 1))
+  expect between(350, 10).has(angle) == (degrees >= 350 or degrees < 10)
+  expect between(90, 360).has(angle) == (degrees >= 90)
+  expect between(45, 405).has(angle) and not between(45, 45).has(angle)
+}
+
+test "between is the whole circle only if it goes up by a turn or more" {
+  expect between(0, 360).length() == Turn(1)
+  expect between(-30, 700) == Arc(Turn.degrees(330), Turn(1))
+  expect between(360, 0).length() == Turn(0)
+  expect between(30, 30).length() == Turn(0)
+  expect between(400, 10).length() == Turn.degrees(330)
+}
+
+test "a length outside 0 to 1 is refused" {
+  length = each(Turn(-1, 360), Turn(361, 360))
+  expect Arc(Turn(0), length) fails InvalidLength { .. }
+}
+
+test "ends with no common denominator are refused" {
+  expect Arc(Turn(1, Int.max_value()), Turn(1, 2)) fails FractionOverflow {}
+  expect Arc.between(Turn(1, Int.max_value()), Turn(1, 2)) fails FractionOverflow {}
+}
+
+test "the finest arcs don't overflow" {
+  ticks = Int.max_value()
+  arc = Arc(Turn(-1, ticks), Turn(ticks - 1, ticks))
+  expect arc.end() == Turn(ticks - 2, ticks)
+  expect arc.has(Turn(Int.min_value())) and not arc.has(arc.end())
+  expect Arc.between(Turn(Int.min_value()), Turn(1, ticks)).length() == Turn(1)
+}
+
+test "between reaches the end that it was given" (a: i16, b: u8, c: i16, d: u8) {
+  from = Turn(a, Int(b) + 1)
+  to = Turn(c, Int(d) + 1)
+  arc = Arc.between(from, to)
+  expect arc == Arc(from, arc.length())
+  if to.minus(from).is_less_than(Turn(1)) {
+    expect arc.end().minus(to).denominator == 1 and arc.length() != Turn(1)
+  } else {
+    expect arc.length() == Turn(1)
+  }
+}
