@@ -73,6 +73,9 @@ pub fn Arc.has(self, angle: Turn) -> Bool {
 // Returns the same arc with the fewest ticks possible.
 internal fn Arc.reduced(self) -> Arc {
   claim result.is_same_as(self)
+  claim every angle: Turn { result.holds(angle) == @holds(angle) } by {
+    same_arcs_hold_alike(result, self, angle)
+  }
 
   common = @size.gcd(@first)
   divisor = common.gcd(@ticks)

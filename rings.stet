@@ -1,11 +1,124 @@
 // A circular grid whose rings hold different numbers of cells.
+//
+// Rings are numbered from 0 at the center. A ring's cells are equal arcs, numbered from 0 in the
+// direction of increasing angle, which is called forward. Angles are exact fractions of a turn.
 
 pub module
 
 import ./arc
+import ./ring { Ring }
 import ./turn
 
 pub type Turn = turn.Turn
 pub type Arc = arc.Arc
 pub type InvalidLength = arc.InvalidLength
 pub type FractionOverflow = turn.FractionOverflow
+
+// A cell keeps its index and its value when its ring is rotated.
+pub data Cell { ring: Int, index: Int }
+
+pub fn Cell.new(ring: Int, index: Int) -> Cell { Cell { ring, index } }
+
+pub data InvalidCount { ring: Int, count: Int }
+
+pub InvalidCount is Shown {
+  fn text(self) -> Text { "ring {@ring} can't have {@count} cells" }
+}
+
+pub type Grid<T: Owned> { rings: List<Ring>, values: List<List<T>> }
+  claim @values.size == @rings.size
+  claim every number, ring in @rings { @values[number].size == ring.count }
+
+// Makes a grid with a ring for each count, innermost first, and the same value in every cell.
+pub fn Grid.new<T: Owned + Copy>(counts: [Int], value: T) -> Grid<T> fails InvalidCount {
+  Grid.filled_by(counts, _ => copy value)
+}
+
+// Makes a grid whose values come from a function, which is called in the order of `cells`.
+pub fn Grid.filled_by(counts: [Int], value_of: fn(Cell) -> T) -> Grid<T> fails InvalidCount {
+  claim if succeeds {
+    result.ring_count() == counts.size
+      and every number, count in counts { result.cell_count(number) == count }
+  }
+
+  rings = rings_of(counts)
+  var values = List<List<T>>()
+  for number, ring in rings {
+    invariant values.size == number
+    invariant every done in 0..number { values[done].size == rings[done].count }
+
+    values.push(List.filled_by(ring.count, index => value_of(Cell(number, index))))
+  }
+
+  Grid { rings, values }
+}
+
+fn rings_of(counts: [Int]) -> List<Ring> fails InvalidCount {
+  claim fails == counts.any(count => count < 1 or Size.of(count) is none)
+  claim if succeeds {
+    result.size == counts.size and every number, ring in result { ring.count == counts[number] }
+  }
+
+  if counts.find_where(count => count < 1 or Size.of(count) is none) is some(number) {
+    fail InvalidCount { ring: number, count: counts[number] }
+  }
+
+  counts.map(count => Ring(count))
+}
+
+pub fn Grid.ring_count(self) -> Size { @rings.size }
+
+pub fn Grid.cell_count(self, ring: Int) -> Int {
+  require @has_ring(ring)
+
+  @rings[ring].count
+}
+
+pub fn Grid.has_ring(self, ring: Int) -> Bool { 0 <= ring < @rings.size }
+
+pub fn Grid.has(self, cell: Cell) -> Bool {
+  @has_ring(cell.ring) and 0 <= cell.index < @rings[cell.ring].count
+}
+
+// Lists every cell, by ring and then by index.
+pub fn Grid.cells(self) -> List<Cell> {
+  var cells = List<Cell>()
+  for number, ring in @rings {
+    for index in 0..ring.count { cells.push(Cell(number, index)) }
+  }
+
+  cells
+}
+
+// Returns the cell that holds an angle, which may be negative or more than a turn. An angle on an
+// edge belongs to the cell that starts there.
+pub fn Grid.cell_at(self, ring: Int, angle: Turn) -> Cell {
+  require @has_ring(ring)
+
+  claim @has(result) and result.ring == ring
+
+  Cell(ring, @rings[ring].index_at(angle))
+}
+
+// Returns the arc that a cell covers now.
+pub fn Grid.arc(self, cell: Cell) -> Arc {
+  require @has(cell)
+
+  claim result.is_same_as(@rings[cell.ring].arc(cell.index))
+
+  @rings[cell.ring].arc(cell.index).reduced()
+}
+
+// Returns the value itself and not a copy, so it can be assigned to or changed in place.
+pub fn Grid.value(self, cell: Cell) -> edit T {
+  require @has(cell)
+
+  @values[cell.ring][cell.index]
+}
+
+// Returns the value of the cell that holds an angle, in the same way.
+pub fn Grid.at(self, ring: Int, angle: Turn) -> edit T {
+  require @has_ring(ring)
+
+  @values[ring][@rings[ring].index_at(angle)]
+}

@@ -23,3 +23,31 @@ proof fn same_ratio(a: Int, b: Int, divisor: Int) {
 internal proof fn holds_by_tick(arc: Arc, angle: Turn) {
   claim arc.holds(angle) == arc.covers(angle.tick(arc.ticks))
 }
+
+// It makes no difference to an arc how fine its ticks are.
+internal proof fn same_arcs_hold_alike(a: Arc, b: Arc, angle: Turn) {
+  require a.is_same_as(b)
+
+  claim a.holds(angle) == b.holds(angle)
+
+  past = angle.past_zero()
+  same_order(a.first, a.ticks, b.first, b.ticks, past, angle.denominator)
+  same_order(a.first + a.size, a.ticks, b.first + b.size, b.ticks, past, angle.denominator)
+  same_order(
+    a.first + a.size,
+    a.ticks,
+    b.first + b.size,
+    b.ticks,
+    past + angle.denominator,
+    angle.denominator,
+  )
+}
+
+// If a / b equals c / d, then e / f is less than both or neither.
+proof fn same_order(a: Int, b: Int, c: Int, d: Int, e: Int, f: Int) {
+  require b > 0, d > 0, a * d == c * b
+
+  claim (e * b < a * f) == (e * d < c * f)
+
+  prove (a * f - e * b) * d == (c * f - e * d) * b
+}
