@@ -122,3 +122,51 @@ pub fn Grid.at(self, ring: Int, angle: Turn) -> edit T {
 
   @values[ring][@rings[ring].index_at(angle)]
 }
+
+// Returns the angle at which a ring's cell 0 starts, which is at least 0 and less than a turn.
+pub fn Grid.rotation(self, ring: Int) -> Turn {
+  require @has_ring(ring)
+
+  @rings[ring].rotation()
+}
+
+// Turns a ring forward, or backward if the amount is negative, in constant time.
+pub fn Grid.rotate(edit self, ring: Int, amount: Turn) fails FractionOverflow {
+  require @has_ring(ring)
+
+  claim never allocates
+  claim if succeeds { @rings[ring].is_rotation_of(old @rings[ring], amount) }
+  claim if succeeds { @differs_only_in(old self, ring) } else { identical(self, old self) }
+
+  @rings[ring] = @rings[ring].rotated(amount)
+}
+
+// Turns a ring so that its cell 0 starts at an angle, in constant time.
+pub fn Grid.set_rotation(edit self, ring: Int, angle: Turn) fails FractionOverflow {
+  require @has_ring(ring)
+
+  claim never allocates
+  claim if succeeds { @rings[ring].is_rotation_of(Ring(@rings[ring].count), angle) }
+  claim if succeeds { @differs_only_in(old self, ring) } else { identical(self, old self) }
+
+  @rings[ring] = Ring(@rings[ring].count).rotated(angle)
+}
+
+// Turns a ring by a whole number of its cells, in constant time. That needs no finer fractions, so
+// it can't fail.
+pub fn Grid.rotate_cells(edit self, ring: Int, cells: Int) {
+  require @has_ring(ring)
+
+  claim never allocates
+  claim @rings[ring] == (old @rings[ring]).rotated_by_cells(cells)
+  claim @differs_only_in(old self, ring)
+
+  @rings[ring] = @rings[ring].rotated_by_cells(cells)
+}
+
+// Whether all the values, and all the other rings, are as they were.
+spec fn Grid.differs_only_in(self, before: Grid<T>, ring: Int) -> Bool {
+  identical(@values, before.values)
+    and @rings.size == before.rings.size
+    and every other in 0..@rings.size { other == ring or @rings[other] == before.rings[other] }
+}
