@@ -115,3 +115,18 @@ pub spec fn Arc.starts_at(self, angle: Turn) -> Bool {
 pub spec fn Arc.is_same_as(self, other: Arc) -> Bool {
   @first * other.ticks == other.first * @ticks and @size * other.ticks == other.size * @ticks
 }
+
+// Whether two arcs have more than a point in common. Either each starts before the other ends, or
+// one runs past angle 0 and on past the other's start.
+pub spec fn Arc.overlaps(self, other: Arc) -> Bool {
+  turn = @ticks * other.ticks
+  start = @first * other.ticks
+  end = (@first + @size) * other.ticks
+  other_start = other.first * @ticks
+  other_end = (other.first + other.size) * @ticks
+  @size > 0
+    and other.size > 0
+    and ((start < other_end and other_start < end)
+      or other_start + turn < end
+      or start + turn < other_end)
+}

@@ -48,6 +48,64 @@ pub fn Ring.index_at(self, angle: Turn) -> Int {
   found
 }
 
+// Returns the cells that an arc overlaps, in the order that it reaches them.
+pub fn Ring.indexes_in(self, span: Arc) -> List<Int> {
+  require Size.of(@count) is not none
+
+  claim every index in result { 0 <= index < @count }
+  claim every index in 0..@count { result.has(index) == span.overlaps(@arc(index)) }
+  claim every i in 0..result.size {
+    every j in 0..i { result[i] != result[j] }
+  }
+
+  run = @run_of(span)
+  indexes = List.filled_by(run.size, step => ticks_from(@count - step, run.first, @count))
+  prove every index in 0..@count {
+    step = ticks_from(run.first, index, @count)
+    if step < run.size { indexes[step] == index }
+  }
+
+  indexes
+}
+
+// Consecutive cells, which may go on from the last cell to cell 0.
+data Run { first: Int, size: Int }
+
+fn Ring.run_of(self, span: Arc) -> Run {
+  claim 0 <= result.first < @count and 0 <= result.size <= @count
+  claim every index in 0..@count {
+    span.overlaps(@arc(index)) == (ticks_from(result.first, index, @count) < result.size)
+  }
+
+  if span.size == 0 { return Run { first: 0, size: 0 } }
+
+  // Every edge is on a tick, so widening the arc to whole ticks takes in no other cell.
+  low = Int(i128(span.first) * @ticks / span.ticks)
+  high = divide_up((i128(span.first) + span.size) * @ticks, span.ticks)
+
+  from = ticks_from(@offset, low, @ticks)
+  reach = divide_up(from % @width + (high - low), @width)
+
+  // An arc that ends in the cell where it started reaches that cell twice, but it only counts once.
+  run = Run { first: from / @width, size: Int(min(reach, i128(@count))) }
+  prove every index in 0..@count {
+    span.overlaps(@arc(index)) == (ticks_from(run.first, index, @count) < run.size)
+  } by {
+    widening_is_harmless(span, @arc(index), low, high)
+    cells_reached(self, index, low, high, reach)
+  }
+
+  run
+}
+
+fn divide_up(amount: i128, divisor: Int) -> i128 {
+  require amount > 0, divisor > 0
+
+  claim (result - 1) * divisor < amount <= result * divisor
+
+  (amount - 1) / divisor + 1
+}
+
 pub fn Ring.rotated(self, amount: Turn) -> Ring fails FractionOverflow {
   claim if succeeds {
     result.count == @count and result.is_rotation_of(self, amount)

@@ -104,9 +104,16 @@ pub fn Grid.cell_at(self, ring: Int, angle: Turn) -> Cell {
 pub fn Grid.arc(self, cell: Cell) -> Arc {
   require @has(cell)
 
-  claim result.is_same_as(@rings[cell.ring].arc(cell.index))
+  claim result.is_same_as(@outline(cell))
 
-  @rings[cell.ring].arc(cell.index).reduced()
+  @outline(cell).reduced()
+}
+
+// Returns the same arc in its ring's ticks, which saves reducing it.
+internal fn Grid.outline(self, cell: Cell) -> Arc {
+  require @has(cell)
+
+  @rings[cell.ring].arc(cell.index)
 }
 
 // Returns the value itself and not a copy, so it can be assigned to or changed in place.
@@ -121,6 +128,40 @@ pub fn Grid.at(self, ring: Int, angle: Turn) -> edit T {
   require @has_ring(ring)
 
   @values[ring][@rings[ring].index_at(angle)]
+}
+
+// Lists the cells of one ring that an arc overlaps by more than a point, in the order that the arc
+// reaches them.
+pub fn Grid.cells_in(self, ring: Int, span: Arc) -> List<Cell> {
+  require @has_ring(ring)
+
+  claim every cell in result { @has(cell) and cell.ring == ring }
+  claim every index in 0..@cell_count(ring) {
+    result.has(Cell(ring, index)) == span.overlaps(@rings[ring].arc(index))
+  }
+
+  claim has_no_repeats(result)
+
+  @rings[ring].indexes_in(span).map(index => Cell(ring, index))
+}
+
+// Lists those cells for every ring, innermost first.
+pub fn Grid.wedge(self, span: Arc) -> List<Cell> {
+  claim every cell: Cell { result.has(cell) == @selects(span, cell) }
+  claim has_no_repeats(result)
+
+  var cells = List<Cell>()
+  for ring in 0..@rings.size {
+    invariant every cell: Cell {
+      cells.has(cell) == (cell.ring < ring and @selects(span, cell))
+    }
+
+    invariant has_no_repeats(cells)
+
+    cells.append(@cells_in(ring, span))
+  }
+
+  cells
 }
 
 // Returns the angle at which a ring's cell 0 starts, which is at least 0 and less than a turn.
@@ -169,4 +210,14 @@ spec fn Grid.differs_only_in(self, before: Grid<T>, ring: Int) -> Bool {
   identical(@values, before.values)
     and @rings.size == before.rings.size
     and every other in 0..@rings.size { other == ring or @rings[other] == before.rings[other] }
+}
+
+spec fn Grid.selects(self, span: Arc, cell: Cell) -> Bool {
+  @has(cell) and span.overlaps(@outline(cell))
+}
+
+spec fn has_no_repeats(cells: [Cell]) -> Bool {
+  every i in 0..cells.size {
+    every j in 0..i { cells[i] != cells[j] }
+  }
 }

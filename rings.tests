@@ -53,3 +53,32 @@ test "a rotation that's too fine is refused, and changes nothing" {
   expect grid.set_rotation(0, Turn(1, Int.max_value())) fails FractionOverflow {}
   expect grid.rotation(0) == Turn(1, 5)
 }
+
+fn between(from: Int, to: Int) -> Arc { Arc.between(Turn.degrees(from), Turn.degrees(to)) }
+
+test "a wedge may cross the starting angle" {
+  grid = Grid([1, 4, 12], 0)
+  expect grid.wedge(between(320, 10))
+    == [Cell(0, 0), Cell(1, 3), Cell(1, 0), Cell(2, 10), Cell(2, 11), Cell(2, 0)]
+}
+
+test "a wedge leaves out the cells that it only touches" {
+  grid = Grid([4], 0)
+  expect grid.wedge(between(90, 180)) == [Cell(0, 1)]
+  expect grid.wedge(between(270, 0)) == [Cell(0, 3)]
+  expect grid.wedge(between(45, 45)).is_empty()
+}
+
+test "a wedge that ends in the cell where it starts has that cell once" {
+  span = each(between(130, 120), between(130, 490), between(120, 480))
+  expect Grid([3], 0).cells_in(0, span) == [Cell(0, 1), Cell(0, 2), Cell(0, 0)]
+}
+
+test "the thinnest wedge finds its cells, however the ring is turned" {
+  var grid = Grid([7], 0)
+  sliver = Turn(1, Int.max_value())
+  grid.rotate(0, sliver)
+  expect grid.wedge(Arc(Turn(0), sliver)) == [Cell(0, 6)]
+  expect grid.wedge(Arc(Turn(0), sliver.times(2))) == [Cell(0, 6), Cell(0, 0)]
+  expect grid.wedge(Arc(sliver.times(-1), Turn(1))).size == 7
+}

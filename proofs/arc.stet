@@ -43,11 +43,51 @@ internal proof fn same_arcs_hold_alike(a: Arc, b: Arc, angle: Turn) {
   )
 }
 
-// If a / b equals c / d, then e / f is less than both or neither.
+// If a / b equals c / d, then e / f compares with both alike.
 proof fn same_order(a: Int, b: Int, c: Int, d: Int, e: Int, f: Int) {
   require b > 0, d > 0, a * d == c * b
 
   claim (e * b < a * f) == (e * d < c * f)
+  claim (e * b > a * f) == (e * d > c * f)
 
   prove (a * f - e * b) * d == (c * f - e * d) * b
+}
+
+// These two show that `overlaps` means what it says.
+internal proof fn shared_angle_means_overlap(a: Arc, b: Arc, angle: Turn) {
+  require a.holds(angle), b.holds(angle)
+
+  claim a.overlaps(b)
+}
+
+internal proof fn overlap_means_shared_start(a: Arc, b: Arc) {
+  require a.overlaps(b)
+
+  claim (a.holds(a.start()) and b.holds(a.start())) or (a.holds(b.start()) and b.holds(b.start()))
+
+  holds_start(a, a)
+  holds_start(a, b)
+  holds_start(b, a)
+  holds_start(b, b)
+}
+
+proof fn holds_start(a: Arc, b: Arc) {
+  spec position = b.first * a.ticks
+  spec end = (a.first + a.size) * b.ticks
+
+  claim a.holds(b.start())
+    == (a.first * b.ticks <= position < end or position + a.ticks * b.ticks < end)
+
+  start = b.start()
+  prove start.past_zero() == start.numerator
+  same_order(start.numerator, start.denominator, b.first, b.ticks, a.first, a.ticks)
+  same_order(start.numerator, start.denominator, b.first, b.ticks, a.first + a.size, a.ticks)
+  same_order(
+    start.numerator,
+    start.denominator,
+    b.first,
+    b.ticks,
+    a.first + a.size - a.ticks,
+    a.ticks,
+  )
 }

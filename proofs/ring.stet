@@ -30,3 +30,28 @@ proof fn cancel(a: Int, b: Int, divisor: Int, numerator: Int, denominator: Int) 
 
   claim (a / divisor) * denominator == numerator * (b / divisor)
 }
+
+// Whether a cell shares a tick with the range low..high, which may run past angle 0.
+spec fn reaches(cell: Arc, low: Int, high: Int) -> Bool {
+  end = cell.first + cell.size
+  (low < end and cell.first < high) or cell.first + cell.ticks < high or low + cell.ticks < end
+}
+
+proof fn widening_is_harmless(span: Arc, cell: Arc, low: Int, high: Int) {
+  require span.size > 0, cell.size > 0
+  require low * span.ticks <= span.first * cell.ticks < (low + 1) * span.ticks
+  require (high - 1) * span.ticks < (span.first + span.size) * cell.ticks <= high * span.ticks
+
+  claim span.overlaps(cell) == reaches(cell, low, high)
+}
+
+proof fn cells_reached(ring: Ring, index: Int, low: Int, high: Int, reach: Int) {
+  require 0 <= index < ring.count, 0 <= low < ring.ticks, low < high
+
+  spec from = ticks_from(ring.offset, low, ring.ticks)
+
+  require (reach - 1) * ring.width < from % ring.width + high - low <= reach * ring.width
+
+  claim reaches(ring.arc(index), low, high)
+    == (ticks_from(from / ring.width, index, ring.count) < reach)
+}
