@@ -86,6 +86,60 @@ internal fn Arc.reduced(self) -> Arc {
   Arc { first: @first / divisor, size: @size / divisor, ticks: @ticks / divisor }
 }
 
+// Returns the same arc in finer ticks.
+internal fn Arc.refined(self, ticks: Int) -> Arc {
+  proved require ticks > 0 and ticks % @ticks == 0
+
+  claim result.ticks == ticks and result.is_same_as(self)
+
+  scale = ticks / @ticks
+  Arc { first: @first * scale, size: @size * scale, ticks }
+}
+
+// Returns the part that two overlapping cells share, given a multiple of both their ticks. It's
+// always one piece, because a cell is either the whole circle or at most half of it.
+internal fn shared_arc(a: Arc, b: Arc, ticks: Int) -> Arc {
+  proved require ticks > 0 and ticks % a.ticks == 0 and ticks % b.ticks == 0
+  proved require a.is_cell() and b.is_cell() and a.overlaps(b)
+
+  claim result.size > 0
+  claim every angle: Turn { result.holds(angle) == (a.holds(angle) and b.holds(angle)) }
+
+  fine_a = a.refined(ticks)
+  fine_b = b.refined(ticks)
+  proof refining_keeps_overlap(a, b, ticks)
+  shared = intersection(fine_a, fine_b)
+  prove every angle: Turn { shared.holds(angle) == (a.holds(angle) and b.holds(angle)) } by {
+    same_arcs_hold_alike(fine_a, a, angle)
+    same_arcs_hold_alike(fine_b, b, angle)
+    holds_by_tick(fine_a, angle)
+    holds_by_tick(fine_b, angle)
+    holds_by_tick(shared, angle)
+  }
+
+  shared.reduced()
+}
+
+fn intersection(a: Arc, b: Arc) -> Arc {
+  proved require a.ticks == b.ticks and a.is_cell() and b.is_cell()
+  proved require a.covers(b.first) or b.covers(a.first)
+
+  claim result.ticks == a.ticks and result.size > 0
+  claim every tick in 0..a.ticks { result.covers(tick) == (a.covers(tick) and b.covers(tick)) }
+
+  // A cell that's the whole circle has no edges, so its start mustn't cut the other one in two.
+  if a.size == a.ticks and b.size == b.ticks { return Arc { ..a, first: 0 } }
+  if a.size == a.ticks { return b }
+  if b.size == b.ticks { return a }
+
+  gap = ticks_from(a.first, b.first, a.ticks)
+  if gap < a.size {
+    Arc { ..b, size: min(b.size, a.size - gap) }
+  } else {
+    Arc { ..a, size: min(a.size, b.size - (a.ticks - gap)) }
+  }
+}
+
 // Counts the ticks going forward from one tick to another. It's written so that nothing overflows.
 internal fn ticks_from(from: Int, to: Int, ticks: Int) -> Int {
   require 0 <= from <= ticks, 0 <= to < ticks
@@ -105,6 +159,8 @@ pub spec fn Arc.holds(self, angle: Turn) -> Bool {
 internal spec fn Arc.covers(self, tick: Int) -> Bool {
   @first <= tick < @first + @size or tick + @ticks < @first + @size
 }
+
+internal spec fn Arc.is_cell(self) -> Bool { @size == @ticks or 0 < 2 * @size <= @ticks }
 
 // Whether the start is this angle, less some whole turns.
 pub spec fn Arc.starts_at(self, angle: Turn) -> Bool {

@@ -28,7 +28,7 @@ pub fn Ring.rotation(self) -> Turn {
 pub fn Ring.arc(self, index: Int) -> Arc {
   require 0 <= index < @count
 
-  claim result.ticks == @ticks and result.size == @width
+  claim result.ticks == @ticks and result.size == @width and result.is_cell()
   claim result.first == @edge(index)
 
   Arc { first: ticks_from(@ticks - index * @width, @offset, @ticks), size: @width, ticks: @ticks }

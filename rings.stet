@@ -5,9 +5,9 @@
 
 pub module
 
-import ./arc
+import ./arc { shared_arc }
 import ./ring { Ring }
-import ./turn
+import ./turn { common_multiple }
 
 pub type Turn = turn.Turn
 pub type Arc = arc.Arc
@@ -19,29 +19,39 @@ pub data Cell { ring: Int, index: Int }
 
 pub fn Cell.new(ring: Int, index: Int) -> Cell { Cell { ring, index } }
 
+// A cell of an adjacent ring, and the arc along which the two cells meet.
+pub data Neighbor { cell: Cell, shared: Arc }
+
 pub data InvalidCount { ring: Int, count: Int }
 
 pub InvalidCount is Shown {
   fn text(self) -> Text { "ring {@ring} can't have {@count} cells" }
 }
 
-pub type Grid<T: Owned> { rings: List<Ring>, values: List<List<T>> }
+// Border n is the circle between rings n and n + 1, and its ticks measure the edges on both sides.
+// They're found when a ring is made or turned, so that listing neighbors can't overflow.
+pub type Grid<T: Owned> { rings: List<Ring>, border_ticks: List<Int>, values: List<List<T>> }
+  claim @border_ticks.size == max(@rings.size - 1, 0)
+  claim every border, ticks in @border_ticks { measures(ticks, @rings[border], @rings[border + 1]) }
   claim @values.size == @rings.size
   claim every number, ring in @rings { @values[number].size == ring.count }
 
 // Makes a grid with a ring for each count, innermost first, and the same value in every cell.
-pub fn Grid.new<T: Owned + Copy>(counts: [Int], value: T) -> Grid<T> fails InvalidCount {
+pub fn Grid.new<T: Owned + Copy>(counts: [Int], value: T) -> Grid<T>
+    fails InvalidCount | FractionOverflow {
   Grid.filled_by(counts, _ => copy value)
 }
 
 // Makes a grid whose values come from a function, which is called in the order of `cells`.
-pub fn Grid.filled_by(counts: [Int], value_of: fn(Cell) -> T) -> Grid<T> fails InvalidCount {
+pub fn Grid.filled_by(counts: [Int], value_of: fn(Cell) -> T) -> Grid<T>
+    fails InvalidCount | FractionOverflow {
   claim if succeeds {
     result.ring_count() == counts.size
       and every number, count in counts { result.cell_count(number) == count }
   }
 
   rings = rings_of(counts)
+  border_ticks = border_ticks_of(rings)
   var values = List<List<T>>()
   for number, ring in rings {
     invariant values.size == number
@@ -50,7 +60,7 @@ pub fn Grid.filled_by(counts: [Int], value_of: fn(Cell) -> T) -> Grid<T> fails I
     values.push(List.filled_by(ring.count, index => value_of(Cell(number, index))))
   }
 
-  Grid { rings, values }
+  Grid { rings, border_ticks, values }
 }
 
 fn rings_of(counts: [Int]) -> List<Ring> fails InvalidCount {
@@ -64,6 +74,23 @@ fn rings_of(counts: [Int]) -> List<Ring> fails InvalidCount {
   }
 
   counts.map(count => Ring(count))
+}
+
+fn border_ticks_of(rings: [Ring]) -> List<Int> fails FractionOverflow {
+  claim if succeeds {
+    result.size == max(rings.size - 1, 0)
+      and every border, ticks in result { measures(ticks, rings[border], rings[border + 1]) }
+  }
+
+  var found = List<Int>()
+  for border in 0..max(rings.size - 1, 0) {
+    invariant found.size == border
+    invariant every done, ticks in found { measures(ticks, rings[done], rings[done + 1]) }
+
+    found.push(common_multiple(rings[border].ticks, rings[border + 1].ticks))
+  }
+
+  found
 }
 
 pub fn Grid.ring_count(self) -> Size { @rings.size }
@@ -130,6 +157,52 @@ pub fn Grid.at(self, ring: Int, angle: Turn) -> edit T {
   @values[ring][@rings[ring].index_at(angle)]
 }
 
+// Lists the cells of the next ring in that meet a cell along more than a point, going forward from
+// the cell's start. A cell of the innermost ring has none.
+pub fn Grid.inward(self, cell: Cell) -> List<Neighbor> {
+  require @has(cell)
+
+  @neighbors_in(cell.ring - 1, cell)
+}
+
+// Lists those of the next ring out, in the same way.
+pub fn Grid.outward(self, cell: Cell) -> List<Neighbor> {
+  require @has(cell)
+
+  @neighbors_in(cell.ring + 1, cell)
+}
+
+internal fn Grid.neighbors_in(self, ring: Int, cell: Cell) -> List<Neighbor> {
+  proved require @has(cell) and (ring == cell.ring - 1 or ring == cell.ring + 1)
+
+  claim every found in result {
+    found.cell.ring == ring
+      and @selects(@outline(cell), found.cell)
+      and found.shared == @arc_between(cell, found.cell)
+  }
+
+  claim every other: Cell {
+    if other.ring == ring and @selects(@outline(cell), other) {
+      any found in result { found.cell == other }
+    }
+  }
+
+  claim every i in 0..result.size {
+    every j in 0..i { result[i].cell != result[j].cell }
+  }
+
+  if not @has_ring(ring) { return [] }
+  @cells_in(ring, @outline(cell))
+    .map(other => Neighbor { cell: other, shared: @arc_between(cell, other) })
+}
+
+internal fn Grid.arc_between(self, cell: Cell, other: Cell) -> Arc {
+  proved require @has(cell) and (other.ring == cell.ring - 1 or other.ring == cell.ring + 1)
+  proved require @selects(@outline(cell), other)
+
+  shared_arc(@outline(cell), @outline(other), @border_ticks[min(cell.ring, other.ring)])
+}
+
 // Lists the cells of one ring that an arc overlaps by more than a point, in the order that the arc
 // reaches them.
 pub fn Grid.cells_in(self, ring: Int, span: Arc) -> List<Cell> {
@@ -171,7 +244,9 @@ pub fn Grid.rotation(self, ring: Int) -> Turn {
   @rings[ring].rotation()
 }
 
-// Turns a ring forward, or backward if the amount is negative, in constant time.
+// Turns a ring forward, or backward if the amount is negative, in constant time. It fails, and
+// changes nothing, if the ring's edges and an adjacent ring's would have no common denominator
+// that fits in an Int.
 pub fn Grid.rotate(edit self, ring: Int, amount: Turn) fails FractionOverflow {
   require @has_ring(ring)
 
@@ -179,7 +254,7 @@ pub fn Grid.rotate(edit self, ring: Int, amount: Turn) fails FractionOverflow {
   claim if succeeds { @rings[ring].is_rotation_of(old @rings[ring], amount) }
   claim if succeeds { @differs_only_in(old self, ring) } else { identical(self, old self) }
 
-  @rings[ring] = @rings[ring].rotated(amount)
+  @replace_ring(ring, @rings[ring].rotated(amount))
 }
 
 // Turns a ring so that its cell 0 starts at an angle, in constant time.
@@ -190,7 +265,7 @@ pub fn Grid.set_rotation(edit self, ring: Int, angle: Turn) fails FractionOverfl
   claim if succeeds { @rings[ring].is_rotation_of(Ring(@rings[ring].count), angle) }
   claim if succeeds { @differs_only_in(old self, ring) } else { identical(self, old self) }
 
-  @rings[ring] = Ring(@rings[ring].count).rotated(angle)
+  @replace_ring(ring, Ring(@rings[ring].count).rotated(angle))
 }
 
 // Turns a ring by a whole number of its cells, in constant time. That needs no finer fractions, so
@@ -205,6 +280,29 @@ pub fn Grid.rotate_cells(edit self, ring: Int, cells: Int) {
   @rings[ring] = @rings[ring].rotated_by_cells(cells)
 }
 
+fn Grid.replace_ring(edit self, ring: Int, turned: Ring) fails FractionOverflow {
+  proved require @has_ring(ring) and turned.count == @rings[ring].count
+
+  claim if succeeds { @rings[ring] == turned and @differs_only_in(old self, ring) }
+  claim if fails { identical(self, old self) }
+
+  // Both borders are measured before either changes, since the second may fail.
+  inner = if ring > 0 { common_multiple(@rings[ring - 1].ticks, turned.ticks) } else { none }
+  outer = if @has_ring(ring + 1) {
+    common_multiple(turned.ticks, @rings[ring + 1].ticks)
+  } else {
+    none
+  }
+
+  if inner is some(ticks) { @border_ticks[ring - 1] = ticks }
+  if outer is some(ticks) { @border_ticks[ring] = ticks }
+  @rings[ring] = turned
+}
+
+spec fn measures(ticks: Int, inner: Ring, outer: Ring) -> Bool {
+  ticks > 0 and ticks % inner.ticks == 0 and ticks % outer.ticks == 0
+}
+
 // Whether all the values, and all the other rings, are as they were.
 spec fn Grid.differs_only_in(self, before: Grid<T>, ring: Int) -> Bool {
   identical(@values, before.values)
@@ -212,7 +310,7 @@ spec fn Grid.differs_only_in(self, before: Grid<T>, ring: Int) -> Bool {
     and every other in 0..@rings.size { other == ring or @rings[other] == before.rings[other] }
 }
 
-spec fn Grid.selects(self, span: Arc, cell: Cell) -> Bool {
+internal spec fn Grid.selects(self, span: Arc, cell: Cell) -> Bool {
   @has(cell) and span.overlaps(@outline(cell))
 }
 

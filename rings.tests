@@ -82,3 +82,46 @@ test "the thinnest wedge finds its cells, however the ring is turned" {
   expect grid.wedge(Arc(Turn(0), sliver.times(2))) == [Cell(0, 6), Cell(0, 0)]
   expect grid.wedge(Arc(sliver.times(-1), Turn(1))).size == 7
 }
+
+fn neighbor(ring: Int, index: Int, from: Int, to: Int) -> Neighbor {
+  Neighbor { cell: Cell(ring, index), shared: between(from, to) }
+}
+
+test "neighbors come with their shared arcs" {
+  grid = Grid([3, 4], 0)
+  expect grid.outward(Cell(0, 1)) == [neighbor(1, 1, 120, 180), neighbor(1, 2, 180, 240)]
+  expect grid.inward(Cell(1, 1)) == [neighbor(0, 0, 90, 120), neighbor(0, 1, 120, 180)]
+  expect grid.inward(Cell(0, 1)).is_empty() and grid.outward(Cell(1, 1)).is_empty()
+}
+
+test "cells that meet at a corner aren't neighbors, until the slightest rotation" {
+  var grid = Grid([4, 8], 0)
+  expect grid.outward(Cell(0, 0)).map(found => found.cell.index) == [0, 1]
+
+  sliver = Turn(1, 1 << 62)
+  grid.rotate(1, sliver)
+  expect grid.outward(Cell(0, 0)).map(found => found.cell.index) == [7, 0, 1]
+  expect grid.outward(Cell(0, 0))[0].shared == Arc(Turn(0), sliver)
+}
+
+test "a ring of one cell shares all of each neighbor's arc, in one piece" {
+  var grid = Grid([1, 1, 2], 0)
+  grid.rotate(0, Turn.degrees(10))
+  grid.rotate(1, Turn.degrees(20))
+  expect grid.outward(Cell(1, 0)) == [neighbor(2, 0, 0, 180), neighbor(2, 1, 180, 360)]
+  expect grid.inward(Cell(2, 0)) == [neighbor(1, 0, 0, 180)]
+  expect grid.inward(Cell(1, 0)) == [neighbor(0, 0, 0, 360)]
+  expect grid.outward(Cell(0, 0)) == [neighbor(1, 0, 0, 360)]
+}
+
+test "a rotation that's too fine for either adjacent ring changes nothing" {
+  var grid = Grid(each([3, 2, 2], [2, 2, 3]), 0)
+  before = copy grid
+  expect grid.rotate(1, Turn(1, 1 << 62)) fails FractionOverflow {}
+  expect grid.set_rotation(1, Turn(1, 1 << 62)) fails FractionOverflow {}
+  expect grid == before
+}
+
+test "counts with no common denominator are refused before any value is made" {
+  expect Grid([1 << 40, (1 << 40) + 1], 0) fails FractionOverflow {}
+}

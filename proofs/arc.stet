@@ -91,3 +91,21 @@ proof fn holds_start(a: Arc, b: Arc) {
     a.ticks,
   )
 }
+
+proof fn refining_keeps_overlap(a: Arc, b: Arc, ticks: Int) {
+  require ticks > 0, ticks % a.ticks == 0, ticks % b.ticks == 0
+  require a.is_cell(), b.is_cell(), a.overlaps(b)
+
+  spec fine_a = a.refined(ticks)
+  spec fine_b = b.refined(ticks)
+
+  claim fine_a.is_cell() and fine_b.is_cell()
+  claim fine_a.covers(fine_b.first) or fine_b.covers(fine_a.first)
+
+  overlap_means_shared_start(a, b)
+  angle = if a.holds(a.start()) and b.holds(a.start()) { a.start() } else { b.start() }
+  same_arcs_hold_alike(fine_a, a, angle)
+  same_arcs_hold_alike(fine_b, b, angle)
+  holds_by_tick(fine_a, angle)
+  holds_by_tick(fine_b, angle)
+}
