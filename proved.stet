@@ -2,7 +2,7 @@
 // and the package's users can't import it.
 
 import ./arc
-import ./rings { Arc, Cell, Grid, Turn }
+import ./rings { Arc, Cell, Grid, Neighbor, Turn }
 
 // An angle is in the arc of the cell that cell_at returns, and of no other cell of that ring.
 pub proof fn an_angle_is_in_exactly_one_cell(grid: Grid<Int>, cell: Cell, angle: Turn) {
@@ -27,4 +27,82 @@ pub proof fn a_wedge_only_has_cells_that_it_overlaps(grid: Grid<Int>, span: Arc,
   claim any angle: Turn { span.has(angle) and grid.arc(cell).has(angle) }
 
   arc.overlap_means_shared_start(span, grid.outline(cell))
+}
+
+pub proof fn neighbors_are_mutual(grid: Grid<Int>, cell: Cell, other: Cell, shared: Arc) {
+  require grid.has(cell), grid.has(other)
+
+  claim grid.outward(cell).has(Neighbor { cell: other, shared })
+    == grid.inward(other).has(Neighbor { cell, shared })
+
+  a = grid.outline(cell)
+  b = grid.outline(other)
+  prove a.overlaps(b) == b.overlaps(a)
+  if other.ring == cell.ring + 1 and a.overlaps(b) {
+    prove grid.arc_between(cell, other) == grid.arc_between(other, cell)
+  }
+}
+
+pub type Side = inward | outward
+
+pub fn neighbors(grid: Grid<Int>, cell: Cell, side: Side) -> List<Neighbor> {
+  require grid.has(cell)
+
+  match side {
+    :inward => grid.inward(cell)
+    :outward => grid.outward(cell)
+  }
+}
+
+pub spec fn ring_on(side: Side, cell: Cell) -> Int {
+  if side is :inward { cell.ring - 1 } else { cell.ring + 1 }
+}
+
+// A shared arc is just what the two cells have in common, and is more than a point.
+pub proof fn neighbors_share_an_arc(
+  grid: Grid<Int>,
+  cell: Cell,
+  side: Side,
+  found: Neighbor,
+  angle: Turn,
+) {
+  require grid.has(cell), neighbors(grid, cell, side).has(found)
+
+  claim grid.has(found.cell) and found.cell.ring == ring_on(side, cell)
+  claim found.shared.length().numerator > 0
+  claim found.shared.has(angle) == (grid.arc(cell).has(angle) and grid.arc(found.cell).has(angle))
+}
+
+// With the law above, the next two say that a cell's shared arcs add up to exactly its own arc.
+pub proof fn shared_arcs_leave_no_gap(grid: Grid<Int>, cell: Cell, side: Side, angle: Turn) {
+  require grid.has(cell), grid.arc(cell).has(angle)
+  require 0 <= ring_on(side, cell) < grid.ring_count()
+
+  claim any found in neighbors(grid, cell, side) { found.shared.has(angle) }
+
+  other = grid.cell_at(ring_on(side, cell), angle)
+  arc.shared_angle_means_overlap(grid.outline(cell), grid.outline(other), angle)
+  prove any found in neighbors(grid, cell, side) { found.cell == other }
+}
+
+pub proof fn shared_arcs_never_overlap(
+  grid: Grid<Int>,
+  cell: Cell,
+  side: Side,
+  i: Int,
+  j: Int,
+  angle: Turn,
+) {
+  require grid.has(cell)
+
+  spec found = neighbors(grid, cell, side)
+
+  require 0 <= i < j < found.size
+
+  claim not (found[i].shared.has(angle) and found[j].shared.has(angle))
+
+  neighbors_share_an_arc(grid, cell, side, found[i], angle)
+  neighbors_share_an_arc(grid, cell, side, found[j], angle)
+  an_angle_is_in_exactly_one_cell(grid, found[i].cell, angle)
+  an_angle_is_in_exactly_one_cell(grid, found[j].cell, angle)
 }
