@@ -45,7 +45,7 @@ pub proof fn neighbors_are_mutual(grid: Grid<Int>, cell: Cell, other: Cell, shar
 
 pub type Side = inward | outward
 
-pub fn neighbors(grid: Grid<Int>, cell: Cell, side: Side) -> List<Neighbor> {
+pub fn across(grid: Grid<Int>, cell: Cell, side: Side) -> List<Neighbor> {
   require grid.has(cell)
 
   match side {
@@ -66,7 +66,7 @@ pub proof fn neighbors_share_an_arc(
   found: Neighbor,
   angle: Turn,
 ) {
-  require grid.has(cell), neighbors(grid, cell, side).has(found)
+  require grid.has(cell), across(grid, cell, side).has(found)
 
   claim grid.has(found.cell) and found.cell.ring == ring_on(side, cell)
   claim found.shared.length().numerator > 0
@@ -78,11 +78,11 @@ pub proof fn shared_arcs_leave_no_gap(grid: Grid<Int>, cell: Cell, side: Side, a
   require grid.has(cell), grid.arc(cell).has(angle)
   require 0 <= ring_on(side, cell) < grid.ring_count()
 
-  claim any found in neighbors(grid, cell, side) { found.shared.has(angle) }
+  claim any found in across(grid, cell, side) { found.shared.has(angle) }
 
   other = grid.cell_at(ring_on(side, cell), angle)
   arc.shared_angle_means_overlap(grid.outline(cell), grid.outline(other), angle)
-  prove any found in neighbors(grid, cell, side) { found.cell == other }
+  prove any found in across(grid, cell, side) { found.cell == other }
 }
 
 pub proof fn shared_arcs_never_overlap(
@@ -95,7 +95,7 @@ pub proof fn shared_arcs_never_overlap(
 ) {
   require grid.has(cell)
 
-  spec found = neighbors(grid, cell, side)
+  spec found = across(grid, cell, side)
 
   require 0 <= i < j < found.size
 

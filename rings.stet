@@ -172,6 +172,35 @@ pub fn Grid.outward(self, cell: Cell) -> List<Neighbor> {
   @neighbors_in(cell.ring + 1, cell)
 }
 
+// Returns the cell that starts where this one ends. In a ring of one cell, that's the cell itself.
+pub fn Grid.next(self, cell: Cell) -> Cell {
+  require @has(cell)
+
+  claim @has(result) and result == Cell(cell.ring, (cell.index + 1) % @cell_count(cell.ring))
+
+  Cell(cell.ring, if cell.index + 1 < @cell_count(cell.ring) { cell.index + 1 } else { 0 })
+}
+
+// Returns the cell that ends where this one starts.
+pub fn Grid.previous(self, cell: Cell) -> Cell {
+  require @has(cell)
+
+  claim @has(result) and @next(result) == cell
+
+  Cell(cell.ring, if cell.index > 0 { cell.index - 1 } else { @cell_count(cell.ring) - 1 })
+}
+
+// Lists every other cell that meets this one along more than a point, once each: those inward, the
+// previous, the next, and then those outward.
+pub fn Grid.neighbors(self, cell: Cell) -> List<Cell> {
+  require @has(cell)
+
+  var cells = @inward(cell).map(found => found.cell)
+  if @cell_count(cell.ring) > 2 { cells.push(@previous(cell)) }
+  if @cell_count(cell.ring) > 1 { cells.push(@next(cell)) }
+  cells + @outward(cell).map(found => found.cell)
+}
+
 internal fn Grid.neighbors_in(self, ring: Int, cell: Cell) -> List<Neighbor> {
   proved require @has(cell) and (ring == cell.ring - 1 or ring == cell.ring + 1)
 

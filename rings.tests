@@ -125,3 +125,19 @@ test "a rotation that's too fine for either adjacent ring changes nothing" {
 test "counts with no common denominator are refused before any value is made" {
   expect Grid([1 << 40, (1 << 40) + 1], 0) fails FractionOverflow {}
 }
+
+test "the cells on either side wrap around" {
+  grid = Grid([1, 5], 0)
+  expect grid.next(Cell(1, 4)) == Cell(1, 0) and grid.previous(Cell(1, 0)) == Cell(1, 4)
+  expect grid.next(Cell(0, 0)) == Cell(0, 0) and grid.previous(Cell(0, 0)) == Cell(0, 0)
+}
+
+test "no cell is its own neighbor, or another's twice" {
+  grid = Grid([1, 2, 4], 0)
+  expect grid.neighbors(Cell(0, 0)) == [Cell(1, 0), Cell(1, 1)]
+  expect grid.neighbors(Cell(1, 0)) == [Cell(0, 0), Cell(1, 1), Cell(2, 0), Cell(2, 1)]
+}
+
+test "cells that meet only at the center aren't neighbors" {
+  expect Grid([6], 0).neighbors(Cell(0, 0)) == [Cell(0, 5), Cell(0, 1)]
+}
