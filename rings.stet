@@ -36,6 +36,25 @@ pub type Grid<T: Owned> { rings: List<Ring>, border_ticks: List<Int>, values: Li
   claim @values.size == @rings.size
   claim every number, ring in @rings { @values[number].size == ring.count }
 
+// Returns counts that keep cells roughly square: about as wide, halfway across their ring, as the
+// ring is thick. The radius of the hole in the middle and each ring's thickness are in any one
+// unit.
+pub fn square_counts(ring_count: Size, hole_radius: Size = 0, thickness: Size = 1) -> List<Int> {
+  require thickness > 0
+
+  claim result.size == ring_count
+  claim every ring, count in result {
+    is_roughly_square(count, 2 * hole_radius + (2 * ring + 1) * thickness, thickness)
+  }
+
+  List.filled_by(ring_count, ring => {
+    diameter = 2 * i128(hole_radius) + i128(2 * ring + 1) * thickness
+
+    // This rounds pi * diameter / thickness to the nearest whole number, with 355/113 for pi.
+    Int((2 * 355 * diameter + 113 * i128(thickness)) / (2 * 113 * i128(thickness)))
+  })
+}
+
 // Makes a grid with a ring for each count, innermost first, and the same value in every cell.
 pub fn Grid.new<T: Owned + Copy>(counts: [Int], value: T) -> Grid<T>
     fails InvalidCount | FractionOverflow {
@@ -326,6 +345,11 @@ fn Grid.replace_ring(edit self, ring: Int, turned: Ring) fails FractionOverflow 
   if inner is some(ticks) { @border_ticks[ring - 1] = ticks }
   if outer is some(ticks) { @border_ticks[ring] = ticks }
   @rings[ring] = turned
+}
+
+// Whether a cell's width is 0.87 to 1.17 times its thickness, as pi is between 3.1415 and 3.1416.
+spec fn is_roughly_square(count: Int, diameter: Int, thickness: Int) -> Bool {
+  8_700 * count * thickness <= 31_415 * diameter and 31_416 * diameter <= 11_700 * count * thickness
 }
 
 spec fn measures(ticks: Int, inner: Ring, outer: Ring) -> Bool {

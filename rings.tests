@@ -1,3 +1,5 @@
+import math { tau }
+
 test "values are addressed by cell, or by ring and angle" {
   var grid = Grid.filled_by([1, 4, 6], cell => "{cell.ring}.{cell.index}")
   expect grid.ring_count() == 3 and grid.cell_count(2) == 6
@@ -140,4 +142,21 @@ test "no cell is its own neighbor, or another's twice" {
 
 test "cells that meet only at the center aren't neighbors" {
   expect Grid([6], 0).neighbors(Cell(0, 0)) == [Cell(0, 5), Cell(0, 1)]
+}
+
+expect square_counts(5) == [3, 9, 16, 22, 28]
+expect square_counts(3, hole_radius: 15, thickness: 30) == [6, 13, 19]
+expect square_counts(0).is_empty()
+expect square_counts(2, hole_radius: 1 << 56, thickness: 1 << 56) == [9, 16]
+
+test "square counts grow outward, and follow the circumference" (hole_radius: u16, size: u8) {
+  thickness = Int(size) + 1
+  counts = square_counts(20, hole_radius, thickness)
+  for ring, count in counts {
+    circumference = tau * (F64(hole_radius) / F64(thickness) + F64(ring) + 0.5)
+
+    // Half a cell is rounding, and the rest is how far 355/113 is from pi.
+    expect (F64(count) - circumference).abs() <= 0.5 + circumference * 1e-7
+    expect ring == 0 or counts[ring - 1] < count
+  }
 }
