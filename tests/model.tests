@@ -1,7 +1,8 @@
 // Compares the package with a model in which each ring is a strip of 360 degrees, each painted with
 // the index of its cell. All counts and rotations here are whole degrees, so the model is exact.
 
-import rings { Arc, Cell, Grid, Neighbor, Turn }
+import arrays
+import rings { Arc, Cell, FractionOverflow, Grid, Neighbor, Turn }
 
 const counts: List<Int> = [1, 2, 3, 4, 5, 6, 8, 9, 10, 12, 15, 24]
 
@@ -126,11 +127,20 @@ test "every small grid agrees, at rotations that line edges up and that don't" {
   }
 }
 
-// The model can't paint fractions this fine, so this checks the spec's rules directly.
-test "shared arcs are mutual and add up, at any fraction" (sizes: [u8; 2], turns: [(Int, u16); 2]) {
-  var grid = Grid(sizes.map(size => Int(size) + 1), 0)
-  for ring, (numerator, denominator) in turns {
-    grid.rotate(ring, Turn(numerator, 1000 * Int(denominator) + 1))
+fn least_common_multiple(a: i128, b: Int) -> i128 { a * (b / Int(a % b).gcd(b)) }
+
+// The model can't paint fractions this fine, so this checks the spec's rules directly. A rotation
+// has to be refused if the two rings' edges would have no common denominator, and only then.
+fn check_fine_rotations(sizes: [Int; 2], amounts: [Turn; 2]) {
+  var grid = Grid(sizes, 0), denominator = least_common_multiple(sizes[0], sizes[1])
+  for ring, amount in amounts {
+    needed = least_common_multiple(denominator, amount.denominator)
+    if needed > Int.max_value() {
+      expect grid.rotate(ring, amount) fails FractionOverflow {}
+    } else {
+      grid.rotate(ring, amount)
+      denominator = needed
+    }
   }
 
   for cell in grid.cells() {
@@ -143,4 +153,15 @@ test "shared arcs are mutual and add up, at any fraction" (sizes: [u8; 2], turns
 
     expect total == grid.arc(cell).length() and total == Turn(1, grid.cell_count(cell.ring))
   }
+}
+
+test "shared arcs are mutual and add up, at any fraction" (sizes: [u8; 2], turns: [(Int, u16); 2]) {
+  check_fine_rotations(
+    arrays.map(sizes, size => Int(size) + 1),
+    arrays.map(turns, ((numerator, denominator)) => Turn(numerator, 1000 * Int(denominator) + 1)),
+  )
+}
+
+test "the rules hold on either side of the finest rotation that two rings allow" {
+  check_fine_rotations([28, 251], [Turn(1, 25_209_001), Turn(1, each(52_059_001, 52_061_001))])
 }
