@@ -1,0 +1,44 @@
+// Runs the calls on millions of cells, and prints how long they take. If rotation or a lookup took
+// time in proportion to a ring's size, this would never finish.
+
+import rings { Arc, Cell, Grid, Turn }
+
+const calls = 1_000_000
+
+fn timed<E>(what: Str, work: fn() -> Bool fails E) fails E {
+  start = Clock.monotonic()
+  if not work() { panic("wrong answer from {what}") }
+  Console.print("{what}: {(Clock.monotonic() - start).ms()} ms")
+}
+
+fn rotate_a_ring_of(count: Int) {
+  var grid = Grid([7, count, 11], false)
+  grid.value(Cell(1, 0)) = true
+  timed(
+    "a million rotations and lookups in a ring of {count} cells",
+    () => calls.all_below(step => {
+      grid.rotate(1, Turn(1, 4096))
+      grid.at(1, Turn(step + 1, 4096))
+    }),
+  )
+}
+
+fn main() {
+  rotate_a_ring_of(13)
+  rotate_a_ring_of(10_000_019)
+
+  counts = rings.square_counts(600)
+  var grid = Grid(counts, 0)
+  for ring in 0..grid.ring_count() { grid.rotate(ring, Turn(ring, 3600)) }
+
+  timed(
+    "a wedge of all {counts.sum()} cells",
+    () => grid.wedge(Arc.between(Turn(1, 3), Turn(4, 3))).size == counts.sum(),
+  )
+
+  timed("the inward neighbors of them all", () => grid.cells().all(cell => {
+    var total = Turn(0)
+    for neighbor in grid.inward(cell) { total = total.plus(neighbor.shared.length()) }
+    cell.ring == 0 or total == Turn(1, counts[cell.ring])
+  }))
+}
