@@ -54,7 +54,7 @@ Lookups and rotations take constant time, about 0.2 µs for one of each. A list 
 **How fine a fraction can be.** Fractions have 64-bit terms, and a call that would need more fails with `FractionOverflow` and changes nothing. In a grid, the edges of two adjacent rings need a common denominator below 2^63. So turn rings by multiples of one step, such as an encoder's 1/4096, and rotation can't fail as long as the steps per turn times the two counts stays below that. Lookups, wedges and neighbors never fail, however fine the angle.
 
 ## What's proved
-These hold for any counts and rotations, and the first five are in proved.stet. The proofs are checked for grids of Int.
+These hold for any counts and rotations, and are checked for grids of Int. proved.stet states the main ones in terms of the calls above.
 - Every angle is in exactly one cell of each ring, which is the one that `cell_at` returns.
 - Inward and outward neighbors are mutual, and both name the same shared arc.
 - A shared arc is exactly the angles that the two cells have in common, and is never just a point.

@@ -106,3 +106,19 @@ pub proof fn shared_arcs_never_overlap(
   an_angle_is_in_exactly_one_cell(grid, found[i].cell, angle)
   an_angle_is_in_exactly_one_cell(grid, found[j].cell, angle)
 }
+
+pub type Rotation = by_amount(Turn) | by_cells(Int) | to_angle(Turn)
+
+// Whether or not it's refused, a rotation loses no value and moves no cell of another ring.
+pub fn rotation_disturbs_nothing_else(edit grid: Grid<Int>, ring: Int, how: Rotation, cell: Cell) {
+  require grid.has_ring(ring), grid.has(cell)
+
+  claim grid.has(cell) and grid.value(cell) == (old grid).value(cell)
+  claim cell.ring == ring or grid.arc(cell) == (old grid).arc(cell)
+
+  match how {
+    :by_amount(amount) => grid.rotate(ring, amount)
+    :by_cells(cells) => grid.rotate_cells(ring, cells)
+    :to_angle(angle) => grid.set_rotation(ring, angle)
+  }
+}
