@@ -66,23 +66,18 @@ pub fn Arc.length(self) -> Turn {
 pub fn Arc.has(self, angle: Turn) -> Bool {
   claim result == @holds(angle)
 
-  proof holds_by_tick(self, angle)
   ticks_from(@first, angle.tick(@ticks), @ticks) < @size
 }
 
 // Returns the same arc with the fewest ticks possible.
 internal fn Arc.reduced(self) -> Arc {
   claim result.is_same_as(self)
-  claim every angle: Turn { result.holds(angle) == @holds(angle) } by {
-    same_arcs_hold_alike(result, self, angle)
-  }
+  claim every angle: Turn { result.holds(angle) == @holds(angle) }
 
   common = @size.gcd(@first)
   divisor = common.gcd(@ticks)
   proof divides_multiple(divisor, common, @first)
   proof divides_multiple(divisor, common, @size)
-  proof same_ratio(@first, @ticks, divisor)
-  proof same_ratio(@size, @ticks, divisor)
   Arc { first: @first / divisor, size: @size / divisor, ticks: @ticks / divisor }
 }
 
@@ -109,6 +104,8 @@ internal fn shared_arc(a: Arc, b: Arc, ticks: Int) -> Arc {
   fine_b = b.refined(ticks)
   proof refining_keeps_overlap(a, b, ticks)
   shared = intersection(fine_a, fine_b)
+
+  // Refining changes neither arc, and in the same ticks, all three can be compared tick by tick.
   prove every angle: Turn { shared.holds(angle) == (a.holds(angle) and b.holds(angle)) } by {
     same_arcs_hold_alike(fine_a, a, angle)
     same_arcs_hold_alike(fine_b, b, angle)

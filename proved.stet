@@ -103,6 +103,8 @@ pub proof fn shared_arcs_never_overlap(
 
   neighbors_share_an_arc(grid, cell, side, found[i], angle)
   neighbors_share_an_arc(grid, cell, side, found[j], angle)
+
+  // The two neighbors are different cells of one ring, so the angle can't be in both.
   an_angle_is_in_exactly_one_cell(grid, found[i].cell, angle)
   an_angle_is_in_exactly_one_cell(grid, found[j].cell, angle)
 }

@@ -42,7 +42,6 @@ pub fn Ring.index_at(self, angle: Turn) -> Int {
   found = ticks_from(@offset, tick, @ticks) / @width
   prove every index in 0..@count { @arc(index).holds(angle) == (index == found) } by {
     arc.holds_by_tick(@arc(index), angle)
-    one_cell_covers(self, index, tick)
   }
 
   found

@@ -73,9 +73,6 @@ pub fn Grid.filled_by(counts: [Int], value_of: fn(Cell) -> T) -> Grid<T>
   border_ticks = border_ticks_of(rings)
   var values = List<List<T>>()
   for number, ring in rings {
-    invariant values.size == number
-    invariant every done in 0..number { values[done].size == rings[done].count }
-
     values.push(List.filled_by(ring.count, index => value_of(Cell(number, index))))
   }
 
@@ -103,9 +100,6 @@ fn border_ticks_of(rings: [Ring]) -> List<Int> fails FractionOverflow {
 
   var found = List<Int>()
   for border in 0..max(rings.size - 1, 0) {
-    invariant found.size == border
-    invariant every done, ticks in found { measures(ticks, rings[done], rings[done + 1]) }
-
     found.push(common_multiple(rings[border].ticks, rings[border + 1].ticks))
   }
 

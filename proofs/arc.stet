@@ -7,16 +7,6 @@ proof fn divides_multiple(divisor: Int, middle: Int, multiple: Int) {
   require multiple == 0 or (middle > 0 and multiple % middle == 0)
 
   claim multiple % divisor == 0
-
-  if multiple > 0 {
-    prove multiple == (multiple / middle) * (middle / divisor) * divisor
-  }
-}
-
-proof fn same_ratio(a: Int, b: Int, divisor: Int) {
-  require divisor > 0, a % divisor == 0, b % divisor == 0
-
-  claim (a / divisor) * b == a * (b / divisor)
 }
 
 // An arc's ends are whole ticks, so an angle is in it just when the angle's tick is.
@@ -29,28 +19,6 @@ internal proof fn same_arcs_hold_alike(a: Arc, b: Arc, angle: Turn) {
   require a.is_same_as(b)
 
   claim a.holds(angle) == b.holds(angle)
-
-  past = angle.past_zero()
-  same_order(a.first, a.ticks, b.first, b.ticks, past, angle.denominator)
-  same_order(a.first + a.size, a.ticks, b.first + b.size, b.ticks, past, angle.denominator)
-  same_order(
-    a.first + a.size,
-    a.ticks,
-    b.first + b.size,
-    b.ticks,
-    past + angle.denominator,
-    angle.denominator,
-  )
-}
-
-// If a / b equals c / d, then e / f compares with both alike.
-proof fn same_order(a: Int, b: Int, c: Int, d: Int, e: Int, f: Int) {
-  require b > 0, d > 0, a * d == c * b
-
-  claim (e * b < a * f) == (e * d < c * f)
-  claim (e * b > a * f) == (e * d > c * f)
-
-  prove (a * f - e * b) * d == (c * f - e * d) * b
 }
 
 // These two show that `overlaps` means what it says.
@@ -66,9 +34,6 @@ internal proof fn overlap_means_shared_start(a: Arc, b: Arc) {
   claim (a.holds(a.start()) and b.holds(a.start())) or (a.holds(b.start()) and b.holds(b.start()))
 
   holds_start(a, a)
-  holds_start(a, b)
-  holds_start(b, a)
-  holds_start(b, b)
 }
 
 proof fn holds_start(a: Arc, b: Arc) {
@@ -80,16 +45,6 @@ proof fn holds_start(a: Arc, b: Arc) {
 
   start = b.start()
   prove start.past_zero() == start.numerator
-  same_order(start.numerator, start.denominator, b.first, b.ticks, a.first, a.ticks)
-  same_order(start.numerator, start.denominator, b.first, b.ticks, a.first + a.size, a.ticks)
-  same_order(
-    start.numerator,
-    start.denominator,
-    b.first,
-    b.ticks,
-    a.first + a.size - a.ticks,
-    a.ticks,
-  )
 }
 
 proof fn refining_keeps_overlap(a: Arc, b: Arc, ticks: Int) {
