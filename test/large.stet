@@ -21,6 +21,12 @@ fn rotate_a_ring_of(count: Int) {
       grid.at(1, Turn(step + 1, 4096))
     }),
   )
+
+  timed("a million more, to an angle and then by cells", () => calls.all_below(step => {
+    grid.set_rotation(1, Turn(step, count))
+    grid.rotate_cells(1, -step)
+    grid.at(1, Turn(0))
+  }))
 }
 
 fn main() {
