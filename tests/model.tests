@@ -1,7 +1,6 @@
 // Compares the package with a model in which each ring is a strip of 360 degrees, each painted with
 // the index of its cell. All counts and rotations here are whole degrees, so the model is exact.
 
-import arrays
 import rings { Arc, Cell, FractionOverflow, Grid, Neighbor, Turn }
 
 const counts: List<Int> = [1, 2, 3, 4, 5, 6, 8, 9, 10, 12, 15, 24]
@@ -131,7 +130,7 @@ fn least_common_multiple(a: i128, b: Int) -> i128 { a * (b / Int(a % b).gcd(b)) 
 
 // The model can't paint fractions this fine, so this checks the spec's rules directly. A rotation
 // has to be refused if the two rings' edges would have no common denominator, and only then.
-fn check_fine_rotations(sizes: [Int; 2], amounts: [Turn; 2]) {
+fn check_fine_rotations(sizes: [Int], amounts: [Turn]) {
   var grid = Grid(sizes, 0), denominator = least_common_multiple(sizes[0], sizes[1])
   for ring, amount in amounts {
     needed = least_common_multiple(denominator, amount.denominator)
@@ -157,8 +156,8 @@ fn check_fine_rotations(sizes: [Int; 2], amounts: [Turn; 2]) {
 
 test "shared arcs are mutual and add up, at any fraction" (sizes: [u8; 2], turns: [(Int, u16); 2]) {
   check_fine_rotations(
-    arrays.map(sizes, size => Int(size) + 1),
-    arrays.map(turns, ((numerator, denominator)) => Turn(numerator, 1000 * Int(denominator) + 1)),
+    sizes.map(size => Int(size) + 1),
+    turns.map(((numerator, denominator)) => Turn(numerator, 1000 * Int(denominator) + 1)),
   )
 }
 
