@@ -2,6 +2,7 @@
 
 part proofs/arc
 
+import ./divisors { common_divisor }
 import ./turn { FractionOverflow, Turn, common_multiple }
 
 // An arc runs forward from its start, and may cross angle 0. It holds its start but not its end.
@@ -74,8 +75,8 @@ internal fn Arc.reduced(self) -> Arc {
   claim result.is_same_as(self)
   claim every angle: Turn { result.holds(angle) == @holds(angle) }
 
-  common = @size.gcd(@first)
-  divisor = common.gcd(@ticks)
+  common = common_divisor(@size, @first)
+  divisor = common_divisor(common, @ticks)
   proof divides_multiple(divisor, common, @first)
   proof divides_multiple(divisor, common, @size)
   Arc { first: @first / divisor, size: @size / divisor, ticks: @ticks / divisor }

@@ -3,6 +3,7 @@
 part proofs/ring
 
 import ./arc { Arc, ticks_from }
+import ./divisors { common_divisor }
 import ./turn { FractionOverflow, Turn, common_multiple }
 
 // A cell is `width` ticks long, and cell 0 starts at the tick `offset`. A ring has the fewest ticks
@@ -117,7 +118,7 @@ pub fn Ring.rotated(self, amount: Turn) -> Ring fails FractionOverflow {
   width = @width * scale
   offset = ticks_from(ticks - amount.tick(ticks), @offset * scale, ticks)
 
-  divisor = width.gcd(offset)
+  divisor = common_divisor(width, offset)
   proof sum_in_ticks(self, amount, scale, amount.tick(ticks), offset)
   proof cancel(offset, ticks, divisor, @turned(amount), @ticks * amount.denominator)
   Ring { count: @count, width: width / divisor, ticks: ticks / divisor, offset: offset / divisor }

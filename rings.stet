@@ -5,6 +5,7 @@
 
 pub module
 
+import cost
 import ./arc { shared_arc }
 import ./ring { Ring }
 import ./turn { common_multiple }
@@ -135,6 +136,7 @@ pub fn Grid.cells(self) -> List<Cell> {
 pub fn Grid.cell_at(self, ring: Int, angle: Turn) -> Cell {
   require @has_ring(ring)
 
+  claim cost.steps() == 0
   claim @has(result) and result.ring == ring
 
   Cell(ring, @rings[ring].index_at(angle))
@@ -144,6 +146,7 @@ pub fn Grid.cell_at(self, ring: Int, angle: Turn) -> Cell {
 pub fn Grid.arc(self, cell: Cell) -> Arc {
   require @has(cell)
 
+  claim cost.steps() <= 128
   claim result.is_same_as(@outline(cell))
 
   @outline(cell).reduced()
@@ -283,6 +286,8 @@ pub fn Grid.wedge(self, span: Arc) -> List<Cell> {
 pub fn Grid.rotation(self, ring: Int) -> Turn {
   require @has_ring(ring)
 
+  claim cost.steps() <= 64
+
   @rings[ring].rotation()
 }
 
@@ -293,6 +298,7 @@ pub fn Grid.rotate(edit self, ring: Int, amount: Turn) fails FractionOverflow {
   require @has_ring(ring)
 
   claim never allocates
+  claim cost.steps() <= 256
   claim if succeeds { @rings[ring].is_rotation_of(old @rings[ring], amount) }
   claim if succeeds { @differs_only_in(old self, ring) } else { identical(self, old self) }
 
@@ -304,6 +310,7 @@ pub fn Grid.set_rotation(edit self, ring: Int, angle: Turn) fails FractionOverfl
   require @has_ring(ring)
 
   claim never allocates
+  claim cost.steps() <= 256
   claim if succeeds { @rings[ring].is_rotation_of(Ring(@rings[ring].count), angle) }
   claim if succeeds { @differs_only_in(old self, ring) } else { identical(self, old self) }
 
@@ -316,6 +323,7 @@ pub fn Grid.rotate_cells(edit self, ring: Int, cells: Int) {
   require @has_ring(ring)
 
   claim never allocates
+  claim cost.steps() == 0
   claim @rings[ring] == (old @rings[ring]).rotated_by_cells(cells)
   claim @differs_only_in(old self, ring)
 

@@ -1,6 +1,8 @@
 // Exact fractions of a turn, which serve both as angles and as amounts of rotation.
 
+import cost
 import math { tau }
+import ./divisors { common_divisor }
 
 // A fraction is always in lowest terms, so == compares values. It may be negative or more than a
 // whole turn. It isn't Ordered, because < would compare the fields and not the values.
@@ -24,8 +26,7 @@ pub fn Turn.new(numerator: Int, denominator: Int = 1) -> Turn {
 
   claim result.equals(numerator, denominator)
 
-  // Taking the remainder first lets the numerator be the lowest Int, which gcd refuses.
-  divisor = numerator.floor_mod(denominator).gcd(denominator)
+  divisor = common_divisor(numerator.floor_mod(denominator), denominator)
   Turn { numerator: numerator / divisor, denominator: denominator / divisor }
 }
 
@@ -107,10 +108,11 @@ internal fn Turn.tick(self, ticks: Int) -> Int {
 internal fn common_multiple(a: Int, b: Int) -> Int fails FractionOverflow {
   require a > 0, b > 0
 
+  claim cost.steps() <= 64
   claim if succeeds { result > 0 and result % a == 0 and result % b == 0 }
   claim if a * b <= Int.max_value() { succeeds }
 
-  (a / a.gcd(b)).checked_mul(b) else fail FractionOverflow {}
+  (a / common_divisor(a, b)).checked_mul(b) else fail FractionOverflow {}
 }
 
 fn from_wide(numerator: i128, denominator: Int) -> Turn fails FractionOverflow {
@@ -118,7 +120,7 @@ fn from_wide(numerator: i128, denominator: Int) -> Turn fails FractionOverflow {
 
   claim if succeeds { result.equals(numerator, denominator) }
 
-  divisor = Int(numerator.floor_mod(denominator)).gcd(denominator)
+  divisor = common_divisor(Int(numerator.floor_mod(denominator)), denominator)
   reduced = Int.of(numerator / divisor) else fail FractionOverflow {}
   Turn { numerator: reduced, denominator: denominator / divisor }
 }

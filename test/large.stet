@@ -1,5 +1,5 @@
 // Runs the calls on millions of cells, and prints how long they take. If rotation or a lookup took
-// time in proportion to a ring's size, this would never finish.
+// time in proportion to a ring's size, or to the number of rings, this would never finish.
 
 import rings { Arc, Cell, Grid, Turn }
 
@@ -11,27 +11,30 @@ fn timed<E>(what: Str, work: fn() -> Bool fails E) fails E {
   Console.print("{what}: {(Clock.monotonic() - start).ms()} ms")
 }
 
-fn rotate_a_ring_of(count: Int) {
-  var grid = Grid([7, count, 11], false)
-  grid.value(Cell(1, 0)) = true
+fn rotate_the_middle_of(counts: [Int]) {
+  ring = counts.size / 2
+  count = counts[ring]
+  var grid = Grid(counts, false)
+  grid.value(Cell(ring, 0)) = true
   timed(
-    "a million rotations and lookups in a ring of {count} cells",
+    "a million rotations and lookups in one of {counts.size} rings, which has {count} cells",
     () => calls.all_below(step => {
-      grid.rotate(1, Turn(1, 4096))
-      grid.at(1, Turn(step + 1, 4096))
+      grid.rotate(ring, Turn(1, 4096))
+      grid.at(ring, Turn(step + 1, 4096))
     }),
   )
 
   timed("a million more, to an angle and then by cells", () => calls.all_below(step => {
-    grid.set_rotation(1, Turn(step, count))
-    grid.rotate_cells(1, -step)
-    grid.at(1, Turn(0))
+    grid.set_rotation(ring, Turn(step, count))
+    grid.rotate_cells(ring, -step)
+    grid.at(ring, Turn(0))
   }))
 }
 
 fn main() {
-  rotate_a_ring_of(13)
-  rotate_a_ring_of(10_000_019)
+  rotate_the_middle_of([7, 13, 11])
+  rotate_the_middle_of([7, 10_000_019, 11])
+  rotate_the_middle_of(List.filled_by(1_000_000, ring => 2 + ring % 5))
 
   counts = rings.square_counts(600)
   var grid = Grid(counts, 0)

@@ -1,0 +1,39 @@
+// Greatest common divisors, in a bounded number of steps.
+
+part proofs/divisors
+
+import cost
+
+// This is Euclid's algorithm. Int.gcd gives the same answers, but claims no limit on its steps, so
+// nothing that calls it can be proved to take constant time.
+internal fn common_divisor(first: Int, second: Int) -> Int {
+  require first >= 0, second >= 0
+
+  claim cost.steps() <= 64
+  claim result == euclid(first, second)
+  claim 0 <= result <= max(first, second)
+  claim if first > 0 or second > 0 { result > 0 and first % result == 0 and second % result == 0 }
+
+  proof euclid_divides(first, second)
+
+  // Each pass takes at least one bit off b.
+  var a = first, b = second
+  for bits in reverse 0..63 {
+    invariant a >= 0 and 0 <= b < 1 << bits
+    invariant euclid(a, b) == euclid(first, second)
+
+    if b == 0 { return a }
+    a %= b
+    if a == 0 { return b }
+    b %= a
+  }
+
+  a
+}
+
+// The greatest common divisor of two numbers that aren't negative, however large they are.
+internal spec fn euclid(a: Int, b: Int) -> Int {
+  decreases max(b, 0)
+
+  if a < 0 or b <= 0 { a } else { euclid(b, a % b) }
+}
