@@ -1,5 +1,7 @@
 // Arcs of the circle, with exact ends.
 
+must not panic
+
 part proofs/arc
 
 import ./divisors { common_divisor }

@@ -1,5 +1,7 @@
 // Greatest common divisors, in a bounded number of steps.
 
+must not panic
+
 part proofs/divisors
 
 import cost

@@ -1,6 +1,7 @@
 // The spec's rules, stated with the calls that a user has. This file is only here for its proofs,
 // and the package's users can't import it.
 
+import cost
 import ./arc
 import ./rings { Arc, Cell, Grid, Neighbor, Turn }
 
@@ -9,6 +10,17 @@ pub proof fn an_angle_is_in_exactly_one_cell(grid: Grid<Int>, cell: Cell, angle:
   require grid.has(cell)
 
   claim grid.arc(cell).has(angle) == (grid.cell_at(cell.ring, angle) == cell)
+}
+
+// `value` and `at` can't have claims of their own, so theirs are here.
+pub fn lookups_are_quick_and_never_panic(edit grid: Grid<Int>, cell: Cell, angle: Turn) {
+  require grid.has(cell)
+
+  claim never panics
+  claim cost.steps() == 0
+
+  grid.value(cell) = grid.at(cell.ring, angle)
+  grid.at(cell.ring, angle) = grid.value(cell)
 }
 
 pub proof fn a_wedge_misses_no_cell(grid: Grid<Int>, span: Arc, cell: Cell, angle: Turn) {

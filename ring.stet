@@ -1,5 +1,7 @@
 // The geometry of one ring: a circle that's cut into equal cells, and turned by some angle.
 
+must not panic
+
 part proofs/ring
 
 import ./arc { Arc, ticks_from }

@@ -5,6 +5,9 @@
 
 pub module
 
+// The calls here each claim `never panics`. `must not panic` can't say that for this file, because
+// `value` and `at` are expanded in their callers, and so users' programs wouldn't build.
+
 import cost
 import ./arc { shared_arc }
 import ./ring { Ring }
@@ -43,6 +46,7 @@ pub type Grid<T: Owned> { rings: List<Ring>, border_ticks: List<Int>, values: Li
 pub fn square_counts(ring_count: Size, hole_radius: Size = 0, thickness: Size = 1) -> List<Int> {
   require thickness > 0
 
+  claim never panics
   claim result.size == ring_count
   claim every ring, count in result {
     is_roughly_square(count, 2 * hole_radius + (2 * ring + 1) * thickness, thickness)
@@ -59,6 +63,8 @@ pub fn square_counts(ring_count: Size, hole_radius: Size = 0, thickness: Size = 
 // Makes a grid with a ring for each count, innermost first, and the same value in every cell.
 pub fn Grid.new<T: Owned + Copy>(counts: [Int], value: T) -> Grid<T>
     fails InvalidCount | FractionOverflow {
+  claim never panics
+
   Grid.filled_by(counts, _ => copy value)
 }
 
@@ -123,6 +129,8 @@ pub fn Grid.has(self, cell: Cell) -> Bool {
 
 // Lists every cell, by ring and then by index.
 pub fn Grid.cells(self) -> List<Cell> {
+  claim never panics
+
   var cells = List<Cell>()
   for number, ring in @rings {
     for index in 0..ring.count { cells.push(Cell(number, index)) }
@@ -136,6 +144,7 @@ pub fn Grid.cells(self) -> List<Cell> {
 pub fn Grid.cell_at(self, ring: Int, angle: Turn) -> Cell {
   require @has_ring(ring)
 
+  claim never panics
   claim cost.steps() == 0
   claim @has(result) and result.ring == ring
 
@@ -146,6 +155,7 @@ pub fn Grid.cell_at(self, ring: Int, angle: Turn) -> Cell {
 pub fn Grid.arc(self, cell: Cell) -> Arc {
   require @has(cell)
 
+  claim never panics
   claim cost.steps() <= 128
   claim result.is_same_as(@outline(cell))
 
@@ -178,12 +188,16 @@ pub fn Grid.at(self, ring: Int, angle: Turn) -> edit T {
 pub fn Grid.inward(self, cell: Cell) -> List<Neighbor> {
   require @has(cell)
 
+  claim never panics
+
   @neighbors_in(cell.ring - 1, cell)
 }
 
 // Lists those of the next ring out, in the same way.
 pub fn Grid.outward(self, cell: Cell) -> List<Neighbor> {
   require @has(cell)
+
+  claim never panics
 
   @neighbors_in(cell.ring + 1, cell)
 }
@@ -192,6 +206,7 @@ pub fn Grid.outward(self, cell: Cell) -> List<Neighbor> {
 pub fn Grid.next(self, cell: Cell) -> Cell {
   require @has(cell)
 
+  claim never panics
   claim @has(result) and result == Cell(cell.ring, (cell.index + 1) % @cell_count(cell.ring))
 
   Cell(cell.ring, if cell.index + 1 < @cell_count(cell.ring) { cell.index + 1 } else { 0 })
@@ -201,6 +216,7 @@ pub fn Grid.next(self, cell: Cell) -> Cell {
 pub fn Grid.previous(self, cell: Cell) -> Cell {
   require @has(cell)
 
+  claim never panics
   claim @has(result) and @next(result) == cell
 
   Cell(cell.ring, if cell.index > 0 { cell.index - 1 } else { @cell_count(cell.ring) - 1 })
@@ -210,6 +226,8 @@ pub fn Grid.previous(self, cell: Cell) -> Cell {
 // previous, the next, and then those outward.
 pub fn Grid.neighbors(self, cell: Cell) -> List<Cell> {
   require @has(cell)
+
+  claim never panics
 
   var cells = @inward(cell).map(found => found.cell)
   if @cell_count(cell.ring) > 2 { cells.push(@previous(cell)) }
@@ -253,6 +271,7 @@ internal fn Grid.arc_between(self, cell: Cell, other: Cell) -> Arc {
 pub fn Grid.cells_in(self, ring: Int, span: Arc) -> List<Cell> {
   require @has_ring(ring)
 
+  claim never panics
   claim every cell in result { @has(cell) and cell.ring == ring }
   claim every index in 0..@cell_count(ring) {
     result.has(Cell(ring, index)) == span.overlaps(@rings[ring].arc(index))
@@ -265,6 +284,7 @@ pub fn Grid.cells_in(self, ring: Int, span: Arc) -> List<Cell> {
 
 // Lists those cells for every ring, innermost first.
 pub fn Grid.wedge(self, span: Arc) -> List<Cell> {
+  claim never panics
   claim every cell: Cell { result.has(cell) == @selects(span, cell) }
   claim has_no_repeats(result)
 
@@ -286,6 +306,7 @@ pub fn Grid.wedge(self, span: Arc) -> List<Cell> {
 pub fn Grid.rotation(self, ring: Int) -> Turn {
   require @has_ring(ring)
 
+  claim never panics
   claim cost.steps() <= 64
 
   @rings[ring].rotation()
@@ -297,6 +318,7 @@ pub fn Grid.rotation(self, ring: Int) -> Turn {
 pub fn Grid.rotate(edit self, ring: Int, amount: Turn) fails FractionOverflow {
   require @has_ring(ring)
 
+  claim never panics
   claim never allocates
   claim cost.steps() <= 256
   claim if succeeds { @rings[ring].is_rotation_of(old @rings[ring], amount) }
@@ -309,6 +331,7 @@ pub fn Grid.rotate(edit self, ring: Int, amount: Turn) fails FractionOverflow {
 pub fn Grid.set_rotation(edit self, ring: Int, angle: Turn) fails FractionOverflow {
   require @has_ring(ring)
 
+  claim never panics
   claim never allocates
   claim cost.steps() <= 256
   claim if succeeds { @rings[ring].is_rotation_of(Ring(@rings[ring].count), angle) }
@@ -322,6 +345,7 @@ pub fn Grid.set_rotation(edit self, ring: Int, angle: Turn) fails FractionOverfl
 pub fn Grid.rotate_cells(edit self, ring: Int, cells: Int) {
   require @has_ring(ring)
 
+  claim never panics
   claim never allocates
   claim cost.steps() == 0
   claim @rings[ring] == (old @rings[ring]).rotated_by_cells(cells)

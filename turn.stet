@@ -1,5 +1,7 @@
 // Exact fractions of a turn, which serve both as angles and as amounts of rotation.
 
+must not panic
+
 import cost
 import math { tau }
 import ./divisors { common_divisor }
