@@ -87,12 +87,12 @@ pub fn Grid.filled_by(counts: [Int], value_of: fn(Cell) -> T) -> Grid<T>
 }
 
 fn rings_of(counts: [Int]) -> List<Ring> fails InvalidCount {
-  claim fails == counts.any(count => count < 1 or Size.of(count) is none)
+  claim fails == counts.any(count => not (1 <= count <= Size.max_items()))
   claim if succeeds {
     result.size == counts.size and every number, ring in result { ring.count == counts[number] }
   }
 
-  if counts.find_where(count => count < 1 or Size.of(count) is none) is some(number) {
+  if counts.find_where(count => not (1 <= count <= Size.max_items())) is some(number) {
     fail InvalidCount { ring: number, count: counts[number] }
   }
 

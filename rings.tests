@@ -21,7 +21,7 @@ test "cells are listed by ring and then by index" {
 }
 
 test "a count that no ring can have is refused" {
-  count = each(0, -1, Int.max_value())
+  count = each(0, -1, Size.max_items() + 1, Size.largest(), Int.max_value())
   expect Grid([3, count], 0) fails InvalidCount { ring: 1, .. }
 }
 
