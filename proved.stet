@@ -5,6 +5,16 @@ import cost
 import ./arc
 import ./rings { Arc, Cell, Grid, Neighbor, Turn }
 
+// A new grid has the counts and the value that it was given, and no ring is turned.
+pub proof fn a_new_grid_is_as_asked(counts: [Int], value: Int, cell: Cell) {
+  claim if Grid(counts, value) returns grid {
+    grid.has(cell) == (0 <= cell.ring < counts.size and 0 <= cell.index < counts[cell.ring])
+      and if grid.has(cell) {
+        grid.value(cell) == value and grid.rotation(cell.ring).numerator == 0
+      }
+  }
+}
+
 // An angle is in the arc of the cell that cell_at returns, and of no other cell of that ring.
 pub proof fn an_angle_is_in_exactly_one_cell(grid: Grid<Int>, cell: Cell, angle: Turn) {
   require grid.has(cell)
@@ -13,6 +23,38 @@ pub proof fn an_angle_is_in_exactly_one_cell(grid: Grid<Int>, cell: Cell, angle:
 }
 
 // `value` and `at` can't have claims of their own, so theirs are here.
+pub proof fn at_reads_the_cell_at_that_angle(grid: Grid<Int>, ring: Int, angle: Turn) {
+  require grid.has_ring(ring)
+
+  claim grid.at(ring, angle) == grid.value(grid.cell_at(ring, angle))
+}
+
+pub fn at_writes_only_the_cell_at_that_angle(
+  edit grid: Grid<Int>,
+  ring: Int,
+  angle: Turn,
+  value: Int,
+  cell: Cell,
+) {
+  require grid.has_ring(ring), grid.has(cell)
+
+  spec is_target = cell.ring == ring and (old grid).arc(cell).has(angle)
+
+  claim grid.has(cell) and grid.arc(cell) == (old grid).arc(cell)
+  claim grid.value(cell) == if is_target { value } else { (old grid).value(cell) }
+
+  grid.at(ring, angle) = value
+}
+
+pub fn value_writes_only_its_cell(edit grid: Grid<Int>, target: Cell, value: Int, cell: Cell) {
+  require grid.has(target), grid.has(cell)
+
+  claim grid.has(cell) and grid.arc(cell) == (old grid).arc(cell)
+  claim grid.value(cell) == if cell == target { value } else { (old grid).value(cell) }
+
+  grid.value(target) = value
+}
+
 pub fn lookups_are_quick_and_never_panic(edit grid: Grid<Int>, cell: Cell, angle: Turn) {
   require grid.has(cell)
 

@@ -76,6 +76,13 @@ pub fn Grid.filled_by(counts: [Int], value_of: fn(Cell) -> T) -> Grid<T>
       and every number, count in counts { result.cell_count(number) == count }
   }
 
+  claim if succeeds { are_unturned(result.rings) }
+  claim if succeeds {
+    every number, row in result.values {
+      every index, value in row { identical(value, value_of(Cell(number, index))) }
+    }
+  }
+
   rings = rings_of(counts)
   border_ticks = border_ticks_of(rings)
   var values = List<List<T>>()
@@ -91,6 +98,8 @@ fn rings_of(counts: [Int]) -> List<Ring> fails InvalidCount {
   claim if succeeds {
     result.size == counts.size and every number, ring in result { ring.count == counts[number] }
   }
+
+  claim if succeeds { are_unturned(result) }
 
   if counts.find_where(count => not (1 <= count <= Size.max_items())) is some(number) {
     fail InvalidCount { ring: number, count: counts[number] }
@@ -376,6 +385,10 @@ fn Grid.replace_ring(edit self, ring: Int, turned: Ring) fails FractionOverflow 
 // Whether a cell's width is 0.87 to 1.17 times its thickness, as pi is between 3.1415 and 3.1416.
 spec fn is_roughly_square(count: Int, diameter: Int, thickness: Int) -> Bool {
   8_700 * count * thickness <= 31_415 * diameter and 31_416 * diameter <= 11_700 * count * thickness
+}
+
+spec fn are_unturned(rings: [Ring]) -> Bool {
+  every ring in rings { ring.ticks == ring.count and ring.edge(0) == 0 }
 }
 
 spec fn measures(ticks: Int, inner: Ring, outer: Ring) -> Bool {
