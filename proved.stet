@@ -1,8 +1,11 @@
 // The spec's rules, stated with the calls that a user has. This file is only here for its proofs,
 // and the package's users can't import it.
 
+part proofs/proved
+
 import cost
 import ./arc
+import ./fraction { Fraction, exact }
 import ./rings { Arc, Cell, Grid, Neighbor, Turn }
 
 // A new grid has the counts and the value that it was given, and no ring is turned.
@@ -13,6 +16,35 @@ pub proof fn a_new_grid_is_as_asked(counts: [Int], value: Int, cell: Cell) {
         grid.value(cell) == value and grid.rotation(cell.ring).numerator == 0
       }
   }
+}
+
+// A ring's cells are equal arcs, which follow one another from the angle that `rotation` returns.
+pub proof fn cells_are_equal_parts(grid: Grid<Int>, cell: Cell, angle: Turn) {
+  require grid.has(cell)
+
+  spec count = grid.cell_count(cell.ring)
+  spec rotation = exact(grid.rotation(cell.ring))
+  spec edge = rotation.plus(Fraction { top: cell.index, bottom: count })
+
+  claim 0 <= rotation.top < rotation.bottom
+  claim grid.arc(cell).length().equals(1, count)
+  claim exact(grid.arc(cell).start()).is_same_angle(edge)
+  claim grid.arc(cell).has(angle) == exact(angle).minus(rotation).is_in_part(cell.index, count)
+
+  spec offset = offset_of(grid, cell.ring)
+  spec share = Fraction { top: cell.index, bottom: count }
+  rotation_is_the_offset(grid, cell.ring)
+  nth_cell_has_its_ends(grid.arc(cell), grid.outline(cell), offset, cell.index, count)
+  fraction.same_angles_add_alike(offset, rotation, share, share)
+  fraction.same_angles_chain(exact(grid.arc(cell).start()), offset.plus(share), edge)
+  nth_cell_holds_its_part(grid.outline(cell), offset, cell.index, count, angle)
+  fraction.same_angles_add_alike(exact(angle), exact(angle), offset, rotation)
+  fraction.same_angles_are_in_one_part(
+    exact(angle).minus(offset),
+    exact(angle).minus(rotation),
+    cell.index,
+    count,
+  )
 }
 
 // An angle is in the arc of the cell that cell_at returns, and of no other cell of that ring.
@@ -177,4 +209,82 @@ pub fn rotation_disturbs_nothing_else(edit grid: Grid<Int>, ring: Int, how: Rota
     :by_cells(cells) => grid.rotate_cells(ring, cells)
     :to_angle(angle) => grid.set_rotation(ring, angle)
   }
+}
+
+spec fn amount_of(how: Rotation, grid: Grid<Int>, ring: Int) -> Fraction {
+  match how {
+    :by_amount(amount) => exact(amount)
+    :by_cells(cells) => Fraction { top: cells, bottom: grid.cell_count(ring) }
+    :to_angle(angle) => exact(angle).minus(exact(grid.rotation(ring)))
+  }
+}
+
+// Whether `to` is that much further forward than `from`, apart from whole turns.
+spec fn is_moved_by(amount: Fraction, from: Turn, to: Turn) -> Bool {
+  exact(to).is_same_angle(exact(from).plus(amount))
+}
+
+pub fn rotation_moves_a_ring_by_its_amount(
+  edit grid: Grid<Int>,
+  cell: Cell,
+  how: Rotation,
+  from: Turn,
+  to: Turn,
+) {
+  require grid.has(cell)
+
+  spec ring = cell.ring
+  spec before = old grid
+  spec amount = amount_of(how, before, ring)
+
+  claim if succeeds {
+    is_moved_by(amount, before.rotation(ring), grid.rotation(ring))
+  }
+
+  claim if succeeds {
+    is_moved_by(amount, before.arc(cell).start(), grid.arc(cell).start())
+  }
+
+  claim if succeeds and is_moved_by(amount, from, to) {
+    grid.arc(cell).has(to) == before.arc(cell).has(from)
+      and grid.cell_at(ring, to) == before.cell_at(ring, from)
+      and grid.at(ring, to) == before.at(ring, from)
+  }
+
+  spec offset = offset_of(before, ring)
+  spec rotation = exact(before.rotation(ring))
+  proof rotation_is_the_offset(before, ring)
+  match how {
+    :by_amount(by) => {
+      grid.rotate(cell.ring, by)
+      proof offset_after_rotate(offset, offset_of(grid, ring), by)
+    }
+    :by_cells(cells) => {
+      grid.rotate_cells(cell.ring, cells)
+      proof offset_after_rotate_cells(
+        offset,
+        offset_of(grid, ring),
+        cells,
+        grid.cell_count(ring),
+        grid.outline(cell).size,
+      )
+    }
+    :to_angle(angle) => {
+      grid.set_rotation(cell.ring, angle)
+      proof offset_after_set_rotation(rotation, offset_of(grid, ring), angle)
+    }
+  }
+
+  proof rotation_is_the_offset(grid, ring)
+  proof same_move(
+    if how is :to_angle(_) { rotation } else { offset },
+    offset_of(grid, ring),
+    amount,
+    rotation,
+    exact(grid.rotation(ring)),
+  )
+  proof cell_moves_with_its_ring(before, grid, cell, amount, from, to)
+  proof cell_moves_with_its_ring(before, grid, before.cell_at(ring, from), amount, from, to)
+  proof an_angle_is_in_exactly_one_cell(before, before.cell_at(ring, from), from)
+  proof an_angle_is_in_exactly_one_cell(grid, before.cell_at(ring, from), to)
 }

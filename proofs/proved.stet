@@ -1,0 +1,169 @@
+// Lemmas for the laws in proved.stet. None of this is compiled.
+
+part of proved
+
+// A ring's rotation, in the ring's own ticks.
+spec fn offset_of(grid: Grid<Int>, ring: Int) -> Fraction {
+  zero = grid.outline(Cell(ring, 0))
+  Fraction { top: zero.first, bottom: zero.ticks }
+}
+
+proof fn rotation_is_the_offset(grid: Grid<Int>, ring: Int) {
+  require grid.has_ring(ring)
+
+  claim exact(grid.rotation(ring)).is_same_angle(offset_of(grid, ring))
+
+  fraction.whole_turns_apart(exact(grid.rotation(ring)), offset_of(grid, ring), 0)
+}
+
+// Whether an arc is one of `count` equal cells, the first of which starts at the offset.
+spec fn is_nth_cell(outline: Arc, offset: Fraction, index: Int, count: Int) -> Bool {
+  edge = offset.top + index * outline.size
+  0 <= index < count
+    and 0 <= offset.top < offset.bottom
+    and offset.bottom == outline.ticks
+    and outline.ticks == count * outline.size
+    and outline.first == if edge < outline.ticks { edge } else { edge - outline.ticks }
+}
+
+proof fn nth_cell_has_its_ends(shown: Arc, outline: Arc, offset: Fraction, index: Int, count: Int) {
+  require is_nth_cell(outline, offset, index, count), shown.is_same_as(outline)
+
+  spec edge = offset.plus(Fraction { top: index, bottom: count })
+
+  claim shown.length().equals(1, count)
+  claim exact(shown.start()).is_same_angle(edge)
+
+  spec first = Fraction { top: outline.first, bottom: outline.ticks }
+  prove shown.size * count == shown.ticks
+  fraction.whole_turns_apart(exact(shown.start()), first, 0)
+  fraction.whole_turns_apart(first, edge, if outline.first < offset.top { -1 } else { 0 })
+  fraction.same_angles_chain(exact(shown.start()), first, edge)
+}
+
+proof fn nth_cell_holds_its_part(
+  outline: Arc,
+  offset: Fraction,
+  index: Int,
+  count: Int,
+  angle: Turn,
+) {
+  require is_nth_cell(outline, offset, index, count)
+
+  claim outline.holds(angle) == exact(angle).minus(offset).is_in_part(index, count)
+
+  spec wrapped = Fraction { top: angle.past_zero(), bottom: angle.denominator }
+  spec gap = wrapped.minus(offset)
+  spec position = if gap.top < 0 { gap.top + gap.bottom } else { gap.top }
+  spec width = outline.size * angle.denominator
+  prove 0 <= position < gap.bottom
+  prove gap.top.floor_mod(gap.bottom) == position
+  prove gap.bottom == width * count
+  scaling_keeps_order(index * width, position, count)
+  scaling_keeps_order((index + 1) * width, position, count)
+  prove outline.holds(angle) == (index * width <= position < (index + 1) * width)
+  fraction.same_angles_add_alike(exact(angle), wrapped, offset, offset)
+  fraction.same_angles_are_in_one_part(exact(angle).minus(offset), gap, index, count)
+}
+
+proof fn scaling_keeps_order(a: Int, b: Int, scale: Int) {
+  require scale > 0
+
+  claim (a <= b) == (a * scale <= b * scale)
+}
+
+// These three restate what each kind of rotation claims of the private ring.
+proof fn offset_after_rotate(from: Fraction, to: Fraction, amount: Turn) {
+  spec whole = from.bottom * amount.denominator
+  spec sum = from.top * amount.denominator + amount.past_zero() * from.bottom
+
+  require to.top * whole == (if sum < whole { sum } else { sum - whole }) * to.bottom
+
+  claim to.is_same_angle(from.plus(exact(amount)))
+
+  spec laps = amount.numerator.floor_div(amount.denominator) + if sum < whole { 0 } else { 1 }
+  fraction.whole_turns_apart(to, from.plus(exact(amount)), -laps)
+}
+
+proof fn offset_after_set_rotation(from: Fraction, to: Fraction, angle: Turn) {
+  require to.top * angle.denominator == angle.past_zero() * to.bottom
+
+  claim to.is_same_angle(from.plus(exact(angle).minus(from)))
+
+  spec laps = angle.numerator.floor_div(angle.denominator)
+  fraction.whole_turns_apart(to, from.plus(exact(angle).minus(from)), -laps)
+}
+
+proof fn offset_after_rotate_cells(
+  from: Fraction,
+  to: Fraction,
+  cells: Int,
+  count: Int,
+  width: Int,
+) {
+  require count > 0, from.bottom == count * width, to.bottom == from.bottom
+
+  spec edge = from.top + cells.floor_mod(count) * width
+
+  require to.top == if edge < from.bottom { edge } else { edge - from.bottom }
+
+  claim to.is_same_angle(from.plus(Fraction { top: cells, bottom: count }))
+
+  spec laps = cells.floor_div(count) + if edge < from.bottom { 0 } else { 1 }
+  fraction.whole_turns_apart(to, from.plus(Fraction { top: cells, bottom: count }), -laps)
+}
+
+// The same move, between any other two fractions that stand for the same angles.
+proof fn same_move(from: Fraction, to: Fraction, amount: Fraction, a: Fraction, b: Fraction) {
+  require to.is_same_angle(from.plus(amount)), a.is_same_angle(from), b.is_same_angle(to)
+
+  claim b.is_same_angle(a.plus(amount))
+
+  fraction.same_angles_add_alike(from, a, amount, amount)
+  fraction.same_angles_chain(b, to, from.plus(amount))
+  fraction.same_angles_chain(b, from.plus(amount), a.plus(amount))
+}
+
+proof fn cell_moves_with_its_ring(
+  before: Grid<Int>,
+  after: Grid<Int>,
+  cell: Cell,
+  amount: Fraction,
+  from: Turn,
+  to: Turn,
+) {
+  require before.has(cell), after.has(cell)
+
+  spec count = before.cell_count(cell.ring)
+
+  require after.cell_count(cell.ring) == count
+  require is_moved_by(amount, before.rotation(cell.ring), after.rotation(cell.ring))
+
+  claim is_moved_by(amount, before.arc(cell).start(), after.arc(cell).start())
+  claim if is_moved_by(amount, from, to) { after.arc(cell).has(to) == before.arc(cell).has(from) }
+
+  spec earlier = exact(before.rotation(cell.ring))
+  spec later = exact(after.rotation(cell.ring))
+  spec share = Fraction { top: cell.index, bottom: count }
+  cells_are_equal_parts(before, cell, from)
+  cells_are_equal_parts(after, cell, to)
+
+  fraction.moving_a_sum(earlier, later, amount, share)
+  same_move(
+    earlier.plus(share),
+    later.plus(share),
+    amount,
+    exact(before.arc(cell).start()),
+    exact(after.arc(cell).start()),
+  )
+
+  if is_moved_by(amount, from, to) {
+    fraction.moving_both_keeps_the_gap(exact(from), exact(to), earlier, later, amount)
+    fraction.same_angles_are_in_one_part(
+      exact(to).minus(later),
+      exact(from).minus(earlier),
+      cell.index,
+      count,
+    )
+  }
+}
