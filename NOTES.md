@@ -2,7 +2,7 @@
 
 ## Open questions about the spec
 - **What does rotating a ring move?** The spec doesn't say whether a ring turns only by whole cells. Here it turns by any exact fraction, like a real dial. A cell keeps its index and its value, and its arc and its neighbors change.
-- **How fine may a fraction be?** Rotation can only take constant time if fractions have a fixed size, so their terms are 64-bit integers. A call that would need more fails, and never rounds. So a rotation can be refused because of how finely an adjacent ring is turned.
+- **How fine may a fraction be?** Rotation can only take constant time if fractions have a fixed size, so their terms are 64-bit integers. A call that would need more fails, and never rounds. So a rotation can be refused because of how finely an adjacent ring is turned. `rotate`, `plus` and `minus` also need a common denominator for the two fractions that they combine, even if the answer would reduce to one that fits.
 - **Which cells does a wedge select?** Those that it overlaps by more than a point, even if they stick out of it. That matches the spec's rule for neighbors.
 
 ## Rules that must always hold
@@ -12,6 +12,8 @@
 4. Cells that meet only at a point are never neighbors, and cells that share more always are.
 5. A wedge selects each cell that it overlaps once, and no others, even if it crosses the starting angle.
 6. Rotating a ring turns it by exactly the amount given, in constant time, and changes no value and no other ring. A rotation that's refused changes nothing.
+7. Rotations by multiples of one step are never refused, as long as the steps per turn times any two adjacent counts is below 2^63.
+8. Lookups, wedges and neighbors never fail or panic, for a ring or a cell that's there.
 
 ## Other rules
 - A ring of one cell has no edges. It shares each neighbor's whole arc in one piece, and two such rings share the whole circle, starting at angle 0.

@@ -39,3 +39,6 @@ internal spec fn euclid(a: Int, b: Int) -> Int {
 
   if a < 0 or b <= 0 { a } else { euclid(b, a % b) }
 }
+
+// The least common multiple of two positive numbers.
+internal spec fn lcm(a: Int, b: Int) -> Int { a / max(euclid(a, b), 1) * b }

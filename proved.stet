@@ -5,6 +5,7 @@ part proofs/proved
 
 import cost
 import ./arc
+import ./divisors { euclid, lcm }
 import ./fraction { Fraction, exact }
 import ./rings { Arc, Cell, Grid, Neighbor, Turn }
 
@@ -271,6 +272,8 @@ pub fn rotation_moves_a_ring_by_its_amount(
     }
     :to_angle(angle) => {
       grid.set_rotation(cell.ring, angle)
+      prove offset_of(grid, ring).top * grid.cell_count(ring) * angle.denominator
+        == angle.past_zero() * grid.cell_count(ring) * offset_of(grid, ring).bottom
       proof offset_after_set_rotation(rotation, offset_of(grid, ring), angle)
     }
   }
@@ -287,4 +290,108 @@ pub fn rotation_moves_a_ring_by_its_amount(
   proof cell_moves_with_its_ring(before, grid, before.cell_at(ring, from), amount, from, to)
   proof an_angle_is_in_exactly_one_cell(before, before.cell_at(ring, from), from)
   proof an_angle_is_in_exactly_one_cell(grid, before.cell_at(ring, from), to)
+}
+
+// Whether every edge of a ring is a whole number of 1/denominator turns from angle 0. A ring that
+// isn't there has no edges.
+spec fn has_edges_on(grid: Grid<Int>, ring: Int, denominator: Int) -> Bool {
+  if not grid.has_ring(ring) { return true }
+  rotation = grid.rotation(ring)
+  denominator % grid.cell_count(ring) == 0
+    and (rotation.numerator * denominator) % rotation.denominator == 0
+}
+
+// Whether one denominator serves for a rotation, for its ring, and for another ring.
+spec fn serves(denominator: Int, grid: Grid<Int>, ring: Int, how: Rotation, other: Int) -> Bool {
+  denominator > 0 and has_edges_on(grid, other, denominator) and match how {
+    :by_amount(amount) =>
+      denominator % amount.denominator == 0 and has_edges_on(grid, ring, denominator)
+    :by_cells(_) => true
+    :to_angle(angle) =>
+      denominator % angle.denominator == 0 and denominator % grid.cell_count(ring) == 0
+  }
+}
+
+// A rotation is accepted if there's a 64-bit denominator for each side of its ring. It makes no
+// difference how finely the rings were turned before, or how the rings further away are turned.
+pub fn rotation_is_accepted_if_it_fits(
+  edit grid: Grid<Int>,
+  ring: Int,
+  how: Rotation,
+  inner: Int,
+  outer: Int,
+) {
+  require grid.has_ring(ring)
+
+  claim if serves(inner, old grid, ring, how, ring - 1)
+      and serves(outer, old grid, ring, how, ring + 1) {
+    succeeds
+  }
+
+  proof serving_makes_room(grid, ring, how, inner, ring - 1)
+  proof serving_makes_room(grid, ring, how, outer, ring + 1)
+  match how {
+    :by_amount(amount) => grid.rotate(ring, amount)
+    :by_cells(cells) => grid.rotate_cells(ring, cells)
+    :to_angle(angle) => grid.set_rotation(ring, angle)
+  }
+}
+
+pub type Move = by_steps(Int) | by_cells(Int) | to_step(Int)
+
+spec fn steps_fit(steps: Int, counts: [Int]) -> Bool {
+  every count in counts {
+    1 <= count <= Size.max_items() and steps * count <= Int.max_value()
+  }
+    and every outer in 1..counts.size {
+      steps * counts[outer - 1] * counts[outer] <= Int.max_value()
+    }
+}
+
+// However often its rings are turned by multiples of one step, a grid never refuses, as long as the
+// steps per turn times the counts of any two adjacent rings fits in an Int.
+pub fn turning_by_steps_is_never_refused(counts: [Int], steps: Int, moves: [(Int, Move)]) {
+  require steps > 0
+
+  claim if steps_fit(steps, counts) { succeeds }
+
+  prove if steps_fit(steps, counts) {
+    every outer in 1..counts.size { lcm(counts[outer - 1], counts[outer]) <= Int.max_value() }
+  } by {
+    prove every outer in 1..counts.size {
+      lcm(counts[outer - 1], counts[outer]) <= Int.max_value()
+    } by {
+      divisors.lcm_is_a_multiple(counts[outer - 1], counts[outer])
+    }
+  }
+
+  var grid = Grid(counts, 0)
+  for (ring, move) in moves {
+    invariant is_on_steps(grid, counts, steps)
+
+    if grid.has_ring(ring) { turn_by_steps(edit grid, ring, move, steps, counts) }
+  }
+}
+
+fn turn_by_steps(edit grid: Grid<Int>, ring: Int, move: Move, steps: Int, counts: [Int]) {
+  require grid.has_ring(ring), steps > 0
+  proved require is_on_steps(grid, counts, steps)
+
+  claim if steps_fit(steps, counts) { succeeds }
+  claim is_on_steps(grid, counts, steps)
+
+  spec before = grid
+  match move {
+    :by_steps(size) => {
+      amount = Turn(size, steps)
+      proof steps_make_room(grid, counts, steps, ring, ticks_of(grid, ring), amount.denominator)
+      grid.rotate(ring, amount)
+    }
+    :by_cells(cells) => grid.rotate_cells(ring, cells)
+    :to_step(step) => {
+      angle = Turn(step, steps)
+      proof steps_make_room(grid, counts, steps, ring, counts[ring], angle.denominator)
+      grid.set_rotation(ring, angle)
+    }
+  }
 }

@@ -5,13 +5,14 @@ must not panic
 part proofs/ring
 
 import ./arc { Arc, ticks_from }
-import ./divisors { common_divisor }
+import ./divisors { common_divisor, euclid, lcm }
 import ./turn { FractionOverflow, Turn, common_multiple }
 
 // A cell is `width` ticks long, and cell 0 starts at the tick `offset`. A ring has the fewest ticks
 // that put every edge on one, so they don't pile up as it's turned back and forth.
 pub type Ring { pub readonly count: Int, width: Int, pub readonly ticks: Int, offset: Int }
   where count > 0, width > 0, ticks == count * width, 0 <= offset < ticks
+  claim euclid(@width, @offset) == 1
 
 pub fn Ring.new(count: Int) -> Ring {
   require count > 0
@@ -114,6 +115,8 @@ pub fn Ring.rotated(self, amount: Turn) -> Ring fails FractionOverflow {
   }
 
   claim if @ticks * amount.denominator <= Int.max_value() { succeeds }
+  claim succeeds == (lcm(@ticks, amount.denominator) <= Int.max_value())
+  claim if succeeds { lcm(@ticks, amount.denominator) % result.ticks == 0 }
 
   ticks = common_multiple(@ticks, amount.denominator)
   scale = ticks / @ticks
@@ -122,6 +125,7 @@ pub fn Ring.rotated(self, amount: Turn) -> Ring fails FractionOverflow {
 
   divisor = common_divisor(width, offset)
   proof sum_in_ticks(self, amount, scale, amount.tick(ticks), offset)
+  proof divisors.reducing_leaves_no_divisor(width, offset)
   proof cancel(offset, ticks, divisor, @turned(amount), @ticks * amount.denominator)
   Ring { count: @count, width: width / divisor, ticks: ticks / divisor, offset: offset / divisor }
 }
@@ -130,6 +134,13 @@ pub fn Ring.rotated_by_cells(self, cells: Int) -> Ring {
   claim result.count == @count and result.ticks == @ticks
   claim result.offset == @edge(cells.floor_mod(@count))
 
+  spec steps = cells.floor_mod(@count)
+  spec wraps = @offset + steps * @width >= @ticks
+  proof divisors.euclid_ignores_multiples(
+    @width,
+    @offset,
+    if wraps { steps - @count } else { steps },
+  )
   Ring { ..self, offset: @arc(cells.floor_mod(@count)).first }
 }
 

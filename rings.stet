@@ -10,6 +10,7 @@ pub module
 
 import cost
 import ./arc { shared_arc }
+import ./divisors { lcm }
 import ./ring { Ring }
 import ./turn { common_multiple }
 
@@ -71,6 +72,11 @@ pub fn Grid.new<T: Owned + Copy>(counts: [Int], value: T) -> Grid<T>
 // Makes a grid whose values come from a function, which is called in the order of `cells`.
 pub fn Grid.filled_by(counts: [Int], value_of: fn(Cell) -> T) -> Grid<T>
     fails InvalidCount | FractionOverflow {
+  claim (fails InvalidCount) == counts.any(count => not (1 <= count <= Size.max_items()))
+  claim if fails FractionOverflow(_) {
+    any outer in 1..counts.size { lcm(counts[outer - 1], counts[outer]) > Int.max_value() }
+  }
+
   claim if succeeds {
     result.ring_count() == counts.size
       and every number, count in counts { result.cell_count(number) == count }
@@ -109,6 +115,12 @@ fn rings_of(counts: [Int]) -> List<Ring> fails InvalidCount {
 }
 
 fn border_ticks_of(rings: [Ring]) -> List<Int> fails FractionOverflow {
+  claim if fails {
+    any outer in 1..rings.size {
+      lcm(rings[outer - 1].ticks, rings[outer].ticks) > Int.max_value()
+    }
+  }
+
   claim if succeeds {
     result.size == max(rings.size - 1, 0)
       and every border, ticks in result { measures(ticks, rings[border], rings[border + 1]) }
@@ -322,18 +334,25 @@ pub fn Grid.rotation(self, ring: Int) -> Turn {
 }
 
 // Turns a ring forward, or backward if the amount is negative, in constant time. It fails, and
-// changes nothing, if the ring's edges and an adjacent ring's would have no common denominator
-// that fits in an Int.
+// changes nothing, if the ring's edges have no common denominator with the amount that fits in an
+// Int, or would then have none with an adjacent ring's.
 pub fn Grid.rotate(edit self, ring: Int, amount: Turn) fails FractionOverflow {
   require @has_ring(ring)
 
   claim never panics
   claim never allocates
   claim cost.steps() <= 256
+  claim if (old self).has_room(ring, lcm(old @rings[ring].ticks, amount.denominator)) { succeeds }
+  claim if succeeds {
+    lcm(old @rings[ring].ticks, amount.denominator) % @rings[ring].ticks == 0
+  }
+
   claim if succeeds { @rings[ring].is_rotation_of(old @rings[ring], amount) }
   claim if succeeds { @differs_only_in(old self, ring) } else { identical(self, old self) }
 
-  @replace_ring(ring, @rings[ring].rotated(amount))
+  turned = @rings[ring].rotated(amount)
+  proof divisors.lcm_shrinks(turned.ticks, lcm(@rings[ring].ticks, amount.denominator))
+  @replace_ring(ring, turned)
 }
 
 // Turns a ring so that its cell 0 starts at an angle, in constant time.
@@ -343,10 +362,17 @@ pub fn Grid.set_rotation(edit self, ring: Int, angle: Turn) fails FractionOverfl
   claim never panics
   claim never allocates
   claim cost.steps() <= 256
+  claim if (old self).has_room(ring, lcm(@rings[ring].count, angle.denominator)) { succeeds }
+  claim if succeeds {
+    lcm(@rings[ring].count, angle.denominator) % @rings[ring].ticks == 0
+  }
+
   claim if succeeds { @rings[ring].is_rotation_of(Ring(@rings[ring].count), angle) }
   claim if succeeds { @differs_only_in(old self, ring) } else { identical(self, old self) }
 
-  @replace_ring(ring, Ring(@rings[ring].count).rotated(angle))
+  turned = Ring(@rings[ring].count).rotated(angle)
+  proof divisors.lcm_shrinks(turned.ticks, lcm(@rings[ring].count, angle.denominator))
+  @replace_ring(ring, turned)
 }
 
 // Turns a ring by a whole number of its cells, in constant time. That needs no finer fractions, so
@@ -366,6 +392,7 @@ pub fn Grid.rotate_cells(edit self, ring: Int, cells: Int) {
 fn Grid.replace_ring(edit self, ring: Int, turned: Ring) fails FractionOverflow {
   proved require @has_ring(ring) and turned.count == @rings[ring].count
 
+  claim succeeds == (old self).has_room(ring, turned.ticks)
   claim if succeeds { @rings[ring] == turned and @differs_only_in(old self, ring) }
   claim if fails { identical(self, old self) }
 
@@ -393,6 +420,13 @@ spec fn are_unturned(rings: [Ring]) -> Bool {
 
 spec fn measures(ticks: Int, inner: Ring, outer: Ring) -> Bool {
   ticks > 0 and ticks % inner.ticks == 0 and ticks % outer.ticks == 0
+}
+
+// Whether a ring could have this many ticks, and still share a denominator with each adjacent ring.
+internal spec fn Grid.has_room(self, ring: Int, ticks: Int) -> Bool {
+  ticks <= Int.max_value()
+    and (ring <= 0 or lcm(@rings[ring - 1].ticks, ticks) <= Int.max_value())
+    and (ring + 1 >= @rings.size or lcm(ticks, @rings[ring + 1].ticks) <= Int.max_value())
 }
 
 // Whether all the values, and all the other rings, are as they were.

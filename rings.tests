@@ -56,6 +56,14 @@ test "a rotation that's too fine is refused, and changes nothing" {
   expect grid.rotation(0) == Turn(1, 5)
 }
 
+test "an amount needs a common denominator with its ring, even if their sum would reduce" {
+  var grid = Grid([1], 0)
+  grid.rotate(0, Turn(1, 3 << 60))
+  expect grid.rotate(0, Turn(1, 5 << 60)) fails FractionOverflow {}
+  grid.set_rotation(0, Turn(1, 15 << 57))
+  expect grid.rotation(0) == Turn(1, 15 << 57)
+}
+
 fn between(from: Int, to: Int) -> Arc { Arc.between(Turn.degrees(from), Turn.degrees(to)) }
 
 test "a wedge may cross the starting angle" {

@@ -4,7 +4,7 @@ must not panic
 
 import cost
 import math { tau }
-import ./divisors { common_divisor }
+import ./divisors { common_divisor, lcm }
 
 // A fraction is always in lowest terms, so == compares values. It may be negative or more than a
 // whole turn. It isn't Ordered, because < would compare the fields and not the values.
@@ -27,6 +27,7 @@ pub fn Turn.new(numerator: Int, denominator: Int = 1) -> Turn {
   require denominator > 0
 
   claim result.equals(numerator, denominator)
+  claim denominator % result.denominator == 0
 
   divisor = common_divisor(numerator.floor_mod(denominator), denominator)
   Turn { numerator: numerator / divisor, denominator: denominator / divisor }
@@ -113,6 +114,7 @@ internal fn common_multiple(a: Int, b: Int) -> Int fails FractionOverflow {
   claim cost.steps() <= 64
   claim if succeeds { result > 0 and result % a == 0 and result % b == 0 }
   claim if a * b <= Int.max_value() { succeeds }
+  claim if lcm(a, b) <= Int.max_value() { succeeds and result == lcm(a, b) } else { fails }
 
   (a / common_divisor(a, b)).checked_mul(b) else fail FractionOverflow {}
 }

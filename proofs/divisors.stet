@@ -2,7 +2,7 @@
 
 part of divisors
 
-proof fn euclid_divides(a: Int, b: Int) {
+internal proof fn euclid_divides(a: Int, b: Int) {
   require a >= 0, b >= 0
   decreases b
 
@@ -15,4 +15,104 @@ proof fn euclid_divides(a: Int, b: Int) {
     euclid_divides(b, a % b)
     prove a == (a / b * (b / divisor) + a % b / divisor) * divisor
   }
+}
+
+internal proof fn euclid_scales(a: Int, b: Int, scale: Int) {
+  require a >= 0, b >= 0, scale > 0
+  decreases b
+
+  claim euclid(a * scale, b * scale) == euclid(a, b) * scale
+
+  if b > 0 {
+    euclid_scales(b, a % b, scale)
+    division_is_unique(a * scale, b * scale, a / b, a % b * scale)
+  }
+}
+
+// Adding multiples of one number to the other changes none of their common divisors.
+internal proof fn euclid_ignores_multiples(a: Int, b: Int, times: Int) {
+  require a > 0, b >= 0, b + times * a >= 0
+
+  claim euclid(a, b + times * a) == euclid(a, b)
+
+  euclid_commutes(a, b)
+  euclid_commutes(a, b + times * a)
+  division_is_unique(b + times * a, a, b / a + times, b % a)
+}
+
+internal proof fn euclid_commutes(a: Int, b: Int) {
+  require a >= 0, b >= 0
+
+  claim euclid(a, b) == euclid(b, a)
+}
+
+internal proof fn division_chains(a: Int, b: Int, c: Int) {
+  require a > 0, b > 0, c > 0, b % a == 0, c % b == 0
+
+  claim c % a == 0 and a <= c
+}
+
+internal proof fn lcm_is_a_multiple(a: Int, b: Int) {
+  require a > 0, b > 0
+
+  claim 0 < lcm(a, b) <= a * b and lcm(a, b) % a == 0 and lcm(a, b) % b == 0
+
+  euclid_divides(a, b)
+}
+
+internal proof fn lcm_is_least(a: Int, b: Int, multiple: Int) {
+  require a > 0, b > 0, multiple > 0, multiple % a == 0, multiple % b == 0
+
+  claim 0 < lcm(a, b) <= multiple and multiple % lcm(a, b) == 0
+
+  euclid_divides(a, b)
+  euclid_scales(a, b, multiple)
+  euclid_scales(multiple / b, multiple / a, a * b)
+  prove a * multiple == multiple / b * (a * b) and b * multiple == multiple / a * (a * b)
+  prove euclid(a, b) * multiple == euclid(multiple / b, multiple / a) * (a * b)
+  prove a * b == lcm(a, b) * euclid(a, b)
+  prove multiple == euclid(multiple / b, multiple / a) * lcm(a, b)
+}
+
+internal proof fn lcm_shrinks(divisor: Int, multiple: Int) {
+  require divisor > 0, multiple > 0, multiple % divisor == 0
+
+  claim every other: Int {
+    if other > 0 {
+      lcm(other, divisor) <= lcm(other, multiple) and lcm(divisor, other) <= lcm(multiple, other)
+    }
+  } by {
+    lcm_is_a_multiple(other, multiple)
+    division_chains(divisor, multiple, lcm(other, multiple))
+    lcm_is_least(other, divisor, lcm(other, multiple))
+    lcm_is_a_multiple(multiple, other)
+    division_chains(divisor, multiple, lcm(multiple, other))
+    lcm_is_least(divisor, other, lcm(multiple, other))
+  }
+}
+
+// If a number has no divisor in common with one factor of its multiple, it divides the other.
+internal proof fn divides_other_factor(divisor: Int, coprime: Int, factor: Int) {
+  require divisor > 0, coprime >= 0, factor > 0, euclid(divisor, coprime) == 1
+  require (coprime * factor) % divisor == 0
+
+  claim factor % divisor == 0
+
+  spec quotient = coprime * factor / divisor
+  euclid_scales(divisor, coprime, factor)
+  euclid_scales(factor, quotient, divisor)
+  prove coprime * factor == quotient * divisor
+  prove factor == euclid(factor, quotient) * divisor
+}
+
+internal proof fn reducing_leaves_no_divisor(a: Int, b: Int) {
+  require a > 0, b >= 0
+
+  spec divisor = euclid(a, b)
+
+  claim divisor > 0 and euclid(a / divisor, b / divisor) == 1
+
+  euclid_divides(a, b)
+  euclid_scales(a / divisor, b / divisor, divisor)
+  prove a == a / divisor * divisor and b == b / divisor * divisor
 }

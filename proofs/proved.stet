@@ -167,3 +167,121 @@ proof fn cell_moves_with_its_ring(
     )
   }
 }
+
+spec fn ticks_of(grid: Grid<Int>, ring: Int) -> Int { grid.outline(Cell(ring, 0)).ticks }
+
+// A ring has the fewest ticks possible, so they divide any denominator of its edges.
+proof fn ticks_are_fewest(grid: Grid<Int>, ring: Int, denominator: Int) {
+  require grid.has_ring(ring), denominator > 0, has_edges_on(grid, ring, denominator)
+
+  claim denominator % ticks_of(grid, ring) == 0
+
+  spec zero = grid.outline(Cell(ring, 0))
+  spec rotation = grid.rotation(ring)
+  spec per_cell = denominator / grid.cell_count(ring)
+  spec offset = rotation.numerator * denominator / rotation.denominator
+  prove zero.first * denominator == offset * zero.ticks
+  prove zero.first * per_cell == offset * zero.size
+  divisors.divides_other_factor(zero.size, zero.first, per_cell)
+  prove denominator == per_cell / zero.size * zero.ticks
+}
+
+// The ticks that a ring needs while it's turned.
+spec fn ticks_for(how: Rotation, grid: Grid<Int>, ring: Int) -> Int {
+  match how {
+    :by_amount(amount) => lcm(ticks_of(grid, ring), amount.denominator)
+    :by_cells(_) => 1
+    :to_angle(angle) => lcm(grid.cell_count(ring), angle.denominator)
+  }
+}
+
+proof fn serving_makes_room(
+  grid: Grid<Int>,
+  ring: Int,
+  how: Rotation,
+  denominator: Int,
+  other: Int,
+) {
+  require grid.has_ring(ring)
+
+  spec ticks = ticks_for(how, grid, ring)
+
+  claim if serves(denominator, grid, ring, how, other) {
+    ticks <= denominator
+      and if grid.has_ring(other) {
+        lcm(ticks, ticks_of(grid, other)) <= denominator
+          and lcm(ticks_of(grid, other), ticks) <= denominator
+      }
+  }
+
+  if serves(denominator, grid, ring, how, other) {
+    if how is :by_amount(amount) {
+      ticks_are_fewest(grid, ring, denominator)
+      divisors.lcm_is_least(ticks_of(grid, ring), amount.denominator, denominator)
+    }
+
+    if how is :to_angle(angle) {
+      divisors.lcm_is_least(grid.cell_count(ring), angle.denominator, denominator)
+    }
+
+    if grid.has_ring(other) {
+      ticks_are_fewest(grid, other, denominator)
+      divisors.lcm_is_least(ticks, ticks_of(grid, other), denominator)
+      divisors.lcm_is_least(ticks_of(grid, other), ticks, denominator)
+    }
+  }
+}
+
+// Whether the grid has these counts, and needs no finer ticks than a cell's share of a step.
+spec fn is_on_steps(grid: Grid<Int>, counts: [Int], steps: Int) -> Bool {
+  grid.ring_count() == counts.size and every ring, count in counts {
+    grid.cell_count(ring) == count and (steps * count) % ticks_of(grid, ring) == 0
+  }
+}
+
+proof fn steps_make_room(
+  grid: Grid<Int>,
+  counts: [Int],
+  steps: Int,
+  ring: Int,
+  ticks: Int,
+  denominator: Int,
+) {
+  require grid.has_ring(ring), steps > 0, is_on_steps(grid, counts, steps)
+  require ticks > 0, (steps * counts[ring]) % ticks == 0, denominator > 0, steps % denominator == 0
+
+  spec needed = lcm(ticks, denominator)
+
+  claim every fewer: Int {
+    if fewer > 0 and needed % fewer == 0 { (steps * counts[ring]) % fewer == 0 }
+  }
+
+  claim if steps_fit(steps, counts) { grid.has_room(ring, needed) }
+
+  divisors.division_chains(denominator, steps, steps * counts[ring])
+  divisors.lcm_is_least(ticks, denominator, steps * counts[ring])
+  prove every fewer: Int {
+    if fewer > 0 and needed % fewer == 0 { (steps * counts[ring]) % fewer == 0 }
+  } by {
+    divisors.division_chains(fewer, needed, steps * counts[ring])
+  }
+
+  if ring > 0 {
+    two_rings_fit(ticks_of(grid, ring - 1), needed, steps, counts[ring - 1], counts[ring])
+  }
+
+  if ring + 1 < counts.size {
+    two_rings_fit(needed, ticks_of(grid, ring + 1), steps, counts[ring], counts[ring + 1])
+  }
+}
+
+proof fn two_rings_fit(inner_ticks: Int, outer_ticks: Int, steps: Int, inner: Int, outer: Int) {
+  require inner_ticks > 0, outer_ticks > 0, steps > 0, inner > 0, outer > 0
+  require (steps * inner) % inner_ticks == 0, (steps * outer) % outer_ticks == 0
+
+  claim lcm(inner_ticks, outer_ticks) <= steps * inner * outer
+
+  divisors.division_chains(inner_ticks, steps * inner, steps * inner * outer)
+  divisors.division_chains(outer_ticks, steps * outer, steps * inner * outer)
+  divisors.lcm_is_least(inner_ticks, outer_ticks, steps * inner * outer)
+}
