@@ -196,6 +196,70 @@ pub proof fn shared_arcs_never_overlap(
   an_angle_is_in_exactly_one_cell(grid, found[j].cell, angle)
 }
 
+// The next five are about `neighbors`, which looks sideways as well.
+pub proof fn all_neighbors_are_mutual(grid: Grid<Int>, cell: Cell, other: Cell) {
+  require grid.has(cell), grid.has(other)
+
+  claim grid.neighbors(cell).has(other) == grid.neighbors(other).has(cell)
+
+  prove grid.outline(cell).overlaps(grid.outline(other))
+    == grid.outline(other).overlaps(grid.outline(cell))
+}
+
+// A neighbor in another ring shares an angle with the cell, and so more than a point.
+pub proof fn no_neighbor_meets_at_just_a_point(grid: Grid<Int>, cell: Cell, other: Cell) {
+  require grid.has(cell), grid.neighbors(cell).has(other)
+
+  claim grid.has(other) and other != cell and -1 <= other.ring - cell.ring <= 1
+  claim other.ring == cell.ring
+    or any angle: Turn { grid.arc(cell).has(angle) and grid.arc(other).has(angle) }
+
+  if other.ring != cell.ring {
+    arc.overlap_means_shared_start(grid.outline(cell), grid.outline(other))
+  }
+}
+
+pub proof fn cells_that_share_an_arc_are_neighbors(
+  grid: Grid<Int>,
+  cell: Cell,
+  other: Cell,
+  angle: Turn,
+) {
+  require grid.has(cell),
+    grid.has(other),
+    other.ring == cell.ring - 1 or other.ring == cell.ring + 1
+  require grid.arc(cell).has(angle), grid.arc(other).has(angle)
+
+  claim grid.neighbors(cell).has(other)
+
+  arc.shared_angle_means_overlap(grid.outline(cell), grid.outline(other), angle)
+}
+
+// Two cells of one ring share an edge if one ends where the other starts.
+pub proof fn neighbors_in_a_ring_share_an_edge(grid: Grid<Int>, cell: Cell, other: Cell) {
+  require grid.has(cell), grid.has(other), other.ring == cell.ring, other != cell
+
+  claim grid.neighbors(cell).has(other)
+    == (ends_where_starts(grid, cell, other) or ends_where_starts(grid, other, cell))
+
+  only_the_next_cell_follows(grid, cell, other)
+  only_the_next_cell_follows(grid, other, cell)
+}
+
+// The cell that `next` returns is the one that starts where this one ends.
+pub proof fn only_the_next_cell_follows(grid: Grid<Int>, cell: Cell, other: Cell) {
+  require grid.has(cell), grid.has(other), other.ring == cell.ring
+
+  claim ends_where_starts(grid, cell, other) == (other == grid.next(cell))
+
+  ends_meet_in_any_ticks(grid.arc(cell), grid.outline(cell), grid.arc(other), grid.outline(other))
+}
+
+spec fn ends_where_starts(grid: Grid<Int>, cell: Cell, other: Cell) -> Bool {
+  start = grid.arc(other).start()
+  grid.arc(cell).end().equals(start.numerator, start.denominator)
+}
+
 pub type Rotation = by_amount(Turn) | by_cells(Int) | to_angle(Turn)
 
 // Whether or not it's refused, a rotation loses no value and moves no cell of another ring.

@@ -249,6 +249,8 @@ pub fn Grid.neighbors(self, cell: Cell) -> List<Cell> {
   require @has(cell)
 
   claim never panics
+  claim every other: Cell { result.has(other) == @are_neighbors(cell, other) }
+  claim has_no_repeats(result)
 
   var cells = @inward(cell).map(found => found.cell)
   if @cell_count(cell.ring) > 2 { cells.push(@previous(cell)) }
@@ -438,6 +440,14 @@ spec fn Grid.differs_only_in(self, before: Grid<T>, ring: Int) -> Bool {
 
 internal spec fn Grid.selects(self, span: Arc, cell: Cell) -> Bool {
   @has(cell) and span.overlaps(@outline(cell))
+}
+
+spec fn Grid.are_neighbors(self, cell: Cell, other: Cell) -> Bool {
+  if other.ring == cell.ring {
+    other != cell and (other == @previous(cell) or other == @next(cell))
+  } else {
+    (other.ring == cell.ring - 1 or other.ring == cell.ring + 1) and @selects(@outline(cell), other)
+  }
 }
 
 spec fn has_no_repeats(cells: [Cell]) -> Bool {

@@ -148,6 +148,11 @@ test "no cell is its own neighbor, or another's twice" {
   expect grid.neighbors(Cell(1, 0)) == [Cell(0, 0), Cell(1, 1), Cell(2, 0), Cell(2, 1)]
 }
 
+test "neighbors are listed inward, previous, next and then outward" {
+  expect Grid([3, 4, 8], 0).neighbors(Cell(1, 1))
+    == [Cell(0, 0), Cell(0, 1), Cell(1, 0), Cell(1, 2), Cell(2, 2), Cell(2, 3)]
+}
+
 test "cells that meet only at the center aren't neighbors" {
   expect Grid([6], 0).neighbors(Cell(0, 0)) == [Cell(0, 5), Cell(0, 1)]
 }

@@ -285,3 +285,19 @@ proof fn two_rings_fit(inner_ticks: Int, outer_ticks: Int, steps: Int, inner: In
   divisors.division_chains(outer_ticks, steps * outer, steps * inner * outer)
   divisors.lcm_is_least(inner_ticks, outer_ticks, steps * inner * outer)
 }
+
+proof fn ends_meet_in_any_ticks(a: Arc, fine_a: Arc, b: Arc, fine_b: Arc) {
+  require a.is_same_as(fine_a), b.is_same_as(fine_b), fine_a.ticks == fine_b.ticks
+
+  spec sum = fine_a.first + fine_a.size
+  spec end = if sum < fine_a.ticks { sum } else { sum - fine_a.ticks }
+
+  claim a.end().equals(b.start().numerator, b.start().denominator) == (end == fine_b.first)
+
+  spec coarse = a.first + a.size
+  prove (coarse < a.ticks) == (sum < fine_a.ticks)
+  prove coarse % a.ticks == if coarse < a.ticks { coarse } else { coarse - a.ticks }
+  prove (coarse % a.ticks) * fine_a.ticks == end * a.ticks
+  prove a.end().equals(end, fine_a.ticks)
+  prove b.start().equals(fine_b.first, fine_b.ticks)
+}

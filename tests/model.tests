@@ -61,6 +61,11 @@ fn touches(strips: [Strip], a: Cell, b: Cell) -> Bool {
   )
 }
 
+fn check_neighbors(grid: Grid<Cell>, strips: [Strip], cell: Cell) {
+  expect grid.neighbors(cell).sorted_by(other => (other.ring, other.index))
+    == grid.cells().filter(other => touches(strips, cell, other))
+}
+
 fn check_cells(grid: Grid<Cell>, strips: [Strip]) {
   for ring, strip in strips {
     for degree, index in strip.paint {
@@ -76,6 +81,7 @@ fn check_cells(grid: Grid<Cell>, strips: [Strip]) {
 
     check_side(grid, strips, cell, cell.ring - 1, grid.inward(cell))
     check_side(grid, strips, cell, cell.ring + 1, grid.outward(cell))
+    check_neighbors(grid, strips, cell)
   }
 }
 
@@ -121,10 +127,18 @@ test "every small grid agrees, at rotations that line edges up and that don't" {
   }
 
   check_cells(grid, strips)
-  for cell in grid.cells() {
-    expect grid.neighbors(cell).sorted_by(other => (other.ring, other.index))
-      == grid.cells().filter(other => touches(strips, cell, other))
+}
+
+// Only a ring between two others has neighbors on all four sides.
+test "every small grid of four rings agrees on neighbors" {
+  sizes: List<Int> = [each(1, 4), each(1..=4), each(1, 2, 6), 3]
+  var grid = Grid.filled_by(sizes, cell => cell), strips = sizes.map(count => Strip(count))
+  for ring, degrees in [0, each(0, 30, 345), each(0, 90), 330] {
+    grid.rotate(ring, Turn.degrees(degrees))
+    strips[ring].rotate(degrees)
   }
+
+  for cell in grid.cells() { check_neighbors(grid, strips, cell) }
 }
 
 fn least_common_multiple(a: i128, b: Int) -> i128 { a * (b / Int(a % b).gcd(b)) }
