@@ -4,7 +4,8 @@ must not panic
 
 part proofs/arc
 
-import ./divisors { common_divisor }
+import ./divisors { common_divisor, lcm }
+import ./fraction
 import ./turn { FractionOverflow, Turn, common_multiple }
 
 // An arc runs forward from its start, and may cross angle 0. It holds its start but not its end.
@@ -28,6 +29,10 @@ pub InvalidLength is Shown {
 
 pub fn Arc.new(start: Turn, length: Turn) -> Arc fails InvalidLength | FractionOverflow {
   claim (fails InvalidLength) == not (0 <= length.numerator <= length.denominator)
+  claim if fails FractionOverflow(_) {
+    lcm(start.denominator, length.denominator) > Int.max_value()
+  }
+
   claim if succeeds {
     length.equals(result.size, result.ticks) and result.starts_at(start)
   }
@@ -40,9 +45,26 @@ pub fn Arc.new(start: Turn, length: Turn) -> Arc fails InvalidLength | FractionO
 // Returns the arc that runs forward from one angle until it reaches the other, so from 350 to 10
 // degrees is 20 degrees long. If `to` is a turn or more above `from`, it's the whole circle.
 pub fn Arc.between(from: Turn, to: Turn) -> Arc fails FractionOverflow {
+  spec whole = from.denominator * to.denominator
+  spec gap = to.numerator * from.denominator - from.numerator * to.denominator
+
+  claim succeeds == (lcm(from.denominator, to.denominator) <= Int.max_value())
+  claim if succeeds { result.starts_at(from) }
+  claim if succeeds {
+    result.size * whole == result.ticks * if gap >= whole { whole } else { gap.floor_mod(whole) }
+  }
+
   ticks = common_multiple(from.denominator, to.denominator)
   distance = to.in_ticks(ticks) - from.in_ticks(ticks)
   size = if distance >= ticks { ticks } else { Int(distance.floor_mod(ticks)) }
+  prove distance * whole == gap * ticks
+  proof fraction.whole_turns_apart(
+    fraction.Fraction { top: distance, bottom: ticks },
+    fraction.Fraction { top: gap, bottom: whole },
+    0,
+  )
+  prove (distance >= ticks) == (gap >= whole)
+  prove size * whole == ticks * if gap >= whole { whole } else { gap.floor_mod(whole) }
   Arc { first: from.tick(ticks), size, ticks }.reduced()
 }
 

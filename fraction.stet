@@ -1,5 +1,5 @@
-// Fractions with no limit on their terms, for proved.stet to state its laws in. They share no code
-// with Turn's arithmetic, and none of this is compiled.
+// Fractions with no limit on their terms, for stating claims. They share no code with Turn's
+// arithmetic, and none of this is compiled.
 
 part proofs/fraction
 
@@ -28,4 +28,9 @@ internal spec fn Fraction.is_same_angle(self, other: Fraction) -> Bool {
 // at 0.
 internal spec fn Fraction.is_in_part(self, index: Int, count: Int) -> Bool {
   index * @bottom <= @top.floor_mod(@bottom) * count < (index + 1) * @bottom
+}
+
+// Whether this angle, less whole turns, is below a length.
+internal spec fn Fraction.is_within(self, length: Fraction) -> Bool {
+  @top.floor_mod(@bottom) * length.bottom < length.top * @bottom
 }

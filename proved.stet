@@ -98,6 +98,27 @@ pub fn lookups_are_quick_and_never_panic(edit grid: Grid<Int>, cell: Cell, angle
   grid.at(cell.ring, angle) = grid.value(cell)
 }
 
+// An arc has the angles that are less than its length forward of its start, even across angle 0.
+pub proof fn an_arc_runs_forward_from_its_start(span: Arc, angle: Turn) {
+  spec gap = exact(angle).minus(exact(span.start()))
+
+  claim span.has(angle) == gap.is_within(exact(span.length()))
+
+  spec wrapped = Fraction { top: angle.past_zero(), bottom: angle.denominator }
+  spec first = Fraction { top: span.first, bottom: span.ticks }
+  spec near = wrapped.minus(first)
+  prove near.top.floor_mod(near.bottom)
+    == if near.top < 0 { near.top + near.bottom } else { near.top }
+  prove span.holds(angle) == (near.top.floor_mod(near.bottom) < span.size * angle.denominator)
+  scaling_keeps_order(span.size * angle.denominator, near.top.floor_mod(near.bottom), span.ticks)
+  fraction.whole_turns_apart(exact(span.start()), first, 0)
+  fraction.same_angles_add_alike(exact(angle), wrapped, exact(span.start()), first)
+  fraction.same_angles_are_within_alike(gap, near, exact(span.length()), Fraction {
+    top: span.size,
+    bottom: span.ticks,
+  })
+}
+
 pub proof fn a_wedge_misses_no_cell(grid: Grid<Int>, span: Arc, cell: Cell, angle: Turn) {
   require grid.has(cell), span.has(angle), grid.arc(cell).has(angle)
 

@@ -77,3 +77,11 @@ internal proof fn moving_both_keeps_the_gap(
   whole_turns_apart(gap, a.minus(b), 0)
   same_angles_chain(moved_a.minus(moved_b), gap, a.minus(b))
 }
+
+internal proof fn same_angles_are_within_alike(a: Fraction, b: Fraction, c: Fraction, d: Fraction) {
+  require a.is_same_angle(b), c.top * d.bottom == d.top * c.bottom
+
+  claim a.is_within(c) == b.is_within(d)
+
+  prove a.is_within(c) == b.is_within(c)
+}
