@@ -9,6 +9,16 @@ import ./divisors { euclid, lcm }
 import ./fraction { Fraction, exact }
 import ./rings { Arc, Cell, Grid, Neighbor, Turn }
 
+// Comparing fractions with == compares their values.
+pub proof fn equal_fractions_compare_as_equal(a: Turn, b: Turn) {
+  claim (a == b) == a.equals(b.numerator, b.denominator)
+
+  if a.equals(b.numerator, b.denominator) {
+    denominator_is_least(a, b)
+    denominator_is_least(b, a)
+  }
+}
+
 // A new grid has the counts and the value that it was given, and no ring is turned.
 pub proof fn a_new_grid_is_as_asked(counts: [Int], value: Int, cell: Cell) {
   claim if Grid(counts, value) returns grid {

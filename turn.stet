@@ -2,13 +2,16 @@
 
 must not panic
 
+part proofs/turn
+
 import cost
 import math { tau }
-import ./divisors { common_divisor, lcm }
+import ./divisors { common_divisor, euclid, lcm }
 
 // A fraction is always in lowest terms, so == compares values. It may be negative or more than a
 // whole turn. It isn't Ordered, because < would compare the fields and not the values.
 pub type Turn { pub readonly numerator: Int, pub readonly denominator: Int } where denominator > 0
+  claim euclid(@denominator, @past_zero()) == 1
 
 pub Turn is Shown {
   fn text(self) -> Text {
@@ -30,6 +33,7 @@ pub fn Turn.new(numerator: Int, denominator: Int = 1) -> Turn {
   claim denominator % result.denominator == 0
 
   divisor = common_divisor(numerator.floor_mod(denominator), denominator)
+  proof divisors.reducing_a_fraction(numerator, denominator)
   Turn { numerator: numerator / divisor, denominator: denominator / divisor }
 }
 
@@ -57,31 +61,32 @@ pub fn Turn.is_less_than(self, other: Turn) -> Bool {
 }
 
 pub fn Turn.plus(self, other: Turn) -> Turn fails FractionOverflow {
-  claim if succeeds {
-    result.equals(
-      @numerator * other.denominator + other.numerator * @denominator,
-      @denominator * other.denominator,
-    )
-  }
+  spec numerator = @numerator * other.denominator + other.numerator * @denominator
+  spec denominator = @denominator * other.denominator
+
+  claim if succeeds { result.equals(numerator, denominator) }
+  claim if fits(numerator) and fits(denominator) { succeeds }
 
   ticks = common_multiple(@denominator, other.denominator)
+  proof smaller_terms_fit(@in_ticks(ticks) + other.in_ticks(ticks), ticks, numerator, denominator)
   from_wide(@in_ticks(ticks) + other.in_ticks(ticks), ticks)
 }
 
 pub fn Turn.minus(self, other: Turn) -> Turn fails FractionOverflow {
-  claim if succeeds {
-    result.equals(
-      @numerator * other.denominator - other.numerator * @denominator,
-      @denominator * other.denominator,
-    )
-  }
+  spec numerator = @numerator * other.denominator - other.numerator * @denominator
+  spec denominator = @denominator * other.denominator
+
+  claim if succeeds { result.equals(numerator, denominator) }
+  claim if fits(numerator) and fits(denominator) { succeeds }
 
   ticks = common_multiple(@denominator, other.denominator)
+  proof smaller_terms_fit(@in_ticks(ticks) - other.in_ticks(ticks), ticks, numerator, denominator)
   from_wide(@in_ticks(ticks) - other.in_ticks(ticks), ticks)
 }
 
 pub fn Turn.times(self, factor: Int) -> Turn fails FractionOverflow {
   claim if succeeds { result.equals(@numerator * factor, @denominator) }
+  claim if fits(@numerator * factor) { succeeds }
 
   from_wide(i128(@numerator) * factor, @denominator)
 }
@@ -112,7 +117,7 @@ internal fn common_multiple(a: Int, b: Int) -> Int fails FractionOverflow {
   require a > 0, b > 0
 
   claim cost.steps() <= 64
-  claim if succeeds { result > 0 and result % a == 0 and result % b == 0 }
+  claim if succeeds { 0 < result <= a * b and result % a == 0 and result % b == 0 }
   claim if a * b <= Int.max_value() { succeeds }
   claim if lcm(a, b) <= Int.max_value() { succeeds and result == lcm(a, b) } else { fails }
 
@@ -123,11 +128,15 @@ fn from_wide(numerator: i128, denominator: Int) -> Turn fails FractionOverflow {
   require denominator > 0
 
   claim if succeeds { result.equals(numerator, denominator) }
+  claim if fits(numerator) { succeeds }
 
   divisor = common_divisor(Int(numerator.floor_mod(denominator)), denominator)
   reduced = Int.of(numerator / divisor) else fail FractionOverflow {}
+  proof divisors.reducing_a_fraction(numerator, denominator)
   Turn { numerator: reduced, denominator: denominator / divisor }
 }
+
+spec fn fits(term: Int) -> Bool { Int.min_value() <= term <= Int.max_value() }
 
 // Whether this has the same value as numerator / denominator.
 pub spec fn Turn.equals(self, numerator: Int, denominator: Int) -> Bool {

@@ -116,3 +116,23 @@ internal proof fn reducing_leaves_no_divisor(a: Int, b: Int) {
   euclid_scales(a / divisor, b / divisor, divisor)
   prove a == a / divisor * divisor and b == b / divisor * divisor
 }
+
+internal proof fn reducing_a_fraction(numerator: Int, denominator: Int) {
+  require denominator > 0
+
+  spec rest = numerator.floor_mod(denominator)
+  spec divisor = euclid(rest, denominator)
+
+  claim divisor > 0
+    and denominator / divisor > 0
+    and euclid(denominator / divisor, (numerator / divisor).floor_mod(denominator / divisor)) == 1
+
+  euclid_commutes(rest, denominator)
+  euclid_divides(rest, denominator)
+  reducing_leaves_no_divisor(denominator, rest)
+  spec reduced = numerator.floor_div(denominator) * (denominator / divisor) + rest / divisor
+  prove numerator == reduced * divisor
+  prove numerator / divisor == reduced
+  prove 0 <= rest / divisor < denominator / divisor
+  prove reduced.floor_mod(denominator / divisor) == rest / divisor
+}

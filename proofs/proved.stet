@@ -301,3 +301,12 @@ proof fn ends_meet_in_any_ticks(a: Arc, fine_a: Arc, b: Arc, fine_b: Arc) {
   prove a.end().equals(end, fine_a.ticks)
   prove b.start().equals(fine_b.first, fine_b.ticks)
 }
+
+proof fn denominator_is_least(a: Turn, b: Turn) {
+  require a.equals(b.numerator, b.denominator)
+
+  claim a.denominator <= b.denominator
+
+  fraction.whole_turns_apart(exact(a), exact(b), 0)
+  divisors.divides_other_factor(a.denominator, a.past_zero(), b.denominator)
+}
