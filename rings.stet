@@ -151,10 +151,24 @@ pub fn Grid.has(self, cell: Cell) -> Bool {
 // Lists every cell, by ring and then by index.
 pub fn Grid.cells(self) -> List<Cell> {
   claim never panics
+  claim every cell: Cell { result.has(cell) == @has(cell) }
+  claim has_no_repeats(result)
 
   var cells = List<Cell>()
   for number, ring in @rings {
-    for index in 0..ring.count { cells.push(Cell(number, index)) }
+    invariant every cell: Cell { cells.has(cell) == (@has(cell) and cell.ring < number) }
+    invariant has_no_repeats(cells)
+
+    for index in 0..ring.count {
+      invariant every cell: Cell {
+        cells.has(cell)
+          == (@has(cell) and (cell.ring < number or (cell.ring == number and cell.index < index)))
+      }
+
+      invariant has_no_repeats(cells)
+
+      cells.push(Cell(number, index))
+    }
   }
 
   cells
@@ -210,6 +224,7 @@ pub fn Grid.inward(self, cell: Cell) -> List<Neighbor> {
   require @has(cell)
 
   claim never panics
+  claim cost.steps() <= 150 * (result.size + 1)
 
   @neighbors_in(cell.ring - 1, cell)
 }
@@ -219,6 +234,7 @@ pub fn Grid.outward(self, cell: Cell) -> List<Neighbor> {
   require @has(cell)
 
   claim never panics
+  claim cost.steps() <= 150 * (result.size + 1)
 
   @neighbors_in(cell.ring + 1, cell)
 }
@@ -249,6 +265,7 @@ pub fn Grid.neighbors(self, cell: Cell) -> List<Cell> {
   require @has(cell)
 
   claim never panics
+  claim cost.steps() <= 160 * (result.size + 2)
   claim every other: Cell { result.has(other) == @are_neighbors(cell, other) }
   claim has_no_repeats(result)
 
@@ -261,6 +278,7 @@ pub fn Grid.neighbors(self, cell: Cell) -> List<Cell> {
 internal fn Grid.neighbors_in(self, ring: Int, cell: Cell) -> List<Neighbor> {
   proved require @has(cell) and (ring == cell.ring - 1 or ring == cell.ring + 1)
 
+  claim cost.steps() <= 150 * (result.size + 1)
   claim every found in result {
     found.cell.ring == ring
       and @selects(@outline(cell), found.cell)
@@ -295,6 +313,7 @@ pub fn Grid.cells_in(self, ring: Int, span: Arc) -> List<Cell> {
   require @has_ring(ring)
 
   claim never panics
+  claim cost.steps() <= 10 * (result.size + 1)
   claim every cell in result { @has(cell) and cell.ring == ring }
   claim every index in 0..@cell_count(ring) {
     result.has(Cell(ring, index)) == span.overlaps(@rings[ring].arc(index))
@@ -308,6 +327,7 @@ pub fn Grid.cells_in(self, ring: Int, span: Arc) -> List<Cell> {
 // Lists those cells for every ring, innermost first.
 pub fn Grid.wedge(self, span: Arc) -> List<Cell> {
   claim never panics
+  claim cost.steps() <= 20 * (result.size + @ring_count())
   claim every cell: Cell { result.has(cell) == @selects(span, cell) }
   claim has_no_repeats(result)
 
