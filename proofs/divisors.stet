@@ -127,6 +127,8 @@ internal proof fn reducing_a_fraction(numerator: Int, denominator: Int) {
     and denominator / divisor > 0
     and euclid(denominator / divisor, (numerator / divisor).floor_mod(denominator / divisor)) == 1
 
+  claim numerator / divisor * denominator == numerator * (denominator / divisor)
+
   euclid_commutes(rest, denominator)
   euclid_divides(rest, denominator)
   reducing_leaves_no_divisor(denominator, rest)
