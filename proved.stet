@@ -119,7 +119,6 @@ pub proof fn an_arc_runs_forward_from_its_start(span: Arc, angle: Turn) {
   spec near = wrapped.minus(first)
   prove near.top.floor_mod(near.bottom)
     == if near.top < 0 { near.top + near.bottom } else { near.top }
-  prove span.holds(angle) == (near.top.floor_mod(near.bottom) < span.size * angle.denominator)
   scaling_keeps_order(span.size * angle.denominator, near.top.floor_mod(near.bottom), span.ticks)
   fraction.whole_turns_apart(exact(span.start()), first, 0)
   fraction.same_angles_add_alike(exact(angle), wrapped, exact(span.start()), first)
@@ -232,9 +231,6 @@ pub proof fn all_neighbors_are_mutual(grid: Grid<Int>, cell: Cell, other: Cell) 
   require grid.has(cell), grid.has(other)
 
   claim grid.neighbors(cell).has(other) == grid.neighbors(other).has(cell)
-
-  prove grid.outline(cell).overlaps(grid.outline(other))
-    == grid.outline(other).overlaps(grid.outline(cell))
 }
 
 // A neighbor in another ring shares an angle with the cell, and so more than a point.
@@ -373,7 +369,6 @@ pub fn rotation_moves_a_ring_by_its_amount(
     }
   }
 
-  proof rotation_is_the_offset(grid, ring)
   proof same_move(
     if how is :to_angle(_) { rotation } else { offset },
     offset_of(grid, ring),
@@ -383,8 +378,6 @@ pub fn rotation_moves_a_ring_by_its_amount(
   )
   proof cell_moves_with_its_ring(before, grid, cell, amount, from, to)
   proof cell_moves_with_its_ring(before, grid, before.cell_at(ring, from), amount, from, to)
-  proof an_angle_is_in_exactly_one_cell(before, before.cell_at(ring, from), from)
-  proof an_angle_is_in_exactly_one_cell(grid, before.cell_at(ring, from), to)
 }
 
 // Whether every edge of a ring is a whole number of 1/denominator turns from angle 0. A ring that
@@ -450,18 +443,9 @@ pub fn turning_by_steps_is_never_refused(counts: [Int], steps: Int, moves: [(Int
 
   claim if steps_fit(steps, counts) { succeeds }
 
-  prove if steps_fit(steps, counts) {
-    every outer in 1..counts.size { lcm(counts[outer - 1], counts[outer]) <= Int.max_value() }
-  } by {
-    prove every outer in 1..counts.size {
-      lcm(counts[outer - 1], counts[outer]) <= Int.max_value()
-    } by {
-      divisors.lcm_is_a_multiple(counts[outer - 1], counts[outer])
-    }
-  }
-
   var grid = Grid(counts, 0)
   for (ring, move) in moves {
+    // Ticks don't pile up, so the last move has as much room as the first.
     invariant is_on_steps(grid, counts, steps)
 
     if grid.has_ring(ring) { turn_by_steps(edit grid, ring, move, steps, counts) }

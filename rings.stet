@@ -156,16 +156,11 @@ pub fn Grid.cells(self) -> List<Cell> {
 
   var cells = List<Cell>()
   for number, ring in @rings {
-    invariant every cell: Cell { cells.has(cell) == (@has(cell) and cell.ring < number) }
-    invariant has_no_repeats(cells)
-
     for index in 0..ring.count {
       invariant every cell: Cell {
         cells.has(cell)
           == (@has(cell) and (cell.ring < number or (cell.ring == number and cell.index < index)))
       }
-
-      invariant has_no_repeats(cells)
 
       cells.push(Cell(number, index))
     }

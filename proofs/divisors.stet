@@ -11,10 +11,7 @@ internal proof fn euclid_divides(a: Int, b: Int) {
   claim 0 <= divisor <= max(a, b)
   claim if a > 0 or b > 0 { divisor > 0 and a % divisor == 0 and b % divisor == 0 }
 
-  if b > 0 {
-    euclid_divides(b, a % b)
-    prove a == (a / b * (b / divisor) + a % b / divisor) * divisor
-  }
+  if b > 0 { euclid_divides(b, a % b) }
 }
 
 internal proof fn euclid_scales(a: Int, b: Int, scale: Int) {
@@ -23,10 +20,7 @@ internal proof fn euclid_scales(a: Int, b: Int, scale: Int) {
 
   claim euclid(a * scale, b * scale) == euclid(a, b) * scale
 
-  if b > 0 {
-    euclid_scales(b, a % b, scale)
-    division_is_unique(a * scale, b * scale, a / b, a % b * scale)
-  }
+  if b > 0 { euclid_scales(b, a % b, scale) }
 }
 
 // Adding multiples of one number to the other changes none of their common divisors.
@@ -35,9 +29,7 @@ internal proof fn euclid_ignores_multiples(a: Int, b: Int, times: Int) {
 
   claim euclid(a, b + times * a) == euclid(a, b)
 
-  euclid_commutes(a, b)
   euclid_commutes(a, b + times * a)
-  division_is_unique(b + times * a, a, b / a + times, b % a)
 }
 
 internal proof fn euclid_commutes(a: Int, b: Int) {
@@ -83,10 +75,7 @@ internal proof fn lcm_shrinks(divisor: Int, multiple: Int) {
     }
   } by {
     lcm_is_a_multiple(other, multiple)
-    division_chains(divisor, multiple, lcm(other, multiple))
     lcm_is_least(other, divisor, lcm(other, multiple))
-    lcm_is_a_multiple(multiple, other)
-    division_chains(divisor, multiple, lcm(multiple, other))
     lcm_is_least(divisor, other, lcm(multiple, other))
   }
 }
@@ -101,7 +90,8 @@ internal proof fn divides_other_factor(divisor: Int, coprime: Int, factor: Int) 
   spec quotient = coprime * factor / divisor
   euclid_scales(divisor, coprime, factor)
   euclid_scales(factor, quotient, divisor)
-  prove coprime * factor == quotient * divisor
+
+  // Both sides are the greatest common divisor of the factor's multiples by the other two.
   prove factor == euclid(factor, quotient) * divisor
 }
 
@@ -114,7 +104,6 @@ internal proof fn reducing_leaves_no_divisor(a: Int, b: Int) {
 
   euclid_divides(a, b)
   euclid_scales(a / divisor, b / divisor, divisor)
-  prove a == a / divisor * divisor and b == b / divisor * divisor
 }
 
 internal proof fn reducing_a_fraction(numerator: Int, denominator: Int) {
@@ -129,12 +118,9 @@ internal proof fn reducing_a_fraction(numerator: Int, denominator: Int) {
 
   claim numerator / divisor * denominator == numerator * (denominator / divisor)
 
-  euclid_commutes(rest, denominator)
   euclid_divides(rest, denominator)
   reducing_leaves_no_divisor(denominator, rest)
   spec reduced = numerator.floor_div(denominator) * (denominator / divisor) + rest / divisor
-  prove numerator == reduced * divisor
   prove numerator / divisor == reduced
-  prove 0 <= rest / divisor < denominator / divisor
   prove reduced.floor_mod(denominator / divisor) == rest / divisor
 }

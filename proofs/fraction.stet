@@ -18,13 +18,6 @@ internal proof fn whole_turns_apart(a: Fraction, b: Fraction, turns: Int) {
   spec whole = a.bottom * b.bottom
   spec gap = a.top.floor_mod(a.bottom) * b.bottom - b.top.floor_mod(b.bottom) * a.bottom
   prove gap == (turns - turns_between(a, b)) * whole
-  prove -whole < gap < whole
-}
-
-proof fn same_angles_are_turns_apart(a: Fraction, b: Fraction) {
-  require a.is_same_angle(b)
-
-  claim is_turns_above(a, b, turns_between(a, b))
 }
 
 internal proof fn same_angles_chain(a: Fraction, b: Fraction, c: Fraction) {
@@ -39,8 +32,6 @@ internal proof fn same_angles_add_alike(a: Fraction, b: Fraction, c: Fraction, d
   claim a.plus(c).is_same_angle(b.plus(d))
   claim a.minus(c).is_same_angle(b.minus(d))
 
-  same_angles_are_turns_apart(a, b)
-  same_angles_are_turns_apart(c, d)
   whole_turns_apart(a.plus(c), b.plus(d), turns_between(a, b) + turns_between(c, d))
   whole_turns_apart(a.minus(c), b.minus(d), turns_between(a, b) - turns_between(c, d))
 }
@@ -58,7 +49,6 @@ internal proof fn moving_a_sum(from: Fraction, to: Fraction, amount: Fraction, a
 
   same_angles_add_alike(to, from.plus(amount), added, added)
   whole_turns_apart(from.plus(amount).plus(added), from.plus(added).plus(amount), 0)
-  same_angles_chain(to.plus(added), from.plus(amount).plus(added), from.plus(added).plus(amount))
 }
 
 internal proof fn moving_both_keeps_the_gap(
@@ -75,13 +65,10 @@ internal proof fn moving_both_keeps_the_gap(
   spec gap = a.plus(amount).minus(b.plus(amount))
   same_angles_add_alike(moved_a, a.plus(amount), moved_b, b.plus(amount))
   whole_turns_apart(gap, a.minus(b), 0)
-  same_angles_chain(moved_a.minus(moved_b), gap, a.minus(b))
 }
 
 internal proof fn same_angles_are_within_alike(a: Fraction, b: Fraction, c: Fraction, d: Fraction) {
   require a.is_same_angle(b), c.top * d.bottom == d.top * c.bottom
 
   claim a.is_within(c) == b.is_within(d)
-
-  prove a.is_within(c) == b.is_within(c)
 }

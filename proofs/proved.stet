@@ -38,7 +38,6 @@ proof fn nth_cell_has_its_ends(shown: Arc, outline: Arc, offset: Fraction, index
   prove shown.size * count == shown.ticks
   fraction.whole_turns_apart(exact(shown.start()), first, 0)
   fraction.whole_turns_apart(first, edge, if outline.first < offset.top { -1 } else { 0 })
-  fraction.same_angles_chain(exact(shown.start()), first, edge)
 }
 
 proof fn nth_cell_holds_its_part(
@@ -56,14 +55,12 @@ proof fn nth_cell_holds_its_part(
   spec gap = wrapped.minus(offset)
   spec position = if gap.top < 0 { gap.top + gap.bottom } else { gap.top }
   spec width = outline.size * angle.denominator
-  prove 0 <= position < gap.bottom
   prove gap.top.floor_mod(gap.bottom) == position
   prove gap.bottom == width * count
   scaling_keeps_order(index * width, position, count)
   scaling_keeps_order((index + 1) * width, position, count)
   prove outline.holds(angle) == (index * width <= position < (index + 1) * width)
   fraction.same_angles_add_alike(exact(angle), wrapped, offset, offset)
-  fraction.same_angles_are_in_one_part(exact(angle).minus(offset), gap, index, count)
 }
 
 proof fn scaling_keeps_order(a: Int, b: Int, scale: Int) {
@@ -121,7 +118,6 @@ proof fn same_move(from: Fraction, to: Fraction, amount: Fraction, a: Fraction, 
 
   fraction.same_angles_add_alike(from, a, amount, amount)
   fraction.same_angles_chain(b, to, from.plus(amount))
-  fraction.same_angles_chain(b, from.plus(amount), a.plus(amount))
 }
 
 proof fn cell_moves_with_its_ring(
@@ -183,7 +179,6 @@ proof fn ticks_are_fewest(grid: Grid<Int>, ring: Int, denominator: Int) {
   prove zero.first * denominator == offset * zero.ticks
   prove zero.first * per_cell == offset * zero.size
   divisors.divides_other_factor(zero.size, zero.first, per_cell)
-  prove denominator == per_cell / zero.size * zero.ticks
 }
 
 // The ticks that a ring needs while it's turned.
@@ -225,7 +220,6 @@ proof fn serving_makes_room(
     }
 
     if grid.has_ring(other) {
-      ticks_are_fewest(grid, other, denominator)
       divisors.lcm_is_least(ticks, ticks_of(grid, other), denominator)
       divisors.lcm_is_least(ticks_of(grid, other), ticks, denominator)
     }
@@ -258,13 +252,7 @@ proof fn steps_make_room(
 
   claim if steps_fit(steps, counts) { grid.has_room(ring, needed) }
 
-  divisors.division_chains(denominator, steps, steps * counts[ring])
   divisors.lcm_is_least(ticks, denominator, steps * counts[ring])
-  prove every fewer: Int {
-    if fewer > 0 and needed % fewer == 0 { (steps * counts[ring]) % fewer == 0 }
-  } by {
-    divisors.division_chains(fewer, needed, steps * counts[ring])
-  }
 
   if ring > 0 {
     two_rings_fit(ticks_of(grid, ring - 1), needed, steps, counts[ring - 1], counts[ring])
@@ -281,8 +269,6 @@ proof fn two_rings_fit(inner_ticks: Int, outer_ticks: Int, steps: Int, inner: In
 
   claim lcm(inner_ticks, outer_ticks) <= steps * inner * outer
 
-  divisors.division_chains(inner_ticks, steps * inner, steps * inner * outer)
-  divisors.division_chains(outer_ticks, steps * outer, steps * inner * outer)
   divisors.lcm_is_least(inner_ticks, outer_ticks, steps * inner * outer)
 }
 
@@ -307,6 +293,5 @@ proof fn denominator_is_least(a: Turn, b: Turn) {
 
   claim a.denominator <= b.denominator
 
-  fraction.whole_turns_apart(exact(a), exact(b), 0)
   divisors.divides_other_factor(a.denominator, a.past_zero(), b.denominator)
 }
