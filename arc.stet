@@ -4,7 +4,7 @@ must not panic
 
 part proofs/arc
 
-import ./divisors { common_divisor, lcm }
+import ./divisors { common_divisor, euclid, lcm }
 import ./fraction
 import ./turn { FractionOverflow, Turn, common_multiple }
 
@@ -34,7 +34,7 @@ pub fn Arc.new(start: Turn, length: Turn) -> Arc fails InvalidLength | FractionO
   }
 
   claim if succeeds {
-    length.equals(result.size, result.ticks) and result.starts_at(start)
+    length.equals(result.size, result.ticks) and result.starts_at(start) and result.is_reduced()
   }
 
   if not (0 <= length.numerator <= length.denominator) { fail InvalidLength { length } }
@@ -49,7 +49,7 @@ pub fn Arc.between(from: Turn, to: Turn) -> Arc fails FractionOverflow {
   spec gap = to.numerator * from.denominator - from.numerator * to.denominator
 
   claim succeeds == (lcm(from.denominator, to.denominator) <= Int.max_value())
-  claim if succeeds { result.starts_at(from) }
+  claim if succeeds { result.starts_at(from) and result.is_reduced() }
   claim if succeeds {
     result.size * whole == result.ticks * if gap >= whole { whole } else { gap.floor_mod(whole) }
   }
@@ -96,13 +96,14 @@ pub fn Arc.has(self, angle: Turn) -> Bool {
 
 // Returns the same arc with the fewest ticks possible.
 internal fn Arc.reduced(self) -> Arc {
-  claim result.is_same_as(self)
+  claim result.is_same_as(self) and result.is_reduced()
   claim every angle: Turn { result.holds(angle) == @holds(angle) }
 
   common = common_divisor(@size, @first)
   divisor = common_divisor(common, @ticks)
   proof divides_multiple(divisor, common, @first)
   proof divides_multiple(divisor, common, @size)
+  proof common_divisor_scales(@size / divisor, @first / divisor, @ticks / divisor, divisor)
   Arc { first: @first / divisor, size: @size / divisor, ticks: @ticks / divisor }
 }
 
@@ -122,7 +123,7 @@ internal fn shared_arc(a: Arc, b: Arc, ticks: Int) -> Arc {
   proved require ticks > 0 and ticks % a.ticks == 0 and ticks % b.ticks == 0
   proved require a.is_cell() and b.is_cell() and a.overlaps(b)
 
-  claim result.size > 0
+  claim result.size > 0 and result.is_reduced()
   claim every angle: Turn { result.holds(angle) == (a.holds(angle) and b.holds(angle)) }
 
   fine_a = a.refined(ticks)
@@ -183,6 +184,9 @@ internal spec fn Arc.covers(self, tick: Int) -> Bool {
 }
 
 internal spec fn Arc.is_cell(self) -> Bool { @size == @ticks or 0 < 2 * @size <= @ticks }
+
+// Whether it has the fewest ticks possible.
+pub spec fn Arc.is_reduced(self) -> Bool { euclid(euclid(@size, @first), @ticks) == 1 }
 
 // Whether the start is this angle, less some whole turns.
 pub spec fn Arc.starts_at(self, angle: Turn) -> Bool {

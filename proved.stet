@@ -19,6 +19,16 @@ pub proof fn equal_fractions_compare_as_equal(a: Turn, b: Turn) {
   }
 }
 
+// Every arc that a user is given is reduced, so == compares starts and lengths.
+pub proof fn equal_arcs_compare_as_equal(a: Arc, b: Arc) {
+  require a.is_reduced(), b.is_reduced()
+
+  claim (a == b) == a.is_same_as(b)
+
+  arc.common_divisor_scales(a.size, a.first, a.ticks, b.ticks)
+  arc.common_divisor_scales(b.size, b.first, b.ticks, a.ticks)
+}
+
 // A new grid has the counts and the value that it was given, and no ring is turned.
 pub proof fn a_new_grid_is_as_asked(counts: [Int], value: Int, cell: Cell) {
   claim if Grid(counts, value) returns grid {
@@ -186,7 +196,7 @@ pub proof fn neighbors_share_an_arc(
   require grid.has(cell), across(grid, cell, side).has(found)
 
   claim grid.has(found.cell) and found.cell.ring == ring_on(side, cell)
-  claim found.shared.length().numerator > 0
+  claim found.shared.length().numerator > 0 and found.shared.is_reduced()
   claim found.shared.has(angle) == (grid.arc(cell).has(angle) and grid.arc(found.cell).has(angle))
 }
 
@@ -295,6 +305,7 @@ pub fn rotation_disturbs_nothing_else(edit grid: Grid<Int>, ring: Int, how: Rota
 
   claim grid.has(cell) and grid.value(cell) == (old grid).value(cell)
   claim cell.ring == ring or grid.arc(cell) == (old grid).arc(cell)
+  claim if fails { identical(grid, old grid) }
 
   match how {
     :by_amount(amount) => grid.rotate(ring, amount)
@@ -316,6 +327,7 @@ spec fn is_moved_by(amount: Fraction, from: Turn, to: Turn) -> Bool {
   exact(to).is_same_angle(exact(from).plus(amount))
 }
 
+// A rotation that succeeds moves all that a user can see of its ring, and by exactly its amount.
 pub fn rotation_moves_a_ring_by_its_amount(
   edit grid: Grid<Int>,
   cell: Cell,

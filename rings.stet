@@ -187,7 +187,7 @@ pub fn Grid.arc(self, cell: Cell) -> Arc {
 
   claim never panics
   claim cost.steps() <= 128
-  claim result.is_same_as(@outline(cell))
+  claim result.is_same_as(@outline(cell)) and result.is_reduced()
 
   @outline(cell).reduced()
 }

@@ -114,6 +114,12 @@ test "cells that meet at a corner aren't neighbors, until the slightest rotation
   expect grid.outward(Cell(0, 0))[0].shared == Arc(Turn(0), sliver)
 }
 
+test "a shared arc equals the same arc made directly, however finely a ring is turned" {
+  var grid = Grid([1, 4], 0)
+  grid.rotate(0, Turn(1, 1 << 62))
+  expect grid.inward(Cell(1, 1)) == [neighbor(0, 0, 90, 180)]
+}
+
 test "a ring of one cell shares all of each neighbor's arc, in one piece" {
   var grid = Grid([1, 1, 2], 0)
   grid.rotate(0, Turn.degrees(10))

@@ -64,3 +64,13 @@ proof fn refining_keeps_overlap(a: Arc, b: Arc, ticks: Int) {
   holds_by_tick(fine_a, angle)
   holds_by_tick(fine_b, angle)
 }
+
+internal proof fn common_divisor_scales(a: Int, b: Int, c: Int, scale: Int) {
+  require a >= 0, b >= 0, c >= 0, scale > 0
+
+  claim euclid(euclid(a * scale, b * scale), c * scale) == euclid(euclid(a, b), c) * scale
+
+  divisors.euclid_divides(a, b)
+  divisors.euclid_scales(a, b, scale)
+  divisors.euclid_scales(euclid(a, b), c, scale)
+}
