@@ -20,6 +20,17 @@ test "cells are listed by ring and then by index" {
   expect not grid.has(each(Cell(-1, 0), Cell(2, 0), Cell(0, 1), Cell(1, -1)))
 }
 
+test "a grid's values are made in the order of its cells" {
+  var made = List<Cell>()
+  grid = Grid.filled_by([2, 1, 3], cell => {
+    made.push(cell)
+    0
+  })
+
+  expect made == grid.cells()
+  expect made == made.sorted_by(cell => (cell.ring, cell.index))
+}
+
 test "a count that no ring can have is refused" {
   count = each(0, -1, Size.max_items() + 1, Size.largest(), Int.max_value())
   expect Grid([3, count], 0) fails InvalidCount { ring: 1, .. }
