@@ -154,6 +154,10 @@ pub proof fn a_wedge_only_has_cells_that_it_overlaps(grid: Grid<Int>, span: Arc,
   claim any angle: Turn { span.has(angle) and grid.arc(cell).has(angle) }
 
   arc.overlap_means_shared_start(span, grid.outline(cell))
+
+  // Naming the angle saves the prover a long search.
+  angle = arc.shared_start(span, grid.outline(cell))
+  prove span.has(angle) and grid.arc(cell).has(angle)
 }
 
 pub proof fn neighbors_are_mutual(grid: Grid<Int>, cell: Cell, other: Cell, shared: Arc) {
@@ -253,6 +257,10 @@ pub proof fn no_neighbor_meets_at_just_a_point(grid: Grid<Int>, cell: Cell, othe
 
   if other.ring != cell.ring {
     arc.overlap_means_shared_start(grid.outline(cell), grid.outline(other))
+
+    // Naming the angle saves the prover a long search.
+    angle = arc.shared_start(grid.outline(cell), grid.outline(other))
+    prove grid.arc(cell).has(angle) and grid.arc(other).has(angle)
   }
 }
 

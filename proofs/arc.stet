@@ -36,6 +36,11 @@ internal proof fn overlap_means_shared_start(a: Arc, b: Arc) {
   holds_start(a, a)
 }
 
+// An angle that two overlapping arcs both hold.
+internal spec fn shared_start(a: Arc, b: Arc) -> Turn {
+  if a.holds(a.start()) and b.holds(a.start()) { a.start() } else { b.start() }
+}
+
 proof fn holds_start(a: Arc, b: Arc) {
   spec position = b.first * a.ticks
   spec end = (a.first + a.size) * b.ticks
@@ -58,7 +63,7 @@ proof fn refining_keeps_overlap(a: Arc, b: Arc, ticks: Int) {
   claim fine_a.covers(fine_b.first) or fine_b.covers(fine_a.first)
 
   overlap_means_shared_start(a, b)
-  angle = if a.holds(a.start()) and b.holds(a.start()) { a.start() } else { b.start() }
+  angle = shared_start(a, b)
   same_arcs_hold_alike(fine_a, a, angle)
   same_arcs_hold_alike(fine_b, b, angle)
   holds_by_tick(fine_a, angle)
