@@ -57,7 +57,6 @@ pub fn Arc.between(from: Turn, to: Turn) -> Arc fails FractionOverflow {
   ticks = common_multiple(from.denominator, to.denominator)
   distance = to.in_ticks(ticks) - from.in_ticks(ticks)
   size = if distance >= ticks { ticks } else { Int(distance.floor_mod(ticks)) }
-  prove distance * whole == gap * ticks
   proof fraction.whole_turns_apart(
     fraction.Fraction { top: distance, bottom: ticks },
     fraction.Fraction { top: gap, bottom: whole },

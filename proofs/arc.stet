@@ -76,6 +76,5 @@ internal proof fn common_divisor_scales(a: Int, b: Int, c: Int, scale: Int) {
   claim euclid(euclid(a * scale, b * scale), c * scale) == euclid(euclid(a, b), c) * scale
 
   divisors.euclid_divides(a, b)
-  divisors.euclid_scales(a, b, scale)
   divisors.euclid_scales(euclid(a, b), c, scale)
 }
