@@ -55,13 +55,31 @@ Lookups and rotations take constant time, about 0.2 µs for one of each. A list 
 
 ## What's proved
 These hold for any counts and rotations, and are checked for grids of Int. proved.stet states the main ones in terms of the calls above.
-- Every angle is in exactly one cell of each ring, which is the one that `cell_at` returns.
+
+**Cells and values**
+- A ring's cells are equal arcs that follow one another from its `rotation`. Every angle is in exactly one of them, which is the one that `cell_at` returns.
+- `at` reads that cell's value. Assigning to `at` or `value` changes that one value, and no other value or arc.
+- `Grid(counts, value)` has those counts and that value, with no ring turned, and is only refused for a bad count or for adjacent counts with no 64-bit common multiple. `cells` lists each cell once.
+- With `square_counts`, a cell is 0.87 to 1.17 times as wide, halfway across its ring, as the ring is thick.
+
+**Neighbors and wedges**
 - Inward and outward neighbors are mutual, and both name the same shared arc.
 - A shared arc is exactly the angles that the two cells have in common, and is never just a point.
 - A cell's shared arcs with an adjacent ring cover its own arc, with no gap and no overlap.
-- A wedge has each cell that it overlaps, once, and no other.
-- A rotation moves a ring by exactly its amount, allocates nothing, and changes no value and no other ring. One that's refused changes nothing.
-- With `square_counts`, a cell is 0.87 to 1.17 times as wide, halfway across its ring, as the ring is thick.
-- A Turn's `plus`, `minus` and `times` are exact when they succeed.
+- `neighbors` is mutual too. It lists, once each, the cells of adjacent rings that share more than a point with the cell, and the other cells of its ring that share an edge with it. It lists no others.
+- A wedge has each cell that it overlaps, once, and no other. `Arc` and `Arc.between` make the arc that was asked for, even across angle 0.
 
-These are only tested, mostly against a model that paints each ring degree by degree: which value `at` and `value` find, the order of lists, `neighbors`, `Arc.between`, conversion to and from radians, that equal fractions and arcs compare as equal, that shared lengths add up with `plus`, and which rotations are refused. Constant time is tested by turning a ring of ten million cells a million times.
+**Rotation**
+- Each of the three ways to turn a ring moves its `rotation`, its cells' arcs, and what `cell_at` and `at` find, by exactly the amount. It changes no value and no other ring, and one that's refused changes nothing.
+- A rotation is accepted if, for each side of its ring, the amount and the two rings' edges have a common denominator below 2^63. Any number of turns by multiples of one step are accepted, within the limit above.
+
+**Fractions**
+- A Turn's `plus`, `minus` and `times` are exact, and succeed at least when the unreduced answer fits in 64 bits.
+- Equal fractions compare as equal, and so do equal arcs.
+
+**Time and panics**
+- A rotation takes at most 256 steps and a lookup at most 128, however many rings and cells there are. A step is about one pass of a loop. The compiler also checks that a rotation allocates nothing.
+- `inward`, `outward`, `neighbors`, `cells_in` and `wedge` take steps in proportion to their list's length, plus the number of rings for `wedge`.
+- No lookup, wedge, list of neighbors or rotation panics, for a ring or a cell that's there. Nor does any call on a Turn or an Arc, given a denominator or a number of steps above 0. Running out of memory isn't covered. `stet add` still counts 11 unproved guards in rings.stet, because it doesn't use the claims that rule them out.
+
+These are only tested, mostly against a model that paints each ring degree by degree: the order of lists, the order in which `filled_by` makes values, conversion to and from radians, how a Turn and an Arc print, that shared lengths add up with `plus`, and just where a rotation or a sum starts to be refused. Steps aren't seconds, so test/large.stet also turns a ring of ten million cells, and one ring among a million, a million times each.
