@@ -78,8 +78,7 @@ These hold for any counts and rotations, and are checked for grids of Int. prove
 - Equal fractions compare as equal, and so do equal arcs.
 
 **Time and panics**
-- A rotation takes at most 256 steps and a lookup at most 128, however many rings and cells there are. A step is about one pass of a loop. The compiler also checks that a rotation allocates nothing.
-- `inward`, `outward`, `neighbors`, `cells_in` and `wedge` take steps in proportion to their list's length, plus the number of rings for `wedge`.
+- A rotation finds at most four common divisors, of at most 63 passes each, however many rings and cells there are. The compiler also checks that it allocates nothing. That it does no other work that grows with the grid is only tested.
 - No lookup, wedge, list of neighbors or rotation panics, for a ring or a cell that's there. Nor does any call on a Turn or an Arc, given a denominator or a number of steps above 0. Running out of memory isn't covered. `stet add` still counts 11 unproved guards in rings.stet, because it doesn't use the claims that rule them out.
 
-These are only tested, mostly against a model that paints each ring degree by degree: the order of lists, the order in which `filled_by` makes values, conversion to and from radians, how a Turn and an Arc print, that shared lengths add up with `plus`, and just where a rotation or a sum starts to be refused. Steps aren't seconds, so test/large.stet also turns a ring of ten million cells, and one ring among a million, a million times each.
+These are only tested, mostly against a model that paints each ring degree by degree: the order of lists, the order in which `filled_by` makes values, conversion to and from radians, how a Turn and an Arc print, that shared lengths add up with `plus`, and just where a rotation or a sum starts to be refused. So is the time that calls take: test/large.stet makes a million rotations, lookups and short lists against a deadline, both in a ring of ten million cells and in one ring among a million.

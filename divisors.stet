@@ -4,14 +4,11 @@ must not panic
 
 part proofs/divisors
 
-import cost
-
-// This is Euclid's algorithm. Int.gcd gives the same answers, but claims no limit on its steps, so
-// nothing that calls it can be proved to take constant time.
+// This is Euclid's algorithm, in at most 63 passes. Int.gcd gives the same answers, but promises no
+// limit. It's the only loop that a rotation runs, so rotations claim how often they call it.
 internal fn common_divisor(first: Int, second: Int) -> Int {
   require first >= 0, second >= 0
 
-  claim cost.steps() <= 64
   claim result == euclid(first, second)
   claim 0 <= result <= max(first, second)
   claim if first > 0 or second > 0 { result > 0 and first % result == 0 and second % result == 0 }

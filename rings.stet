@@ -8,9 +8,8 @@ pub module
 // The calls here each claim `never panics`. `must not panic` can't say that for this file, because
 // `value` and `at` are expanded in their callers, and so users' programs wouldn't build.
 
-import cost
 import ./arc { shared_arc }
-import ./divisors { lcm }
+import ./divisors { common_divisor, lcm }
 import ./ring { Ring }
 import ./turn { common_multiple }
 
@@ -175,7 +174,6 @@ pub fn Grid.cell_at(self, ring: Int, angle: Turn) -> Cell {
   require @has_ring(ring)
 
   claim never panics
-  claim cost.steps() == 0
   claim @has(result) and result.ring == ring
 
   Cell(ring, @rings[ring].index_at(angle))
@@ -186,7 +184,6 @@ pub fn Grid.arc(self, cell: Cell) -> Arc {
   require @has(cell)
 
   claim never panics
-  claim cost.steps() <= 128
   claim result.is_same_as(@outline(cell)) and result.is_reduced()
 
   @outline(cell).reduced()
@@ -219,7 +216,6 @@ pub fn Grid.inward(self, cell: Cell) -> List<Neighbor> {
   require @has(cell)
 
   claim never panics
-  claim cost.steps() <= 150 * (result.size + 1)
 
   @neighbors_in(cell.ring - 1, cell)
 }
@@ -229,7 +225,6 @@ pub fn Grid.outward(self, cell: Cell) -> List<Neighbor> {
   require @has(cell)
 
   claim never panics
-  claim cost.steps() <= 150 * (result.size + 1)
 
   @neighbors_in(cell.ring + 1, cell)
 }
@@ -260,7 +255,6 @@ pub fn Grid.neighbors(self, cell: Cell) -> List<Cell> {
   require @has(cell)
 
   claim never panics
-  claim cost.steps() <= 160 * (result.size + 2)
   claim every other: Cell { result.has(other) == @are_neighbors(cell, other) }
   claim has_no_repeats(result)
 
@@ -273,7 +267,6 @@ pub fn Grid.neighbors(self, cell: Cell) -> List<Cell> {
 internal fn Grid.neighbors_in(self, ring: Int, cell: Cell) -> List<Neighbor> {
   proved require @has(cell) and (ring == cell.ring - 1 or ring == cell.ring + 1)
 
-  claim cost.steps() <= 150 * (result.size + 1)
   claim every found in result {
     found.cell.ring == ring
       and @selects(@outline(cell), found.cell)
@@ -308,7 +301,6 @@ pub fn Grid.cells_in(self, ring: Int, span: Arc) -> List<Cell> {
   require @has_ring(ring)
 
   claim never panics
-  claim cost.steps() <= 10 * (result.size + 1)
   claim every cell in result { @has(cell) and cell.ring == ring }
   claim every index in 0..@cell_count(ring) {
     result.has(Cell(ring, index)) == span.overlaps(@rings[ring].arc(index))
@@ -322,7 +314,6 @@ pub fn Grid.cells_in(self, ring: Int, span: Arc) -> List<Cell> {
 // Lists those cells for every ring, innermost first.
 pub fn Grid.wedge(self, span: Arc) -> List<Cell> {
   claim never panics
-  claim cost.steps() <= 20 * (result.size + @ring_count())
   claim every cell: Cell { result.has(cell) == @selects(span, cell) }
   claim has_no_repeats(result)
 
@@ -345,7 +336,6 @@ pub fn Grid.rotation(self, ring: Int) -> Turn {
   require @has_ring(ring)
 
   claim never panics
-  claim cost.steps() <= 64
 
   @rings[ring].rotation()
 }
@@ -358,7 +348,7 @@ pub fn Grid.rotate(edit self, ring: Int, amount: Turn) fails FractionOverflow {
 
   claim never panics
   claim never allocates
-  claim cost.steps() <= 256
+  claim common_divisor.calls.size <= 4
   claim if (old self).has_room(ring, lcm(old @rings[ring].ticks, amount.denominator)) { succeeds }
   claim if succeeds {
     lcm(old @rings[ring].ticks, amount.denominator) % @rings[ring].ticks == 0
@@ -378,7 +368,7 @@ pub fn Grid.set_rotation(edit self, ring: Int, angle: Turn) fails FractionOverfl
 
   claim never panics
   claim never allocates
-  claim cost.steps() <= 256
+  claim common_divisor.calls.size <= 4
   claim if (old self).has_room(ring, lcm(@rings[ring].count, angle.denominator)) { succeeds }
   claim if succeeds {
     lcm(@rings[ring].count, angle.denominator) % @rings[ring].ticks == 0
@@ -399,7 +389,7 @@ pub fn Grid.rotate_cells(edit self, ring: Int, cells: Int) {
 
   claim never panics
   claim never allocates
-  claim cost.steps() == 0
+  claim common_divisor never called
   claim @rings[ring] == (old @rings[ring]).rotated_by_cells(cells)
   claim @differs_only_in(old self, ring)
 

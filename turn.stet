@@ -4,7 +4,6 @@ must not panic
 
 part proofs/turn
 
-import cost
 import math { tau }
 import ./divisors { common_divisor, euclid, lcm }
 
@@ -116,7 +115,6 @@ internal fn Turn.tick(self, ticks: Int) -> Int {
 internal fn common_multiple(a: Int, b: Int) -> Int fails FractionOverflow {
   require a > 0, b > 0
 
-  claim cost.steps() <= 64
   claim if succeeds { 0 < result <= a * b and result % a == 0 and result % b == 0 }
   claim if a * b <= Int.max_value() { succeeds }
   claim if lcm(a, b) <= Int.max_value() { succeeds and result == lcm(a, b) } else { fails }

@@ -1,5 +1,5 @@
 // Runs the calls on millions of cells, and prints how long they take. If rotation or a lookup took
-// time in proportion to a ring's size, or to the number of rings, this would never finish.
+// time in proportion to a ring's size, or to the number of rings, this would pass its deadline.
 
 import rings { Arc, Cell, Grid, Turn }
 
@@ -11,24 +11,41 @@ fn timed<E>(what: Str, work: fn() -> Bool fails E) fails E {
   Console.print("{what}: {(Clock.monotonic() - start).ms()} ms")
 }
 
+// A million calls take under a second, so a slow machine has plenty of room. Calls that
+// visited a million rings or cells each would take many minutes.
+fn timed_calls<E>(what: Str, call: fn(Int) -> Bool fails E) fails E {
+  deadline = Clock.monotonic() + 30s
+  timed(what, () => calls.all_below(step => {
+    if step % 64 == 0 and Clock.monotonic() > deadline { panic("too slow: {what}") }
+    call(step)
+  }))
+}
+
 fn rotate_the_middle_of(counts: [Int]) {
   ring = counts.size / 2
   count = counts[ring]
   var grid = Grid(counts, false)
   grid.value(Cell(ring, 0)) = true
-  timed(
+  timed_calls(
     "a million rotations and lookups in one of {counts.size} rings, which has {count} cells",
-    () => calls.all_below(step => {
+    step => {
       grid.rotate(ring, Turn(1, 4096))
       grid.at(ring, Turn(step + 1, 4096))
-    }),
+    },
   )
 
-  timed("a million more, to an angle and then by cells", () => calls.all_below(step => {
+  timed_calls("a million more, to an angle and then by cells", step => {
     grid.set_rotation(ring, Turn(step, count))
     grid.rotate_cells(ring, -step)
     grid.at(ring, Turn(0))
-  }))
+  })
+
+  timed_calls("a million arcs and short lists", step => {
+    cell = grid.cell_at(ring, Turn(step, calls))
+    grid.rotation(ring) == Turn(0)
+      and grid.cells_in(ring, grid.arc(cell)) == [cell]
+      and grid.neighbors(cell).has(grid.next(cell))
+  })
 }
 
 fn main() {
