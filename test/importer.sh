@@ -18,7 +18,7 @@ prove() {
 }
 
 prove "A user's claims can rely on the package's." <<'STET'
-import local/rings { Cell, Grid }
+import local/rings { Arc, Cell, Grid, Turn }
 
 pub fn doors(grid: Grid<Text>, cell: Cell) -> List<Cell> {
   require grid.has(cell)
@@ -29,5 +29,81 @@ pub fn doors(grid: Grid<Text>, cell: Cell) -> List<Cell> {
   grid.neighbors(cell)
 }
 
-fn main() { Console.print("{doors(Grid([3, 4], "wall"), Cell(0, 0))}") }
+pub fn walls(grid: Grid<Text>, cell: Cell) -> List<rings.Neighbor> {
+  require grid.has(cell)
+
+  claim never panics
+  claim every found in result { grid.has(found.cell) and found.shared.length().numerator > 0 }
+
+  if cell.ring > 0 { grid.inward(cell) } else { grid.outward(cell) }
+}
+
+pub fn sweep(grid: Grid<Text>, from: Turn, to: Turn) -> List<Cell> {
+  claim never panics
+  claim if succeeds { every cell in result { grid.cells().has(cell) } }
+
+  grid.wedge(Arc.between(from, to))
+}
+
+pub fn sweep_ring(grid: Grid<Text>, ring: Int, start: Turn, length: Turn) -> List<Cell> {
+  require grid.has_ring(ring)
+
+  claim never panics
+  claim if succeeds { every cell in result { grid.has(cell) and cell.ring == ring } }
+
+  grid.cells_in(ring, Arc(start, length))
+}
+
+pub fn find(grid: Grid<Text>, ring: Int, angle: Turn) -> Cell {
+  require grid.has_ring(ring)
+
+  claim never panics
+  claim grid.arc(result).has(angle) and grid.value(result) == grid.at(ring, angle)
+
+  grid.next(grid.previous(grid.cell_at(ring, angle)))
+}
+
+pub fn spin(edit grid: Grid<Text>, ring: Int, angle: Turn, cell: Cell) {
+  require grid.has_ring(ring), grid.has(cell), cell.ring != ring
+
+  claim never panics
+  claim grid.has(cell) and grid.value(cell) == (old grid).value(cell)
+  claim grid.rotation(cell.ring) == (old grid).rotation(cell.ring)
+
+  grid.set_rotation(ring, angle)
+  grid.rotate(ring, angle)
+  grid.rotate_cells(ring, 1)
+}
+
+pub fn gap(from: Turn, to: Turn) -> Turn {
+  claim never panics
+  claim if succeeds and from.is_less_than(to) { result.numerator > 0 }
+
+  to.minus(from)
+}
+
+pub fn twice(angle: Turn) -> Turn {
+  claim never panics
+  claim if succeeds and angle.times(2) returns double {
+    not result.is_less_than(double) and not double.is_less_than(result)
+  }
+
+  angle.plus(angle)
+}
+
+pub fn dial(ring_count: Size) -> Grid<Text> {
+  claim never panics
+  claim if succeeds { result.ring_count() == ring_count }
+
+  Grid(rings.square_counts(ring_count), "wall")
+}
+
+fn main() {
+  var grid = dial(3)
+  angle = twice(gap(Turn.degrees(10), Turn(1, 4)))
+  cell = find(grid, 0, angle)
+  spin(edit grid, 1, angle, cell)
+  Console.print("{doors(grid, cell)} {walls(grid, cell)}")
+  Console.print("{sweep(grid, Turn(0), angle)} {sweep_ring(grid, 2, Turn(0), angle)}")
+}
 STET
