@@ -53,7 +53,7 @@ proof fn holds_start(a: Arc, b: Arc) {
 }
 
 proof fn refining_keeps_overlap(a: Arc, b: Arc, ticks: Int) {
-  require ticks > 0, ticks % a.ticks == 0, ticks % b.ticks == 0
+  require 0 < ticks <= Int.max_value(), ticks % a.ticks == 0, ticks % b.ticks == 0
   require a.is_cell(), b.is_cell(), a.overlaps(b)
 
   spec fine_a = a.refined(ticks)
