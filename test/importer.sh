@@ -107,3 +107,18 @@ fn main() {
   Console.print("{sweep(grid, Turn(0), angle)} {sweep_ring(grid, 2, Turn(0), angle)}")
 }
 STET
+
+prove "A program that must not panic can use the package." <<'STET'
+must not panic
+
+import local/rings { Cell, Grid }
+
+pub fn paint(edit grid: Grid<Text>, cell: Cell) {
+  if grid.has(cell) { grid.value(cell) = "red" }
+}
+
+fn main() {
+  var grid = Grid([3, 4], "white")
+  paint(edit grid, Cell(0, 0))
+}
+STET
