@@ -8,7 +8,10 @@ project=$(mktemp -d)
 trap 'rm -rf "$project"' EXIT
 cd "$project"
 stet new . tool empty > /dev/null
-stet add "$package" local/rings
+
+# Any guard that's counted here would stop a program that must not panic, whichever call it's in.
+stet add "$package" local/rings > added.txt 2>&1 || { cat added.txt; exit 1; }
+if grep "unproved guard" added.txt; then exit 1; fi
 
 # Proves the program that's on standard input.
 prove() {
@@ -111,14 +114,44 @@ STET
 prove "A program that must not panic can use the package." <<'STET'
 must not panic
 
-import local/rings { Cell, Grid }
+import local/rings { Arc, Cell, Grid, Turn }
 
-pub fn paint(edit grid: Grid<Text>, cell: Cell) {
-  if grid.has(cell) { grid.value(cell) = "red" }
+pub fn paint(edit grid: Grid<Text>, cell: Cell, angle: Turn) {
+  if not grid.has(cell) { return }
+  grid.value(cell) = "red"
+  grid.at(cell.ring, angle) = "blue"
+}
+
+// A cell that the grid returns needs no test before it's used.
+pub fn survey(grid: Grid<Text>, cell: Cell, span: Arc) -> List<Text> {
+  if not grid.has(cell) { return [] }
+  var seen: List<Text> = [grid.at(cell.ring, span.start())]
+  seen.push(grid.value(grid.cell_at(cell.ring, grid.arc(cell).end())))
+  seen.push(grid.value(grid.next(cell)))
+  seen.push(grid.value(grid.previous(cell)))
+  for other in grid.cells() { seen.push(grid.value(other)) }
+  for other in grid.wedge(span) { seen.push(grid.value(other)) }
+  for other in grid.cells_in(cell.ring, span) { seen.push(grid.value(other)) }
+  for other in grid.neighbors(cell) { seen.push(grid.value(other)) }
+  for found in grid.inward(cell) { seen.push(grid.value(found.cell)) }
+  for found in grid.outward(cell) { seen.push(grid.value(found.cell)) }
+  seen
+}
+
+pub fn spin(edit grid: Grid<Text>, ring: Int, angle: Turn) {
+  if not grid.has_ring(ring) { return }
+  grid.rotate_cells(ring, grid.cell_count(ring) / 2)
+  grid.rotate(ring, angle.plus(angle).minus(grid.rotation(ring)).times(3))
+  grid.set_rotation(ring, angle)
 }
 
 fn main() {
-  var grid = Grid([3, 4], "white")
-  paint(edit grid, Cell(0, 0))
+  var grid = Grid(rings.square_counts(3), "white")
+  angle = Turn.nearest(1.0, 360) else Turn.degrees(57)
+  paint(edit grid, Cell(0, 0), angle)
+  spin(edit grid, 1, angle)
+  names = Grid.filled_by([3, 4], cell => "{cell}")
+  Console.print("{survey(grid, Cell(1, 0), Arc(angle, Turn(1, 4)))}")
+  Console.print("{survey(names, Cell(1, 0), Arc.between(Turn(0), angle))}")
 }
 STET
