@@ -79,6 +79,8 @@ These hold for any counts and rotations, and are checked for grids of Int. prove
 
 **Time and panics**
 - A rotation finds at most four common divisors, of at most 63 passes each, however many rings and cells there are. The compiler also checks that it allocates nothing. That it does no other work that grows with the grid is only tested.
-- No lookup, wedge, list of neighbors or rotation panics, for a ring or a cell that's there. Nor does any call on a Turn or an Arc, given a denominator or a number of steps above 0. Running out of memory isn't covered. `stet add` still counts 11 unproved guards in rings.stet, because it doesn't use the claims that rule them out.
+- No lookup, wedge, list of neighbors or rotation panics, for a ring or a cell that's there. Nor does any call on a Turn or an Arc, given a denominator or a number of steps above 0. Running out of memory isn't covered.
 
 These are only tested, mostly against a model that paints each ring degree by degree: the order of lists, the order in which `filled_by` makes values, conversion to and from radians, how a Turn and an Arc print, that shared lengths add up with `plus`, and just where a rotation or a sum starts to be refused. So is the time that calls take: test/large.stet makes a million rotations, lookups and short lists against a deadline, both in a ring of ten million cells and in one ring among a million.
+
+A program that says `must not panic` can make every call, and its own claims can rely on those in rings.stet. test/importer.sh tests both, by adding the package to a new project.

@@ -108,7 +108,8 @@ internal fn Arc.reduced(self) -> Arc {
 
 // Returns the same arc in finer ticks.
 internal fn Arc.refined(self, ticks: Int) -> Arc {
-  proved require ticks > 0 and ticks % @ticks == 0
+  require ticks > 0
+  proved require ticks % @ticks == 0
 
   claim result.ticks == ticks and result.is_same_as(self)
 
@@ -119,7 +120,8 @@ internal fn Arc.refined(self, ticks: Int) -> Arc {
 // Returns the part that two overlapping cells share, given a multiple of both their ticks. It's
 // always one piece, because a cell is either the whole circle or at most half of it.
 internal fn shared_arc(a: Arc, b: Arc, ticks: Int) -> Arc {
-  proved require ticks > 0 and ticks % a.ticks == 0 and ticks % b.ticks == 0
+  require ticks > 0
+  proved require ticks % a.ticks == 0 and ticks % b.ticks == 0
   proved require a.is_cell() and b.is_cell() and a.overlaps(b)
 
   claim result.size > 0 and result.is_reduced()
@@ -142,11 +144,13 @@ internal fn shared_arc(a: Arc, b: Arc, ticks: Int) -> Arc {
   shared.reduced()
 }
 
+// Returns the part that two cells share, which is empty if they don't overlap.
 fn intersection(a: Arc, b: Arc) -> Arc {
-  proved require a.ticks == b.ticks and a.is_cell() and b.is_cell()
-  proved require a.covers(b.first) or b.covers(a.first)
+  require a.ticks == b.ticks
+  proved require a.is_cell() and b.is_cell()
 
-  claim result.ticks == a.ticks and result.size > 0
+  claim result.ticks == a.ticks
+  claim (result.size > 0) == (a.covers(b.first) or b.covers(a.first))
   claim every tick in 0..a.ticks { result.covers(tick) == (a.covers(tick) and b.covers(tick)) }
 
   // A cell that's the whole circle has no edges, so its start mustn't cut the other one in two.
@@ -155,11 +159,10 @@ fn intersection(a: Arc, b: Arc) -> Arc {
   if b.size == b.ticks { return a }
 
   gap = ticks_from(a.first, b.first, a.ticks)
-  if gap < a.size {
-    Arc { ..b, size: min(b.size, a.size - gap) }
-  } else {
-    Arc { ..a, size: min(a.size, b.size - (a.ticks - gap)) }
-  }
+  if gap < a.size { return Arc { ..b, size: min(b.size, a.size - gap) } }
+
+  back = a.ticks - gap
+  Arc { ..a, size: if back < b.size { min(a.size, b.size - back) } else { 0 } }
 }
 
 // Counts the ticks going forward from one tick to another. It's written so that nothing overflows.

@@ -200,6 +200,9 @@ pub proof fn neighbors_share_an_arc(
   claim grid.has(found.cell) and found.cell.ring == ring_on(side, cell)
   claim found.shared.length().numerator > 0 and found.shared.is_reduced()
   claim found.shared.has(angle) == (grid.arc(cell).has(angle) and grid.arc(found.cell).has(angle))
+
+  arc.same_arcs_hold_alike(grid.arc(cell), grid.outline(cell), angle)
+  arc.same_arcs_hold_alike(grid.arc(found.cell), grid.outline(found.cell), angle)
 }
 
 // With the law above, the next two say that a cell's shared arcs add up to exactly its own arc.

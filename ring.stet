@@ -10,11 +10,11 @@ import ./turn { FractionOverflow, Turn, common_multiple }
 
 // A cell is `width` ticks long, and cell 0 starts at the tick `offset`. A ring has the fewest ticks
 // that put every edge on one, so they don't pile up as it's turned back and forth.
-pub type Ring { pub readonly count: Int, width: Int, pub readonly ticks: Int, offset: Int }
+pub type Ring { pub readonly count: Size, width: Int, pub readonly ticks: Int, offset: Int }
   where count > 0, width > 0, ticks == count * width, 0 <= offset < ticks
   claim euclid(@width, @offset) == 1
 
-pub fn Ring.new(count: Int) -> Ring {
+pub fn Ring.new(count: Size) -> Ring {
   require count > 0
 
   claim result.count == count and result.ticks == count and result.offset == 0
@@ -53,8 +53,6 @@ pub fn Ring.index_at(self, angle: Turn) -> Int {
 
 // Returns the cells that an arc overlaps, in the order that it reaches them.
 pub fn Ring.indexes_in(self, span: Arc) -> List<Int> {
-  require Size.of(@count) is not none
-
   claim every index in result { 0 <= index < @count }
   claim every index in 0..@count { result.has(index) == span.overlaps(@arc(index)) }
   claim every i in 0..result.size {

@@ -5,13 +5,15 @@
 
 pub module
 
-// The calls here each claim `never panics`. `must not panic` can't say that for this file, because
-// `value` and `at` are expanded in their callers, and so users' programs wouldn't build.
+// A user's `must not panic` checks this file's guards again, for their own type of value. It can
+// use a `where`, a `require` or a short claim, but not a type's claims or a `proved require`. So no
+// guard may rest on those, and each list of cells claims by itself that the grid has them.
+// test/importer.sh checks that.
 
 import ./arc { shared_arc }
 import ./divisors { common_divisor, lcm }
 import ./ring { Ring }
-import ./turn { common_multiple }
+import ./turn { Ticks, common_multiple }
 
 pub type Turn = turn.Turn
 pub type Arc = arc.Arc
@@ -34,11 +36,14 @@ pub InvalidCount is Shown {
 
 // Border n is the circle between rings n and n + 1, and its ticks measure the edges on both sides.
 // They're found when a ring is made or turned, so that listing neighbors can't overflow.
-pub type Grid<T: Owned> { rings: List<Ring>, border_ticks: List<Int>, values: List<List<T>> }
-  claim @border_ticks.size == max(@rings.size - 1, 0)
-  claim every border, ticks in @border_ticks { measures(ticks, @rings[border], @rings[border + 1]) }
-  claim @values.size == @rings.size
-  claim every number, ring in @rings { @values[number].size == ring.count }
+pub type Grid<T: Owned> { rows: List<Row<T>>, border_ticks: List<Ticks> }
+  where border_ticks.size == max(rows.size - 1, 0)
+  claim every border, ticks in @border_ticks {
+    measures(ticks, @rows[border].shape, @rows[border + 1].shape)
+  }
+
+// A ring, and a value for each of its cells.
+type Row<T: Owned> { shape: Ring, values: List<T> } where values.size == shape.count
 
 // Returns counts that keep cells roughly square: about as wide, halfway across their ring, as the
 // ring is thick. The radius of the hole in the middle and each ring's thickness are in any one
@@ -81,21 +86,27 @@ pub fn Grid.filled_by(counts: [Int], value_of: fn(Cell) -> T) -> Grid<T>
       and every number, count in counts { result.cell_count(number) == count }
   }
 
-  claim if succeeds { are_unturned(result.rings) }
   claim if succeeds {
-    every number, row in result.values {
-      every index, value in row { identical(value, value_of(Cell(number, index))) }
+    every row in result.rows { is_unturned(row.shape) }
+  }
+
+  claim if succeeds {
+    every number, row in result.rows {
+      every index, value in row.values { identical(value, value_of(Cell(number, index))) }
     }
   }
 
   rings = rings_of(counts)
   border_ticks = border_ticks_of(rings)
-  var values = List<List<T>>()
+  var rows = List<Row<T>>()
   for number, ring in rings {
-    values.push(List.filled_by(ring.count, index => value_of(Cell(number, index))))
+    rows.push(Row {
+      shape: ring,
+      values: List.filled_by(ring.count, index => value_of(Cell(number, index))),
+    })
   }
 
-  Grid { rings, border_ticks, values }
+  Grid { rows, border_ticks }
 }
 
 fn rings_of(counts: [Int]) -> List<Ring> fails InvalidCount {
@@ -104,7 +115,9 @@ fn rings_of(counts: [Int]) -> List<Ring> fails InvalidCount {
     result.size == counts.size and every number, ring in result { ring.count == counts[number] }
   }
 
-  claim if succeeds { are_unturned(result) }
+  claim if succeeds {
+    every ring in result { is_unturned(ring) }
+  }
 
   if counts.find_where(count => not (1 <= count <= Size.max_items())) is some(number) {
     fail InvalidCount { ring: number, count: counts[number] }
@@ -113,19 +126,19 @@ fn rings_of(counts: [Int]) -> List<Ring> fails InvalidCount {
   counts.map(count => Ring(count))
 }
 
-fn border_ticks_of(rings: [Ring]) -> List<Int> fails FractionOverflow {
+fn border_ticks_of(rings: [Ring]) -> List<Ticks> fails FractionOverflow {
   claim if fails {
     any outer in 1..rings.size {
       lcm(rings[outer - 1].ticks, rings[outer].ticks) > Int.max_value()
     }
   }
 
+  claim if succeeds { result.size == max(rings.size - 1, 0) }
   claim if succeeds {
-    result.size == max(rings.size - 1, 0)
-      and every border, ticks in result { measures(ticks, rings[border], rings[border + 1]) }
+    every border, ticks in result { measures(ticks, rings[border], rings[border + 1]) }
   }
 
-  var found = List<Int>()
+  var found = List<Ticks>()
   for border in 0..max(rings.size - 1, 0) {
     found.push(common_multiple(rings[border].ticks, rings[border + 1].ticks))
   }
@@ -133,29 +146,30 @@ fn border_ticks_of(rings: [Ring]) -> List<Int> fails FractionOverflow {
   found
 }
 
-pub fn Grid.ring_count(self) -> Size { @rings.size }
+pub fn Grid.ring_count(self) -> Size { @rows.size }
 
 pub fn Grid.cell_count(self, ring: Int) -> Int {
   require @has_ring(ring)
 
-  @rings[ring].count
+  @rows[ring].shape.count
 }
 
-pub fn Grid.has_ring(self, ring: Int) -> Bool { 0 <= ring < @rings.size }
+pub fn Grid.has_ring(self, ring: Int) -> Bool { 0 <= ring < @rows.size }
 
 pub fn Grid.has(self, cell: Cell) -> Bool {
-  @has_ring(cell.ring) and 0 <= cell.index < @rings[cell.ring].count
+  @has_ring(cell.ring) and 0 <= cell.index < @rows[cell.ring].shape.count
 }
 
 // Lists every cell, by ring and then by index.
 pub fn Grid.cells(self) -> List<Cell> {
   claim never panics
+  claim every cell in result { @has(cell) }
   claim every cell: Cell { result.has(cell) == @has(cell) }
   claim has_no_repeats(result)
 
   var cells = List<Cell>()
-  for number, ring in @rings {
-    for index in 0..ring.count {
+  for number, row in @rows {
+    for index in 0..row.shape.count {
       invariant every cell: Cell {
         cells.has(cell)
           == (@has(cell) and (cell.ring < number or (cell.ring == number and cell.index < index)))
@@ -176,7 +190,7 @@ pub fn Grid.cell_at(self, ring: Int, angle: Turn) -> Cell {
   claim never panics
   claim @has(result) and result.ring == ring
 
-  Cell(ring, @rings[ring].index_at(angle))
+  Cell(ring, @rows[ring].shape.index_at(angle))
 }
 
 // Returns the arc that a cell covers now.
@@ -193,21 +207,21 @@ pub fn Grid.arc(self, cell: Cell) -> Arc {
 internal fn Grid.outline(self, cell: Cell) -> Arc {
   require @has(cell)
 
-  @rings[cell.ring].arc(cell.index)
+  @rows[cell.ring].shape.arc(cell.index)
 }
 
 // Returns the value itself and not a copy, so it can be assigned to or changed in place.
 pub fn Grid.value(self, cell: Cell) -> edit T {
   require @has(cell)
 
-  @values[cell.ring][cell.index]
+  @rows[cell.ring].values[cell.index]
 }
 
 // Returns the value of the cell that holds an angle, in the same way.
 pub fn Grid.at(self, ring: Int, angle: Turn) -> edit T {
   require @has_ring(ring)
 
-  @values[ring][@rings[ring].index_at(angle)]
+  @rows[ring].values[@rows[ring].shape.index_at(angle)]
 }
 
 // Lists the cells of the next ring in that meet a cell along more than a point, going forward from
@@ -216,6 +230,7 @@ pub fn Grid.inward(self, cell: Cell) -> List<Neighbor> {
   require @has(cell)
 
   claim never panics
+  claim every found in result { @has(found.cell) }
 
   @neighbors_in(cell.ring - 1, cell)
 }
@@ -225,6 +240,7 @@ pub fn Grid.outward(self, cell: Cell) -> List<Neighbor> {
   require @has(cell)
 
   claim never panics
+  claim every found in result { @has(found.cell) }
 
   @neighbors_in(cell.ring + 1, cell)
 }
@@ -255,18 +271,21 @@ pub fn Grid.neighbors(self, cell: Cell) -> List<Cell> {
   require @has(cell)
 
   claim never panics
+  claim every other in result { @has(other) }
   claim every other: Cell { result.has(other) == @are_neighbors(cell, other) }
   claim has_no_repeats(result)
 
   var cells = @inward(cell).map(found => found.cell)
   if @cell_count(cell.ring) > 2 { cells.push(@previous(cell)) }
   if @cell_count(cell.ring) > 1 { cells.push(@next(cell)) }
-  cells + @outward(cell).map(found => found.cell)
+  cells.append(@outward(cell).map(found => found.cell))
+  cells
 }
 
 internal fn Grid.neighbors_in(self, ring: Int, cell: Cell) -> List<Neighbor> {
-  proved require @has(cell) and (ring == cell.ring - 1 or ring == cell.ring + 1)
+  require @has(cell), ring == cell.ring - 1 or ring == cell.ring + 1
 
+  claim every found in result { @has(found.cell) }
   claim every found in result {
     found.cell.ring == ring
       and @selects(@outline(cell), found.cell)
@@ -289,7 +308,7 @@ internal fn Grid.neighbors_in(self, ring: Int, cell: Cell) -> List<Neighbor> {
 }
 
 internal fn Grid.arc_between(self, cell: Cell, other: Cell) -> Arc {
-  proved require @has(cell) and (other.ring == cell.ring - 1 or other.ring == cell.ring + 1)
+  require @has(cell), @has(other), other.ring == cell.ring - 1 or other.ring == cell.ring + 1
   proved require @selects(@outline(cell), other)
 
   shared_arc(@outline(cell), @outline(other), @border_ticks[min(cell.ring, other.ring)])
@@ -302,23 +321,24 @@ pub fn Grid.cells_in(self, ring: Int, span: Arc) -> List<Cell> {
 
   claim never panics
   claim every cell in result { @has(cell) and cell.ring == ring }
-  claim every index in 0..@cell_count(ring) {
-    result.has(Cell(ring, index)) == span.overlaps(@rings[ring].arc(index))
+  claim every cell: Cell {
+    result.has(cell) == (cell.ring == ring and @selects(span, cell))
   }
 
   claim has_no_repeats(result)
 
-  @rings[ring].indexes_in(span).map(index => Cell(ring, index))
+  @rows[ring].shape.indexes_in(span).map(index => Cell(ring, index))
 }
 
 // Lists those cells for every ring, innermost first.
 pub fn Grid.wedge(self, span: Arc) -> List<Cell> {
   claim never panics
+  claim every cell in result { @has(cell) }
   claim every cell: Cell { result.has(cell) == @selects(span, cell) }
   claim has_no_repeats(result)
 
   var cells = List<Cell>()
-  for ring in 0..@rings.size {
+  for ring in 0..@rows.size {
     invariant every cell: Cell {
       cells.has(cell) == (cell.ring < ring and @selects(span, cell))
     }
@@ -337,7 +357,7 @@ pub fn Grid.rotation(self, ring: Int) -> Turn {
 
   claim never panics
 
-  @rings[ring].rotation()
+  @rows[ring].shape.rotation()
 }
 
 // Turns a ring forward, or backward if the amount is negative, in constant time. It fails, and
@@ -349,16 +369,22 @@ pub fn Grid.rotate(edit self, ring: Int, amount: Turn) fails FractionOverflow {
   claim never panics
   claim never allocates
   claim common_divisor.calls.size <= 4
-  claim if (old self).has_room(ring, lcm(old @rings[ring].ticks, amount.denominator)) { succeeds }
-  claim if succeeds {
-    lcm(old @rings[ring].ticks, amount.denominator) % @rings[ring].ticks == 0
+  claim if (old self).has_room(ring, lcm(old @rows[ring].shape.ticks, amount.denominator)) {
+    succeeds
   }
 
-  claim if succeeds { @rings[ring].is_rotation_of(old @rings[ring], amount) }
+  claim if succeeds {
+    lcm(old @rows[ring].shape.ticks, amount.denominator) % @rows[ring].shape.ticks == 0
+  }
+
+  claim if succeeds {
+    @rows[ring].shape.is_rotation_of(old @rows[ring].shape, amount)
+  }
+
   claim if succeeds { @differs_only_in(old self, ring) } else { identical(self, old self) }
 
-  turned = @rings[ring].rotated(amount)
-  proof divisors.lcm_shrinks(turned.ticks, lcm(@rings[ring].ticks, amount.denominator))
+  turned = @rows[ring].shape.rotated(amount)
+  proof divisors.lcm_shrinks(turned.ticks, lcm(@rows[ring].shape.ticks, amount.denominator))
   @replace_ring(ring, turned)
 }
 
@@ -369,16 +395,19 @@ pub fn Grid.set_rotation(edit self, ring: Int, angle: Turn) fails FractionOverfl
   claim never panics
   claim never allocates
   claim common_divisor.calls.size <= 4
-  claim if (old self).has_room(ring, lcm(@rings[ring].count, angle.denominator)) { succeeds }
+  claim if (old self).has_room(ring, lcm(@rows[ring].shape.count, angle.denominator)) { succeeds }
   claim if succeeds {
-    lcm(@rings[ring].count, angle.denominator) % @rings[ring].ticks == 0
+    lcm(@rows[ring].shape.count, angle.denominator) % @rows[ring].shape.ticks == 0
   }
 
-  claim if succeeds { @rings[ring].is_rotation_of(Ring(@rings[ring].count), angle) }
+  claim if succeeds {
+    @rows[ring].shape.is_rotation_of(Ring(@rows[ring].shape.count), angle)
+  }
+
   claim if succeeds { @differs_only_in(old self, ring) } else { identical(self, old self) }
 
-  turned = Ring(@rings[ring].count).rotated(angle)
-  proof divisors.lcm_shrinks(turned.ticks, lcm(@rings[ring].count, angle.denominator))
+  turned = Ring(@rows[ring].shape.count).rotated(angle)
+  proof divisors.lcm_shrinks(turned.ticks, lcm(@rows[ring].shape.count, angle.denominator))
   @replace_ring(ring, turned)
 }
 
@@ -390,30 +419,33 @@ pub fn Grid.rotate_cells(edit self, ring: Int, cells: Int) {
   claim never panics
   claim never allocates
   claim common_divisor never called
-  claim @rings[ring] == (old @rings[ring]).rotated_by_cells(cells)
+  claim @rows[ring].shape == (old @rows[ring].shape).rotated_by_cells(cells)
   claim @differs_only_in(old self, ring)
 
-  @rings[ring] = @rings[ring].rotated_by_cells(cells)
+  @rows[ring].shape = @rows[ring].shape.rotated_by_cells(cells)
 }
 
 fn Grid.replace_ring(edit self, ring: Int, turned: Ring) fails FractionOverflow {
-  proved require @has_ring(ring) and turned.count == @rings[ring].count
+  require @has_ring(ring), turned.count == @rows[ring].shape.count
 
   claim succeeds == (old self).has_room(ring, turned.ticks)
-  claim if succeeds { @rings[ring] == turned and @differs_only_in(old self, ring) }
+  claim if succeeds {
+    @rows[ring].shape == turned and @differs_only_in(old self, ring)
+  }
+
   claim if fails { identical(self, old self) }
 
   // Both borders are measured before either changes, since the second may fail.
-  inner = if ring > 0 { common_multiple(@rings[ring - 1].ticks, turned.ticks) } else { none }
+  inner = if ring > 0 { common_multiple(@rows[ring - 1].shape.ticks, turned.ticks) } else { none }
   outer = if @has_ring(ring + 1) {
-    common_multiple(turned.ticks, @rings[ring + 1].ticks)
+    common_multiple(turned.ticks, @rows[ring + 1].shape.ticks)
   } else {
     none
   }
 
   if inner is some(ticks) { @border_ticks[ring - 1] = ticks }
   if outer is some(ticks) { @border_ticks[ring] = ticks }
-  @rings[ring] = turned
+  @rows[ring].shape = turned
 }
 
 // Whether a cell's width is 0.87 to 1.17 times its thickness, as pi is between 3.1415 and 3.1416.
@@ -421,26 +453,25 @@ spec fn is_roughly_square(count: Int, diameter: Int, thickness: Int) -> Bool {
   8_700 * count * thickness <= 31_415 * diameter and 31_416 * diameter <= 11_700 * count * thickness
 }
 
-spec fn are_unturned(rings: [Ring]) -> Bool {
-  every ring in rings { ring.ticks == ring.count and ring.edge(0) == 0 }
-}
+spec fn is_unturned(ring: Ring) -> Bool { ring.ticks == ring.count and ring.edge(0) == 0 }
 
 spec fn measures(ticks: Int, inner: Ring, outer: Ring) -> Bool {
-  ticks > 0 and ticks % inner.ticks == 0 and ticks % outer.ticks == 0
+  ticks % inner.ticks == 0 and ticks % outer.ticks == 0
 }
 
 // Whether a ring could have this many ticks, and still share a denominator with each adjacent ring.
 internal spec fn Grid.has_room(self, ring: Int, ticks: Int) -> Bool {
   ticks <= Int.max_value()
-    and (ring <= 0 or lcm(@rings[ring - 1].ticks, ticks) <= Int.max_value())
-    and (ring + 1 >= @rings.size or lcm(ticks, @rings[ring + 1].ticks) <= Int.max_value())
+    and (ring <= 0 or lcm(@rows[ring - 1].shape.ticks, ticks) <= Int.max_value())
+    and (ring + 1 >= @rows.size or lcm(ticks, @rows[ring + 1].shape.ticks) <= Int.max_value())
 }
 
 // Whether all the values, and all the other rings, are as they were.
 spec fn Grid.differs_only_in(self, before: Grid<T>, ring: Int) -> Bool {
-  identical(@values, before.values)
-    and @rings.size == before.rings.size
-    and every other in 0..@rings.size { other == ring or @rings[other] == before.rings[other] }
+  @rows.size == before.rows.size and every number, row in @rows {
+    identical(row.values, before.rows[number].values)
+      and (number == ring or row.shape == before.rows[number].shape)
+  }
 }
 
 internal spec fn Grid.selects(self, span: Arc, cell: Cell) -> Bool {

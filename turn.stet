@@ -111,8 +111,11 @@ internal fn Turn.tick(self, ticks: Int) -> Int {
   Int(i128(@numerator.floor_mod(@denominator)) * ticks / @denominator)
 }
 
+// How many ticks make a turn.
+internal type Ticks = Int where it > 0
+
 // Returns the least common multiple.
-internal fn common_multiple(a: Int, b: Int) -> Int fails FractionOverflow {
+internal fn common_multiple(a: Int, b: Int) -> Ticks fails FractionOverflow {
   require a > 0, b > 0
 
   claim if succeeds { 0 < result <= a * b and result % a == 0 and result % b == 0 }
