@@ -59,7 +59,7 @@ These hold for any counts and rotations, and are checked for grids of Int. prove
 **Cells and values**
 - A ring's cells are equal arcs that follow one another from its `rotation`. Every angle is in exactly one of them, which is the one that `cell_at` returns.
 - `at` reads that cell's value. Assigning to `at` or `value` changes that one value, and no other value or arc.
-- `Grid(counts, value)` has those counts and that value, with no ring turned, and is only refused for a bad count or for adjacent counts with no 64-bit common multiple. `cells` lists each cell once.
+- `Grid(counts, value)` has those counts and that value, with no ring turned, and is only refused for a bad count, which it names, or for adjacent counts with no 64-bit common multiple. `cells` lists each cell once.
 - With `square_counts`, a cell is 0.87 to 1.17 times as wide, halfway across its ring, as the ring is thick.
 
 **Neighbors and wedges**

@@ -69,6 +69,14 @@ pub fn square_counts(ring_count: Size, hole_radius: Size = 0, thickness: Size = 
 pub fn Grid.new<T: Owned + Copy>(counts: [Int], value: T) -> Grid<T>
     fails InvalidCount | FractionOverflow {
   claim never panics
+  claim (fails InvalidCount) == counts.any(count => not (1 <= count <= Size.max_items()))
+  claim if fails InvalidCount(bad) {
+    counts.get(bad.ring) == bad.count and not (1 <= bad.count <= Size.max_items())
+  }
+
+  claim if fails FractionOverflow(_) {
+    any outer in 1..counts.size { lcm(counts[outer - 1], counts[outer]) > Int.max_value() }
+  }
 
   Grid.filled_by(counts, _ => copy value)
 }
