@@ -46,3 +46,17 @@ test "a measured angle is rounded to the nearest step" {
   expect Turn.nearest(1e300, 360) is none
   expect Turn(1, 2).radians() == tau / 2.0
 }
+
+test "radians keep an angle's sign and its whole turns" {
+  expect Turn(-9, 4).radians() == -2.25 * tau
+  expect Turn.nearest(-2.25 * tau, 4) == Turn(-9, 4)
+}
+
+test "an angle within half a step of a step is rounded to it" (step: i32, size: u32, error: i8) {
+  steps_per_turn = Int(size) + 1
+  angle = Turn(step, steps_per_turn)
+
+  // The error is up to 128/257 of a step, either way.
+  measured = angle.radians() + F64(error) / 257.0 * tau / F64(steps_per_turn)
+  expect Turn.nearest(measured, steps_per_turn) == angle
+}
