@@ -38,7 +38,8 @@ Ring 0 is the innermost. A ring's cells are equal arcs, numbered from 0 in the d
 |-|-|
 | `square_counts(ring_count, hole_radius = 0, thickness = 1)` | Returns counts that keep cells roughly square. For one cell in the middle, put `[1] +` before counts that have a hole. |
 | `Grid(counts, value)`, `Grid.filled_by(counts, cell => …)` | Makes a grid. It fails if a count is below 1, or more than a list can hold. |
-| `ring_count()`, `cell_count(ring)`, `cells()`, `has_ring(ring)`, `has(cell)` | Describe it. Any other call panics on a ring or a cell that isn't there. |
+| `ring_count()`, `cell_count(ring)`, `cells()` | Describe it. |
+| `has_ring(ring)`, `has(cell)` | Say whether it's there. Any other call panics on a ring or a cell that isn't. |
 | `at(ring, angle)`, `value(cell)` | Return a value, which you can assign to or change in place. |
 | `cell_at(ring, angle)`, `arc(cell)` | Go from an angle to its cell, and from a cell to its arc. |
 | `inward(cell)`, `outward(cell)` | List the neighbors in an adjacent ring, each with its `cell` and the `shared` arc. |
@@ -51,7 +52,7 @@ Ring 0 is the innermost. A ring's cells are equal arcs, numbered from 0 in the d
 
 Lookups and rotations take constant time, about 0.2 µs for one of each. A list takes time in proportion to its length, plus the number of rings for `wedge`.
 
-**How fine a fraction can be.** Fractions have 64-bit terms, and a call that would need more fails with `FractionOverflow` and changes nothing. In a grid, the edges of two adjacent rings need a common denominator below 2^63. So turn rings by multiples of one step, such as an encoder's 1/4096, and rotation can't fail as long as the steps per turn times the two counts stays below that. Lookups, wedges and neighbors never fail, however fine the angle.
+**How fine a fraction can be.** Fractions have 64-bit terms, and a call that would need more fails with `FractionOverflow` and changes nothing. The two fractions that a call combines need a common denominator below 2^63, even if the answer would reduce. So do the edges of two adjacent rings, where the start of a ring of one cell counts as an edge. So turn rings by multiples of one step, such as an encoder's 1/4096, and rotation can't fail as long as the steps per turn times the two counts, or a lone ring's count, stays below that. Lookups, wedges and neighbors never fail, however fine the angle.
 
 ## What's proved
 These hold for any counts and rotations, and are checked for grids of Int. proved.stet states the main ones in terms of the calls above.

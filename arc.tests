@@ -33,6 +33,12 @@ test "ends with no common denominator are refused" {
   expect Arc.between(Turn(1, Int.max_value()), Turn(1, 2)) fails FractionOverflow {}
 }
 
+test "between needs a common denominator even for the whole circle, which Arc can make" {
+  start = Turn(1, Int.max_value())
+  expect Arc.between(start, Turn(3, 2)) fails FractionOverflow {}
+  expect Arc(start, Turn(1)).start() == start
+}
+
 test "the finest arcs don't overflow" {
   ticks = Int.max_value()
   arc = Arc(Turn(-1, ticks), Turn(ticks - 1, ticks))

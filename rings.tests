@@ -149,6 +149,20 @@ test "a rotation that's too fine for either adjacent ring changes nothing" {
   expect grid == before
 }
 
+test "the start of a ring of one cell limits a rotation, as an edge would" {
+  var grid = Grid([1, 3], 0)
+  expect grid.rotate(0, Turn(1, 1 << 62)) fails FractionOverflow {}
+  grid.rotate(0, Turn(1, 1 << 61))
+  expect grid.rotate(1, Turn(1, 5)) fails FractionOverflow {}
+}
+
+test "a ring with no adjacent ring still needs room for its count times the steps" {
+  var grid = Grid([3], 0)
+  expect grid.rotate(0, Turn(1, 1 << 62)) fails FractionOverflow {}
+  grid.rotate(0, Turn(1, 1 << 61))
+  expect grid.rotation(0) == Turn(1, 1 << 61)
+}
+
 test "counts with no common denominator are refused before any value is made" {
   expect Grid([1 << 40, (1 << 40) + 1], 0) fails FractionOverflow {}
 }

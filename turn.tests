@@ -24,6 +24,12 @@ test "arithmetic that doesn't fit fails" {
   expect Turn(lowest).times(-1) fails FractionOverflow {}
 }
 
+test "two fractions need a common denominator, even if the answer would reduce" {
+  // The sum is 1 / (15 << 57), and the difference is 1 / (15 << 59).
+  expect Turn(1, 3 << 60).plus(Turn(1, 5 << 60)) fails FractionOverflow {}
+  expect Turn(1, 3 << 60).minus(Turn(1, 5 << 60)) fails FractionOverflow {}
+}
+
 test "a numerator only has to fit once it's reduced" {
   expect Turn(highest, 2).plus(Turn(highest, 2)) == Turn(highest)
   expect Turn(highest, 4).times(4) == Turn(highest)
