@@ -84,4 +84,4 @@ These hold for any counts and rotations, and are checked for grids of Int. prove
 
 These are only tested, mostly against a model that paints each ring degree by degree: the order of lists, the order in which `filled_by` makes values, conversion to and from radians, how a Turn and an Arc print, that shared lengths add up with `plus`, and just where a rotation or a sum starts to be refused. So is the time that calls take: test/large.stet makes a million rotations, lookups and short lists against a deadline, both in a ring of ten million cells and in one ring among a million.
 
-A program that says `must not panic` can make every call, and its own claims can rely on those in rings.stet. test/importer.sh tests both, by adding the package to a new project.
+A program that says `must not panic` can make every call, and its own claims can rely on those in rings.stet. Both are only tested: test/importer.sh adds the package to a new project, and proves two sample programs there, with grids of Text.
