@@ -1,10 +1,7 @@
 # Notes
 
 ## Open questions about the spec
-- **What does rotating a ring move?** The spec doesn't say whether a ring turns only by whole cells. Here it turns by any exact fraction, like a real dial. A cell keeps its index and its value, and its arc and its neighbors change.
-- **How fine may a fraction be?** Rotation can only take constant time if fractions have a fixed size, so their terms are 64-bit integers. A call that would need more fails, and never rounds. So a rotation can be refused because of how finely an adjacent ring is turned.
-- **Should a call succeed whenever its answer fits?** Today some are refused first. `rotate`, `plus`, `minus` and `Arc.between` need a 64-bit common denominator for the two fractions that they combine, even if the answer would reduce, or is the whole circle. And the start of a ring of one cell limits rotations as an edge would, though no shared arc ends there. Accepting these would take wider arithmetic and special cases, and would only matter where a common denominator passes 2^63.
-- **Which cells does a wedge select?** Those that it overlaps by more than a point, even if they stick out of it. That matches the spec's rule for neighbors.
+- **Can an empty arc be too fine?** The ticket makes no exception for one, so here it can: if its start has no 64-bit common denominator with the ring's edges, a cover, a total or a spread of any amount is refused as too fine. The alternative is to answer first that it's empty.
 
 ## Rules that must always hold
 1. Every angle belongs to exactly one cell in each ring.
@@ -15,8 +12,19 @@
 6. Rotating a ring turns it by exactly the amount given, in constant time, and changes no value and no other ring. A rotation that's refused changes nothing.
 7. Rotations by multiples of one step are never refused, as long as the steps per turn times any two adjacent counts, or a lone ring's count, is below 2^63.
 8. Lookups, wedges and neighbors never fail or panic, for a ring or a cell that's there.
+9. No unit is lost or made up. A spread changes its ring's sum by exactly the amount, a pour changes the target's by exactly the source's, and the totals of arcs that divide the circle add up to the ring's sum.
+10. A cover's lengths add up exactly to the arc's length.
+11. A refused call changes nothing.
+12. A cover, a spread, a total or a pour never panics, for a ring that's there. Its time grows with the cells overlapped, or for a pour with the two counts, and never with the amounts.
 
 ## Other rules
+- A ring turns by any exact fraction, and not only by whole cells.
+- A call that would need fractions with more than 64-bit terms is refused, and never rounds. It may be refused for want of a common denominator though its answer would fit, and the start of a ring of one cell counts as an edge.
+- A wedge selects the cells that it overlaps by more than a point, even if they stick out of it.
+- A cover lists the cells that `cells_in` does, in that order, each once with the whole length of its overlap.
+- An amount of N lies along an arc as N units, at the middles of N equal parts, and those of -N each count -1. A unit on an edge belongs to what starts there. A cell's value lies in that way along the cell's own arc, also in a ring of one cell.
+- A spread, a total or a pour is refused as too large only if a cell's new value, or the total returned, doesn't fit in 64 bits. A spread over an empty arc is refused unless its amount is 0.
+- A call that's too fine is refused as that, whatever its amount and the ring's values.
 - A ring of one cell shares each neighbor's whole arc in one piece, and two such rings share the whole circle, starting at angle 0.
 - No cell is its own neighbor, though `next` and `previous` return the cell itself in a ring of one.
 - Cells of the innermost ring that meet only at the center aren't neighbors.
