@@ -165,6 +165,24 @@ fn intersection(a: Arc, b: Arc) -> Arc {
   Arc { ..a, size: if back < b.size { min(a.size, b.size - back) } else { 0 } }
 }
 
+// The ticks of an arc that are also in another, counted from its own start. They're those below
+// `head`, where the other arc runs on past that start, and those in `from..to`.
+internal data Pieces { head: Int, from: Int, to: Int } where 0 <= head <= from <= to
+
+internal fn Pieces.size(self) -> Int { @head + (@to - @from) }
+
+internal fn Arc.pieces_in(self, other: Arc) -> Pieces {
+  proved require other.ticks == @ticks
+
+  gap = ticks_from(@first, other.first, @ticks)
+  before_start = min(other.size, @ticks - gap)
+  Pieces {
+    head: min(other.size - before_start, @size),
+    from: min(gap, @size),
+    to: min(gap + before_start, @size),
+  }
+}
+
 // Counts the ticks going forward from one tick to another. It's written so that nothing overflows.
 internal fn ticks_from(from: Int, to: Int, ticks: Int) -> Int {
   require 0 <= from <= ticks, 0 <= to < ticks

@@ -69,6 +69,19 @@ pub fn Ring.indexes_in(self, span: Arc) -> List<Int> {
   indexes
 }
 
+// Returns how much of a cell an arc overlaps. The arc's ticks are a multiple of the ring's.
+pub fn Ring.overlap(self, index: Int, span: Arc) -> Turn {
+  require 0 <= index < @count
+  proved require span.ticks % @ticks == 0
+
+  Turn(span.pieces_in(@arc(index).refined(span.ticks)).size(), span.ticks)
+}
+
+// Returns the same arc in ticks that also measure this ring's edges.
+pub fn Ring.measure(self, span: Arc) -> Arc fails FractionOverflow {
+  span.refined(common_multiple(@ticks, span.ticks))
+}
+
 // Consecutive cells, which may go on from the last cell to cell 0.
 data Run { first: Int, size: Int }
 

@@ -28,6 +28,9 @@ pub fn Cell.new(ring: Int, index: Int) -> Cell { Cell { ring, index } }
 // A cell of an adjacent ring, and the arc along which the two cells meet.
 pub data Neighbor { cell: Cell, shared: Arc }
 
+// A cell that an arc overlaps, and by how much of a turn.
+pub data Overlap { cell: Cell, length: Turn }
+
 pub data InvalidCount { ring: Int, count: Int }
 
 pub InvalidCount is Shown {
@@ -357,6 +360,17 @@ pub fn Grid.wedge(self, span: Arc) -> List<Cell> {
   }
 
   cells
+}
+
+// Lists the same cells as `cells_in`, each with the exact length of its overlap. If the arc
+// overlaps a cell at both ends, the two lengths are added. It fails if the arc's ends and the
+// ring's edges have no common denominator that fits in an Int.
+pub fn Grid.cover(self, ring: Int, span: Arc) -> List<Overlap> fails FractionOverflow {
+  require @has_ring(ring)
+
+  shape = @rows[ring].shape
+  fine = shape.measure(span)
+  @cells_in(ring, span).map(cell => Overlap { cell, length: shape.overlap(cell.index, fine) })
 }
 
 // Returns the angle at which a ring's cell 0 starts, which is at least 0 and less than a turn.
