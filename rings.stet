@@ -14,11 +14,14 @@ import ./arc { shared_arc }
 import ./divisors { common_divisor, lcm }
 import ./ring { Ring }
 import ./turn { Ticks, common_multiple }
+import ./units
 
 pub type Turn = turn.Turn
 pub type Arc = arc.Arc
 pub type InvalidLength = arc.InvalidLength
 pub type FractionOverflow = turn.FractionOverflow
+pub type ValueOverflow = units.ValueOverflow
+pub type EmptyArc = units.EmptyArc
 
 // A cell keeps its index and its value when its ring is rotated.
 pub data Cell { ring: Int, index: Int }
@@ -371,6 +374,22 @@ pub fn Grid.cover(self, ring: Int, span: Arc) -> List<Overlap> fails FractionOve
   shape = @rows[ring].shape
   fine = shape.measure(span)
   @cells_in(ring, span).map(cell => Overlap { cell, length: shape.overlap(cell.index, fine) })
+}
+
+// The calls that share amounts out are only for grids of Int, so they can't be methods.
+//
+// An amount of N along an arc is N units, at the middles of N equal parts of the arc, and the units
+// of -N each count -1. A unit on an edge belongs to what starts there. A cell's value lies in that
+// way along the cell's own arc.
+
+// Lays an amount along an arc, and adds to each cell of a ring the units that fall in it. It fails,
+// and changes nothing, if `cover` would, if the arc is empty and the amount isn't 0, or if a cell's
+// new value doesn't fit in an Int.
+pub fn spread(edit grid: Grid<Int>, ring: Int, span: Arc, amount: Int)
+    fails FractionOverflow | EmptyArc | ValueOverflow {
+  require grid.has_ring(ring)
+
+  units.spread(grid.rows[ring].shape, edit grid.rows[ring].values, span, amount)
 }
 
 // Returns the angle at which a ring's cell 0 starts, which is at least 0 and less than a turn.

@@ -1,6 +1,10 @@
 // Examples of cover, and of the calls that share amounts out.
 
-import rings { Arc, Cell, FractionOverflow, Grid, Overlap, Turn }
+import rings { Arc, Cell, EmptyArc, FractionOverflow, Grid, Overlap, Turn, ValueOverflow }
+import rings { spread }
+
+const most = Int.max_value()
+const least = Int.min_value()
 
 fn between(from: Int, to: Int) -> Arc { Arc.between(Turn.degrees(from), Turn.degrees(to)) }
 
@@ -29,4 +33,72 @@ test "a cover needs a common denominator, though a wedge doesn't" {
   expect Grid([4], 0).cover(0, sliver) == [overlap(0, 1 << 62)]
   expect Grid([3], 0).cover(0, sliver) fails FractionOverflow {}
   expect Grid([3], 0).wedge(sliver) == [Cell(0, 0)]
+}
+
+fn ring_of(values: [Int]) -> Grid<Int> { Grid.filled_by([values.size], cell => values[cell.index]) }
+
+fn values_of(grid: Grid<Int>, ring: Int = 0) -> List<Int> {
+  List.filled_by(grid.cell_count(ring), index => grid.value(Cell(ring, index)))
+}
+
+test "a spread shares an amount out by overlap, and its negative takes it back" {
+  var grid = Grid([8], 0)
+  spread(edit grid, 0, between(350, 50), 100)
+  expect values_of(grid) == [75, 8, 0, 0, 0, 0, 0, 17]
+  spread(edit grid, 0, between(350, 50), -100)
+  expect grid == Grid([8], 0)
+}
+
+test "a cell gets the units at both ends of a long arc" {
+  var grid = Grid([4], 0)
+  spread(edit grid, 0, between(60, 30), 11)
+  expect values_of(grid) == [2, 3, 3, 3]
+}
+
+test "a unit on an edge goes to the cell that starts there, whatever its sign" {
+  var grid = Grid([4], 0)
+  spread(edit grid, 0, between(45, 135), 3)
+  expect values_of(grid) == [1, 2, 0, 0]
+  spread(edit grid, 0, between(45, 135), -1)
+  expect values_of(grid) == [1, 1, 0, 0]
+}
+
+test "an empty arc refuses any amount but 0" {
+  var grid = Grid([4], 0)
+  expect spread(edit grid, 0, between(45, 45), each(5, -1, least)) fails EmptyArc {}
+  spread(edit grid, 0, between(45, 45), 0)
+  expect grid == Grid([4], 0)
+}
+
+test "the largest amounts are spread exactly" {
+  var grid = Grid([3, 1], 0)
+  spread(edit grid, 0, between(0, 360), most)
+  expect values_of(grid) == [3074457345618258602, 3074457345618258603, 3074457345618258602]
+  spread(edit grid, 0, between(0, 360), least)
+  expect values_of(grid) == [-1, 1, -1]
+  spread(edit grid, 1, Arc(Turn(-1, most), Turn(1)), least)
+  expect values_of(grid, 1) == [least]
+}
+
+test "a spread that one cell can't hold changes no cell" {
+  (full, amount) = each((most, 4), (least, -4))
+  var grid = ring_of([0, 0, full, 0])
+  expect spread(edit grid, 0, between(0, 360), amount) fails ValueOverflow {}
+  expect values_of(grid) == [0, 0, full, 0]
+}
+
+test "a spread needs a common denominator, whatever its amount" {
+  sliver = Arc(Turn(0), Turn(1, 1 << 62))
+  var four = Grid([4], 0), three = Grid([3], 0)
+  spread(edit four, 0, sliver, 9)
+  expect values_of(four) == [9, 0, 0, 0]
+  expect spread(edit three, 0, sliver, each(9, 0)) fails FractionOverflow {}
+  expect three == Grid([3], 0)
+}
+
+test "an empty arc can be too fine as well" {
+  point = Arc(Turn(1, 1 << 62), Turn(0))
+  var grid = Grid([3], 0)
+  expect grid.cover(0, point) fails FractionOverflow {}
+  expect spread(edit grid, 0, point, each(0, 5)) fails FractionOverflow {}
 }

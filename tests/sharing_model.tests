@@ -1,7 +1,7 @@
 // Compares cover, and the calls that share amounts out, with a model that places every degree and
 // every unit by itself, and then asks which arc has it.
 
-import rings { Arc, Cell, Grid, Overlap, Turn }
+import rings { Arc, Cell, Grid, Overlap, Turn, spread }
 
 const counts: List<Int> = [1, 2, 3, 4, 5, 6, 8, 9, 10, 12, 15, 24]
 
@@ -25,4 +25,61 @@ test "a cover counts each degree once" (pick: u8, rotation: i16, start: i16, deg
 
 test "every small cover agrees, with ends on edges and off them" {
   check_cover(each(1..=4), each(0, 330), 30 * each(0..12), 30 * each(0..=12))
+}
+
+data Unit { angle: Turn, worth: Int }
+
+fn units_along(span: Arc, amount: Int) -> List<Unit> {
+  parts = amount.abs()
+  length = span.length()
+  List.filled_by(parts, part => Unit {
+    angle: span.start()
+      .plus(Turn((2 * part + 1) * length.numerator, 2 * parts * length.denominator)),
+    worth: amount.sign(),
+  })
+}
+
+// Makes three rings that are turned in different ways, and hold small values of both signs.
+fn sample_grid(sizes: [u8; 3], turns: [i8; 3], values: [i8; 7]) -> Grid<Int> {
+  var grid = Grid.filled_by(
+    sizes.map(size => 1 + Int(size) % 9),
+    cell => Int(values[(3 * cell.ring + cell.index) % 7]),
+  )
+
+  for ring, steps in turns { grid.rotate(ring, Turn(steps, 24 + 2 * ring)) }
+  grid
+}
+
+fn check_spread(take grid: Grid<Int>, ring: Int, span: Arc, amount: Int) {
+  var expected = copy grid
+  for unit in units_along(span, amount) { expected.at(ring, unit.angle) += unit.worth }
+  spread(edit grid, ring, span, amount)
+  expect grid == expected
+}
+
+test "a spread puts each unit in the cell at its angle" (
+  sizes: [u8; 3],
+  turns: [i8; 3],
+  values: [i8; 7],
+  ring: u8,
+  start: i16,
+  degrees: u16,
+  amount: i8,
+) {
+  check_spread(
+    sample_grid(sizes, turns, values),
+    ring % 3,
+    arc_of(start, 1 + degrees % 360),
+    amount,
+  )
+}
+
+test "every small spread agrees, with units on edges and off them" {
+  var grid = Grid([each(1..=4)], 0)
+  grid.rotate(0, Turn.degrees(each(0, 330)))
+  for start in 0..12 {
+    for size in 1..=12 {
+      for amount in -7..=7 { check_spread(grid, 0, arc_of(30 * start, 30 * size), amount) }
+    }
+  }
 }
