@@ -392,6 +392,14 @@ pub fn spread(edit grid: Grid<Int>, ring: Int, span: Arc, amount: Int)
   units.spread(grid.rows[ring].shape, edit grid.rows[ring].values, span, amount)
 }
 
+// Returns the sum of a ring's units that lie in an arc. It fails if `cover` would, or if that sum
+// doesn't fit in an Int.
+pub fn total(grid: Grid<Int>, ring: Int, span: Arc) -> Int fails FractionOverflow | ValueOverflow {
+  require grid.has_ring(ring)
+
+  units.total(grid.rows[ring].shape, grid.rows[ring].values, span)
+}
+
 // Returns the angle at which a ring's cell 0 starts, which is at least 0 and less than a turn.
 pub fn Grid.rotation(self, ring: Int) -> Turn {
   require @has_ring(ring)

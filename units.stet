@@ -37,6 +37,26 @@ internal fn spread(shape: Ring, edit values: [Int], span: Arc, amount: Int)
   for step, index in indexes { values[index] = sums[step] }
 }
 
+internal fn total(shape: Ring, values: [Int], span: Arc) -> Int
+    fails FractionOverflow | ValueOverflow {
+  require values.size == shape.count
+
+  narrowed(wide_total(shape, values, shape.measure(span)))
+}
+
+// A sum along the way may not fit in an Int, but no ring has enough cells to fill an i128.
+fn wide_total(shape: Ring, values: [Int], span: Arc) -> i128 {
+  require values.size == shape.count
+  proved require span.ticks % shape.ticks == 0
+
+  var sum: i128 = 0
+  for index in shape.indexes_in(span) {
+    sum += share(values[index], shape.arc(index).refined(span.ticks), span)
+  }
+
+  sum
+}
+
 fn narrowed(sum: i128) -> Int fails ValueOverflow { Int.of(sum) else fail ValueOverflow {} }
 
 // Lays an amount along one arc, and adds up the units that fall in another.

@@ -1,7 +1,7 @@
 // Examples of cover, and of the calls that share amounts out.
 
 import rings { Arc, Cell, EmptyArc, FractionOverflow, Grid, Overlap, Turn, ValueOverflow }
-import rings { spread }
+import rings { spread, total }
 
 const most = Int.max_value()
 const least = Int.min_value()
@@ -45,6 +45,9 @@ test "a spread shares an amount out by overlap, and its negative takes it back" 
   var grid = Grid([8], 0)
   spread(edit grid, 0, between(350, 50), 100)
   expect values_of(grid) == [75, 8, 0, 0, 0, 0, 0, 17]
+
+  // Each cell's value lies along the whole cell, so some of it is now outside the arc.
+  expect total(grid, 0, between(350, 50)) == 80
   spread(edit grid, 0, between(350, 50), -100)
   expect grid == Grid([8], 0)
 }
@@ -100,5 +103,30 @@ test "an empty arc can be too fine as well" {
   point = Arc(Turn(1, 1 << 62), Turn(0))
   var grid = Grid([3], 0)
   expect grid.cover(0, point) fails FractionOverflow {}
+  expect total(grid, 0, point) fails FractionOverflow {}
   expect spread(edit grid, 0, point, each(0, 5)) fails FractionOverflow {}
+}
+
+test "a total adds up the units in an arc" {
+  grid = ring_of([10, 20, 30, -7])
+  expect total(grid, 0, between(315, 30)) == -1
+  expect total(grid, 0, between(30, 315)) == 54
+  expect total(grid, 0, between(45, 45)) == 0
+}
+
+test "the value of a ring's only cell lies forward from that cell's start" {
+  var grid = ring_of([1])
+  grid.rotate(0, Turn.degrees(90))
+  expect total(grid, 0, between(270, 271)) == 1 and total(grid, 0, between(271, 270)) == 0
+}
+
+test "a total is refused if it doesn't fit, but not for a sum along the way" {
+  expect total(ring_of([most, 1, -2]), 0, between(0, 360)) == most - 1
+  expect total(ring_of([most, 1, 0]), 0, between(0, 360)) fails ValueOverflow {}
+  expect total(ring_of([least, least, most, 1]), 0, between(0, 360)) == least
+  expect total(ring_of([least, -1]), 0, between(0, 360)) fails ValueOverflow {}
+}
+
+test "a total needs a common denominator" {
+  expect total(Grid([3], 0), 0, Arc(Turn(0), Turn(1, 1 << 62))) fails FractionOverflow {}
 }

@@ -1,7 +1,7 @@
 // Compares cover, and the calls that share amounts out, with a model that places every degree and
 // every unit by itself, and then asks which arc has it.
 
-import rings { Arc, Cell, Grid, Overlap, Turn, spread }
+import rings { Arc, Cell, Grid, Overlap, Turn, spread, total }
 
 const counts: List<Int> = [1, 2, 3, 4, 5, 6, 8, 9, 10, 12, 15, 24]
 
@@ -80,6 +80,42 @@ test "every small spread agrees, with units on edges and off them" {
   for start in 0..12 {
     for size in 1..=12 {
       for amount in -7..=7 { check_spread(grid, 0, arc_of(30 * start, 30 * size), amount) }
+    }
+  }
+}
+
+fn units_of(grid: Grid<Int>, ring: Int) -> List<Unit> {
+  grid.cells()
+    .filter(cell => cell.ring == ring)
+    .flat_map(cell => units_along(grid.arc(cell), grid.value(cell)))
+}
+
+fn sum_in(span: Arc, units: [Unit]) -> Int {
+  units.filter(unit => span.has(unit.angle)).sum(unit => unit.worth)
+}
+
+test "a total has each unit that the arc holds" (
+  sizes: [u8; 3],
+  turns: [i8; 3],
+  values: [i8; 7],
+  ring: u8,
+  start: i16,
+  degrees: u16,
+) {
+  grid = sample_grid(sizes, turns, values)
+  span = arc_of(start, degrees % 361)
+  expect total(grid, ring % 3, span) == sum_in(span, units_of(grid, ring % 3))
+}
+
+test "every small total agrees, with units on the arc's ends and off them" {
+  first = each(-6..=6)
+  var grid = Grid.filled_by([each(1..=4)], cell => first + cell.index)
+  grid.rotate(0, Turn.degrees(each(0, 330)))
+  units = units_of(grid, 0)
+  for start in 0..24 {
+    for size in 0..=24 {
+      span = arc_of(15 * start, 15 * size)
+      expect total(grid, 0, span) == sum_in(span, units)
     }
   }
 }
