@@ -400,6 +400,31 @@ pub fn total(grid: Grid<Int>, ring: Int, span: Arc) -> Int fails FractionOverflo
   units.total(grid.rows[ring].shape, grid.rows[ring].values, span)
 }
 
+// Adds to each cell of the target's ring `to` the total of the source's ring `from` over that
+// cell's arc. It fails, and changes nothing, if the two rings' edges have no common denominator
+// that fits in an Int, or if a cell's new value doesn't fit in one.
+pub fn pour(source: Grid<Int>, from: Int, edit target: Grid<Int>, to: Int)
+    fails FractionOverflow | ValueOverflow {
+  require source.has_ring(from), target.has_ring(to)
+
+  target.rows[to].values = poured(source.rows[from], target.rows[to])
+}
+
+// Does the same for two rings of one grid, or for a ring and itself. Passing one grid to `pour`
+// twice would copy all of it.
+pub fn pour_within(edit grid: Grid<Int>, from: Int, to: Int)
+    fails FractionOverflow | ValueOverflow {
+  require grid.has_ring(from), grid.has_ring(to)
+
+  grid.rows[to].values = poured(grid.rows[from], grid.rows[to])
+}
+
+fn poured(source: Row<Int>, target: Row<Int>) -> List<Int> fails FractionOverflow | ValueOverflow {
+  claim if succeeds { result.size == target.values.size }
+
+  units.poured(source.shape, source.values, target.shape, target.values)
+}
+
 // Returns the angle at which a ring's cell 0 starts, which is at least 0 and less than a turn.
 pub fn Grid.rotation(self, ring: Int) -> Turn {
   require @has_ring(ring)

@@ -7,7 +7,7 @@ must not panic
 
 import ./arc { Arc }
 import ./ring { Ring }
-import ./turn { FractionOverflow }
+import ./turn { FractionOverflow, common_multiple }
 
 pub data ValueOverflow {}
 
@@ -42,6 +42,22 @@ internal fn total(shape: Ring, values: [Int], span: Arc) -> Int
   require values.size == shape.count
 
   narrowed(wide_total(shape, values, shape.measure(span)))
+}
+
+// Returns the target's new values.
+internal fn poured(source: Ring, amounts: [Int], target: Ring, values: [Int]) -> List<Int>
+    fails FractionOverflow | ValueOverflow {
+  require amounts.size == source.count, values.size == target.count
+
+  claim if succeeds { result.size == values.size }
+
+  ticks = common_multiple(source.ticks, target.ticks)
+  var sums = List<Int>()
+  for index, value in values {
+    sums.push(narrowed(value + wide_total(source, amounts, target.arc(index).refined(ticks))))
+  }
+
+  sums
 }
 
 // A sum along the way may not fit in an Int, but no ring has enough cells to fill an i128.

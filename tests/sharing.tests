@@ -1,7 +1,7 @@
 // Examples of cover, and of the calls that share amounts out.
 
 import rings { Arc, Cell, EmptyArc, FractionOverflow, Grid, Overlap, Turn, ValueOverflow }
-import rings { spread, total }
+import rings { pour, pour_within, spread, total }
 
 const most = Int.max_value()
 const least = Int.min_value()
@@ -129,4 +129,50 @@ test "a total is refused if it doesn't fit, but not for a sum along the way" {
 
 test "a total needs a common denominator" {
   expect total(Grid([3], 0), 0, Arc(Turn(0), Turn(1, 1 << 62))) fails FractionOverflow {}
+}
+
+test "a pour adds the source's total over each cell, and follows the source's rotation" {
+  (degrees, expected) = each((0, [8, 14, 19, 24]), (45, [17, 9, 16, 23]))
+  var source = ring_of([10, 20, 31]), target = Grid([4], 1)
+  source.rotate(0, Turn.degrees(degrees))
+  pour(source, 0, edit target, 0)
+  expect values_of(target) == expected
+
+  var grid = Grid.filled_by([3, 5, 4], cell => if cell.ring == 0 { source.value(cell) } else { 1 })
+  grid.rotate(0, Turn.degrees(degrees))
+  pour_within(edit grid, 0, 2)
+  expect values_of(grid, 2) == expected
+  expect values_of(grid, 0) == [10, 20, 31] and values_of(grid, 1) == [1, 1, 1, 1, 1]
+}
+
+test "pouring a ring into itself doubles its values" {
+  var grid = ring_of([10, 20, 31])
+  grid.rotate(0, each(Turn(0), Turn(1, 1 << 61)))
+  pour_within(edit grid, 0, 0)
+  expect values_of(grid) == [20, 40, 62]
+}
+
+test "a pour is refused if a new value doesn't fit, but not for a sum along the way" {
+  var target = ring_of([least])
+  pour(ring_of([most, most, 1]), 0, edit target, 0)
+  expect values_of(target) == [most]
+
+  var grid = ring_of([1, each(most, least)])
+  before = copy grid
+  expect pour_within(edit grid, 0, 0) fails ValueOverflow {}
+  expect pour(before, 0, edit grid, 0) fails ValueOverflow {}
+  expect grid == before
+}
+
+test "a pour can be too fine for two rings, unless they're adjacent" {
+  var grid = Grid([4, 2, 3], 12), other = Grid([3], 12)
+  grid.rotate(0, Turn(1, 1 << 62))
+  before = copy grid
+  expect pour(grid, 0, edit other, 0) fails FractionOverflow {}
+  expect pour_within(edit grid, 0, 2) fails FractionOverflow {}
+  expect pour_within(edit grid, 2, 0) fails FractionOverflow {}
+  expect grid == before and other == Grid([3], 12)
+
+  pour_within(edit grid, 0, 1)
+  expect values_of(grid, 1) == [36, 36]
 }

@@ -1,7 +1,7 @@
 // Compares cover, and the calls that share amounts out, with a model that places every degree and
 // every unit by itself, and then asks which arc has it.
 
-import rings { Arc, Cell, Grid, Overlap, Turn, spread, total }
+import rings { Arc, Cell, Grid, Overlap, Turn, pour, pour_within, spread, total }
 
 const counts: List<Int> = [1, 2, 3, 4, 5, 6, 8, 9, 10, 12, 15, 24]
 
@@ -117,5 +117,47 @@ test "every small total agrees, with units on the arc's ends and off them" {
       span = arc_of(15 * start, 15 * size)
       expect total(grid, 0, span) == sum_in(span, units)
     }
+  }
+}
+
+test "a pour puts each of the source's units in the cell at its angle" (
+  sizes: [u8; 3],
+  turns: [i8; 3],
+  values: [i8; 7],
+  from: u8,
+  to: u8,
+) {
+  source = sample_grid(sizes, turns, values)
+  var expected = copy source, target = copy source, both = copy source
+  for unit in units_of(source, from % 3) { expected.at(to % 3, unit.angle) += unit.worth }
+  pour(source, from % 3, edit target, to % 3)
+  pour_within(edit both, from % 3, to % 3)
+  expect target == expected and both == expected
+}
+
+fn sum_of(grid: Grid<Int>, ring: Int) -> i128 {
+  grid.cells().filter(cell => cell.ring == ring).sum(cell => i128(grid.value(cell)))
+}
+
+// The model can't place this many units, so this checks the rules directly. The common denominator
+// is just below 2^63, and the amounts are as large as they come.
+test "nothing is lost at any amount and fraction" (amount: Int, turns: [Int; 2], cuts: [Int; 2]) {
+  steps = Int.max_value() / 77
+  var grid = Grid([7, 11], 0)
+  for ring, size in turns { grid.rotate(ring, Turn(size, steps)) }
+  from = Turn(cuts[0].floor_mod(steps), steps)
+  to = Turn(cuts[1].floor_mod(steps), steps)
+  span = Arc.between(from, to)
+  rest = if from == to { Arc(from, Turn(1)) } else { Arc.between(to, from) }
+
+  var covered = Turn(0)
+  for found in grid.cover(0, rest) { covered = covered.plus(found.length) }
+  expect covered == rest.length()
+
+  spread(edit grid, 0, rest, amount)
+  pour_within(edit grid, 0, 1)
+  for ring in 0..2 {
+    expect sum_of(grid, ring) == amount
+    expect total(grid, ring, span) + total(grid, ring, rest) == amount
   }
 }
