@@ -1,7 +1,8 @@
 // Runs the calls on millions of cells, and prints how long they take. If rotation or a lookup took
-// time in proportion to a ring's size, or to the number of rings, this would pass its deadline.
+// time in proportion to a ring's size, or to the number of rings, this would pass its deadline. So
+// it would if sharing an amount out took time in proportion to those, or to the amount.
 
-import rings { Arc, Cell, Grid, Turn }
+import rings { Arc, Cell, Grid, Turn, pour, pour_within, spread, total }
 
 const calls = 1_000_000
 
@@ -48,10 +49,56 @@ fn rotate_the_middle_of(counts: [Int]) {
   })
 }
 
+// The first and the last ring have to be small, since they're poured a million times.
+fn share_in_the_middle_of(counts: [Int]) {
+  ring = counts.size / 2
+  count = counts[ring]
+  amount = Int.max_value()
+  var grid = Grid(counts, 0)
+  timed_calls("a million short covers, spreads and totals there", step => {
+    span = Arc(Turn(2 * step + 1, 2 * count), Turn(1, count))
+    spread(edit grid, ring, span, amount)
+    found = total(grid, ring, Arc(Turn(step, count), Turn(2, count)))
+    spread(edit grid, ring, span, -amount)
+    found == amount and grid.cover(ring, span).size == 2
+  })
+
+  last = counts.size - 1
+  whole = Arc(Turn(0), Turn(1))
+  var other = Grid([3], 0)
+  spread(edit grid, 0, whole, amount / calls)
+  timed_calls("a million pours of small rings in that grid", step => {
+    pour_within(edit grid, 0, last)
+    pour(grid, 0, edit other, 0)
+    total(other, 0, whole) == (step + 1) * (amount / calls)
+  })
+}
+
+// A pour that compared every pair of cells would take days here.
+fn share_whole_rings() {
+  whole = Arc(Turn(1, 3), Turn(1))
+  amount = Int.min_value()
+  var sensor = Grid([10_000_019], 0), map = Grid([9_999_991], 0)
+  sensor.rotate(0, Turn(1, 4096))
+  timed("a cover of ten million cells", () => sensor.cover(0, whole).size == 10_000_019)
+  timed("a spread and a total over them", () => {
+    spread(edit sensor, 0, whole, amount)
+    total(sensor, 0, whole) == amount
+  })
+
+  timed("a pour into as many, and their total", () => {
+    pour(sensor, 0, edit map, 0)
+    total(map, 0, whole) == amount
+  })
+}
+
 fn main() {
-  rotate_the_middle_of([7, 13, 11])
-  rotate_the_middle_of([7, 10_000_019, 11])
-  rotate_the_middle_of(List.filled_by(1_000_000, ring => 2 + ring % 5))
+  for sizes in [[7, 13, 11], [7, 10_000_019, 11], List.filled_by(1_000_000, ring => 2 + ring % 5)] {
+    rotate_the_middle_of(sizes)
+    share_in_the_middle_of(sizes)
+  }
+
+  share_whole_rings()
 
   counts = rings.square_counts(600)
   var grid = Grid(counts, 0)
