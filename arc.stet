@@ -5,7 +5,7 @@ must not panic
 part proofs/arc
 
 import ./divisors { common_divisor, euclid, lcm }
-import ./fraction
+import ./fraction { Fraction }
 import ./turn { FractionOverflow, Turn, common_multiple }
 
 // An arc runs forward from its start, and may cross angle 0. It holds its start but not its end.
@@ -58,8 +58,8 @@ pub fn Arc.between(from: Turn, to: Turn) -> Arc fails FractionOverflow {
   distance = to.in_ticks(ticks) - from.in_ticks(ticks)
   size = if distance >= ticks { ticks } else { Int(distance.floor_mod(ticks)) }
   proof fraction.whole_turns_apart(
-    fraction.Fraction { top: distance, bottom: ticks },
-    fraction.Fraction { top: gap, bottom: whole },
+    Fraction { top: distance, bottom: ticks },
+    Fraction { top: gap, bottom: whole },
     0,
   )
   prove (distance >= ticks) == (gap >= whole)
@@ -174,6 +174,9 @@ internal fn Pieces.size(self) -> Int { @head + (@to - @from) }
 internal fn Arc.pieces_in(self, other: Arc) -> Pieces {
   proved require other.ticks == @ticks
 
+  claim result.to <= @size
+  claim every step in 0..@size { result.has(step) == other.covers(@tick_at(step)) }
+
   gap = ticks_from(@first, other.first, @ticks)
   before_start = min(other.size, @ticks - gap)
   Pieces {
@@ -198,6 +201,20 @@ pub spec fn Arc.holds(self, angle: Turn) -> Bool {
   end = (@first + @size) * angle.denominator
   @first * angle.denominator <= position < end or position + @ticks * angle.denominator < end
 }
+
+// The same, for an angle whose terms may be of any size.
+internal spec fn Arc.contains(self, angle: Fraction) -> Bool {
+  position = angle.top.floor_mod(angle.bottom) * @ticks
+  end = (@first + @size) * angle.bottom
+  @first * angle.bottom <= position < end or position + @ticks * angle.bottom < end
+}
+
+// The tick that's some steps forward of the start.
+internal spec fn Arc.tick_at(self, step: Int) -> Int {
+  if @first + step < @ticks { @first + step } else { @first + step - @ticks }
+}
+
+internal spec fn Pieces.has(self, step: Int) -> Bool { step < @head or @from <= step < @to }
 
 internal spec fn Arc.covers(self, tick: Int) -> Bool {
   @first <= tick < @first + @size or tick + @ticks < @first + @size

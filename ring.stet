@@ -79,6 +79,9 @@ pub fn Ring.overlap(self, index: Int, span: Arc) -> Turn {
 
 // Returns the same arc in ticks that also measure this ring's edges.
 pub fn Ring.measure(self, span: Arc) -> Arc fails FractionOverflow {
+  claim succeeds == @can_measure(span.ticks)
+  claim if succeeds { result.is_same_as(span) and result.ticks % @ticks == 0 }
+
   span.refined(common_multiple(@ticks, span.ticks))
 }
 
@@ -154,6 +157,10 @@ pub fn Ring.rotated_by_cells(self, cells: Int) -> Ring {
   )
   Ring { ..self, offset: @arc(cells.floor_mod(@count)).first }
 }
+
+// Whether the ring's edges, and multiples of 1/ticks, have a common denominator that fits in an
+// Int.
+pub spec fn Ring.can_measure(self, ticks: Int) -> Bool { lcm(@ticks, ticks) <= Int.max_value() }
 
 // The tick at which a cell starts.
 pub spec fn Ring.edge(self, index: Int) -> Int {

@@ -13,8 +13,8 @@ pub module
 import ./arc { shared_arc }
 import ./divisors { common_divisor, lcm }
 import ./ring { Ring }
-import ./turn { Ticks, common_multiple }
-import ./units
+import ./turn { Ticks, common_multiple, fits }
+import ./units { units_in }
 
 pub type Turn = turn.Turn
 pub type Arc = arc.Arc
@@ -389,6 +389,27 @@ pub fn spread(edit grid: Grid<Int>, ring: Int, span: Arc, amount: Int)
     fails FractionOverflow | EmptyArc | ValueOverflow {
   require grid.has_ring(ring)
 
+  spec before = old grid
+  spec is_measured = before.rows[ring].shape.can_measure(span.ticks)
+
+  claim never panics
+  claim (fails FractionOverflow) == not is_measured
+  claim (fails EmptyArc) == (is_measured and span.size == 0 and amount != 0)
+  claim if fails ValueOverflow(_) {
+    any index, value in before.rows[ring].values {
+      not fits(value + units_in(amount, span, before.outline(Cell(ring, index))))
+    }
+  }
+
+  claim if succeeds {
+    every index, value in before.rows[ring].values {
+      grid.rows[ring].values[index]
+        == value + units_in(amount, span, before.outline(Cell(ring, index)))
+    }
+  }
+
+  claim if succeeds { grid.has_new_values_only_in(before, ring) } else { identical(grid, before) }
+
   units.spread(grid.rows[ring].shape, edit grid.rows[ring].values, span, amount)
 }
 
@@ -545,6 +566,14 @@ spec fn Grid.differs_only_in(self, before: Grid<T>, ring: Int) -> Bool {
   @rows.size == before.rows.size and every number, row in @rows {
     identical(row.values, before.rows[number].values)
       and (number == ring or row.shape == before.rows[number].shape)
+  }
+}
+
+// Whether all the rings are turned as they were, and all the other rings hold what they did.
+spec fn Grid.has_new_values_only_in(self, before: Grid<T>, ring: Int) -> Bool {
+  @rows.size == before.rows.size and every number, row in @rows {
+    row.shape == before.rows[number].shape
+      and (number == ring or identical(row.values, before.rows[number].values))
   }
 }
 

@@ -137,7 +137,7 @@ fn from_wide(numerator: i128, denominator: Int) -> Turn fails FractionOverflow {
   Turn { numerator: reduced, denominator: denominator / divisor }
 }
 
-spec fn fits(term: Int) -> Bool { Int.min_value() <= term <= Int.max_value() }
+internal spec fn fits(term: Int) -> Bool { Int.min_value() <= term <= Int.max_value() }
 
 // Whether this has the same value as numerator / denominator.
 pub spec fn Turn.equals(self, numerator: Int, denominator: Int) -> Bool {

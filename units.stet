@@ -5,9 +5,12 @@
 
 must not panic
 
+part proofs/units
+
 import ./arc { Arc }
+import ./fraction { Fraction }
 import ./ring { Ring }
-import ./turn { FractionOverflow, common_multiple }
+import ./turn { FractionOverflow, common_multiple, fits }
 
 pub data ValueOverflow {}
 
@@ -25,16 +28,50 @@ internal fn spread(shape: Ring, edit values: [Int], span: Arc, amount: Int)
     fails FractionOverflow | EmptyArc | ValueOverflow {
   require values.size == shape.count
 
+  spec before = old values
+  spec is_measured = shape.can_measure(span.ticks)
+
+  claim (fails FractionOverflow) == not is_measured
+  claim (fails EmptyArc) == (is_measured and span.size == 0 and amount != 0)
+  claim if fails ValueOverflow(_) {
+    any index, value in before { not fits(value + units_in(amount, span, shape.arc(index))) }
+  }
+
+  claim if fails { values == before }
+  claim if succeeds {
+    every index, value in before {
+      values[index] == value + units_in(amount, span, shape.arc(index))
+    }
+  }
+
   fine = shape.measure(span)
   if span.size == 0 and amount != 0 { fail EmptyArc {} }
 
   // Every new value is found before any is stored, since the last may not fit.
   indexes = shape.indexes_in(span)
-  sums = indexes.map(
-    index => narrowed(values[index] + share(amount, fine, shape.arc(index).refined(fine.ticks)))
-  )
+  var sums = List<Int>()
+  for step, index in indexes {
+    invariant sums.size == step and every done, sum in sums {
+      sum == values[indexes[done]] + units_in(amount, span, shape.arc(indexes[done]))
+    }
 
-  for step, index in indexes { values[index] = sums[step] }
+    cell = shape.arc(index).refined(fine.ticks)
+    proof same_arcs_share_alike(amount, fine, span, cell, shape.arc(index))
+    sums.push(narrowed(values[index] + share(amount, fine, cell)))
+  }
+
+  for step, index in indexes {
+    invariant every done in 0..step { values[indexes[done]] == sums[done] }
+    invariant every other, value in before { indexes[..step].has(other) or values[other] == value }
+
+    values[index] = sums[step]
+  }
+
+  prove every index in 0..shape.count {
+    indexes.has(index) or units_in(amount, span, shape.arc(index)) == 0
+  } by {
+    units_need_an_overlap(amount, span, shape.arc(index))
+  }
 }
 
 internal fn total(shape: Ring, values: [Int], span: Arc) -> Int
@@ -65,8 +102,12 @@ fn wide_total(shape: Ring, values: [Int], span: Arc) -> i128 {
   require values.size == shape.count
   proved require span.ticks % shape.ticks == 0
 
+  claim -(1 << 120) <= result <= 1 << 120
+
   var sum: i128 = 0
-  for index in shape.indexes_in(span) {
+  for step, index in shape.indexes_in(span) {
+    invariant -step * (1 << 63) <= sum <= step * (1 << 63)
+
     sum += share(values[index], shape.arc(index).refined(span.ticks), span)
   }
 
@@ -80,11 +121,15 @@ fn share(amount: Int, along: Arc, within: Arc) -> i128 {
   require along.size > 0
   proved require along.ticks == within.ticks
 
+  claim result == units_in(amount, along, within)
+  claim -(1 << 63) <= result <= 1 << 63
+
   pieces = along.pieces_in(within)
   units = i128(amount).abs()
   found = units_before(pieces.head, units, along.size)
     + (units_before(pieces.to, units, along.size) - units_before(pieces.from, units, along.size))
 
+  proof units_in_pieces(amount, along, within, units, pieces)
   if amount < 0 { -found } else { found }
 }
 
@@ -93,5 +138,24 @@ fn share(amount: Int, along: Arc, within: Arc) -> i128 {
 fn units_before(ticks: Int, units: i128, size: Int) -> i128 {
   require 0 <= ticks <= size, size > 0, 0 <= units <= 1 << 63
 
+  claim result == first_unit_from(ticks, units, size) and 0 <= result <= units
+
   (units * ticks + (size - 1) / 2) / size
+}
+
+// The claims are written in terms of these definitions, which place every unit by itself.
+
+// The middle of one of an arc's equal parts.
+internal spec fn middle_of(part: Int, parts: Int, along: Arc) -> Fraction {
+  Fraction {
+    top: 2 * parts * along.first + (2 * part + 1) * along.size,
+    bottom: 2 * max(parts, 1) * along.ticks,
+  }
+}
+
+// The sum of the units that fall in one arc, when an amount is laid along another.
+internal spec fn units_in(amount: Int, along: Arc, within: Arc) -> Int {
+  parts = max(amount, -amount)
+  found = range_list(0, parts).count(part => within.contains(middle_of(part, parts, along)))
+  if amount < 0 { -found } else { found }
 }

@@ -78,3 +78,30 @@ internal proof fn common_divisor_scales(a: Int, b: Int, c: Int, scale: Int) {
   divisors.euclid_divides(a, b)
   divisors.euclid_scales(euclid(a, b), c, scale)
 }
+
+// The next four are about angles whose terms may be of any size.
+internal proof fn contains_by_tick(arc: Arc, angle: Fraction, tick: Int) {
+  require tick * angle.bottom
+    <= angle.top.floor_mod(angle.bottom) * arc.ticks
+    < (tick + 1) * angle.bottom
+
+  claim arc.contains(angle) == arc.covers(tick)
+}
+
+internal proof fn same_arcs_contain_alike(a: Arc, b: Arc, angle: Fraction) {
+  require a.is_same_as(b)
+
+  claim a.contains(angle) == b.contains(angle)
+}
+
+internal proof fn same_angles_are_contained_alike(arc: Arc, a: Fraction, b: Fraction) {
+  require a.is_same_angle(b)
+
+  claim arc.contains(a) == arc.contains(b)
+}
+
+internal proof fn containing_one_angle_means_overlap(a: Arc, b: Arc, angle: Fraction) {
+  require a.contains(angle), b.contains(angle)
+
+  claim a.overlaps(b)
+}

@@ -1,0 +1,147 @@
+// Lemmas about units. None of this is compiled.
+
+part of units
+
+// How many whole ticks a unit is from the start of its arc.
+spec fn step_of(part: Int, parts: Int, size: Int) -> Int {
+  (2 * part + 1) * size / (2 * max(parts, 1))
+}
+
+// The first unit that's at least so many ticks from that start.
+spec fn first_unit_from(ticks: Int, parts: Int, size: Int) -> Int {
+  (parts * ticks + (size - 1) / 2) / max(size, 1)
+}
+
+proof fn units_are_in_order(part: Int, parts: Int, size: Int, ticks: Int) {
+  require 0 <= part < parts, size > 0, ticks >= 0
+
+  claim (step_of(part, parts, size) < ticks) == (part < first_unit_from(ticks, parts, size))
+
+  prove (step_of(part, parts, size) < ticks) == ((2 * part + 1) * size < 2 * parts * ticks)
+  prove (part < first_unit_from(ticks, parts, size))
+    == ((part + 1) * size <= parts * ticks + (size - 1) / 2)
+}
+
+proof fn later_ticks_have_later_units(low: Int, high: Int, parts: Int, size: Int) {
+  require 0 <= low <= high <= size, size > 0, parts >= 0
+
+  claim 0 <= first_unit_from(low, parts, size) <= first_unit_from(high, parts, size) <= parts
+}
+
+proof fn unit_is_in_its_tick(part: Int, parts: Int, along: Arc, within: Arc) {
+  require 0 <= part < parts, along.size > 0, along.ticks == within.ticks
+
+  spec step = step_of(part, parts, along.size)
+
+  claim 0 <= step < along.size
+  claim within.contains(middle_of(part, parts, along)) == within.covers(along.tick_at(step))
+
+  spec angle = middle_of(part, parts, along)
+  spec tick = along.tick_at(step)
+  prove 0 <= step < along.size
+  prove (along.first + step) * (2 * parts) <= angle.top < (along.first + step + 1) * (2 * parts)
+  spec rest = if along.first + step < along.ticks { angle.top } else { angle.top - angle.bottom }
+  prove tick * (2 * parts) <= rest < (tick + 1) * (2 * parts)
+  prove 0 <= rest < angle.bottom
+  prove angle.top.floor_mod(angle.bottom) == rest
+  arc.contains_by_tick(within, angle, tick)
+}
+
+proof fn count_of_two_ranges(size: Int, head: Int, from: Int, to: Int) {
+  require 0 <= head <= from <= to, size >= 0
+  decreases size
+
+  claim range_list(0, size).count(part => part < head or from <= part < to)
+    == min(head, size) + min(to, size) - min(from, size)
+
+  if size > 0 { count_of_two_ranges(size - 1, head, from, to) }
+}
+
+proof fn units_in_pieces(amount: Int, along: Arc, within: Arc, parts: Int, pieces: arc.Pieces) {
+  require along.size > 0, along.ticks == within.ticks, parts == max(amount, -amount)
+  require pieces.to <= along.size
+  require every step in 0..along.size { pieces.has(step) == within.covers(along.tick_at(step)) }
+
+  spec head = first_unit_from(pieces.head, parts, along.size)
+  spec from = first_unit_from(pieces.from, parts, along.size)
+  spec to = first_unit_from(pieces.to, parts, along.size)
+
+  claim 0 <= head <= from <= to <= parts
+  claim units_in(amount, along, within)
+    == if amount < 0 { from - to - head } else { head + to - from }
+
+  later_ticks_have_later_units(pieces.head, pieces.from, parts, along.size)
+  later_ticks_have_later_units(pieces.from, pieces.to, parts, along.size)
+  prove every part in 0..parts {
+    within.contains(middle_of(part, parts, along)) == (part < head or from <= part < to)
+  } by {
+    unit_is_in_its_tick(part, parts, along, within)
+    units_are_in_order(part, parts, along.size, pieces.head)
+    units_are_in_order(part, parts, along.size, pieces.from)
+    units_are_in_order(part, parts, along.size, pieces.to)
+  }
+
+  count_of_two_ranges(parts, head, from, to)
+  count_same(
+    range_list(0, parts),
+    part => within.contains(middle_of(part, parts, along)),
+    part => part < head or from <= part < to,
+  )
+}
+
+proof fn same_arcs_have_the_same_middles(part: Int, parts: Int, a: Arc, b: Arc) {
+  require a.is_same_as(b)
+
+  claim middle_of(part, parts, a).is_same_angle(middle_of(part, parts, b))
+
+  fraction.whole_turns_apart(middle_of(part, parts, a), middle_of(part, parts, b), 0)
+}
+
+// It makes no difference to the units how fine either arc's ticks are.
+internal proof fn same_arcs_share_alike(
+  amount: Int,
+  along: Arc,
+  same_along: Arc,
+  within: Arc,
+  same_within: Arc,
+) {
+  require along.is_same_as(same_along), within.is_same_as(same_within)
+
+  claim units_in(amount, along, within) == units_in(amount, same_along, same_within)
+
+  spec parts = max(amount, -amount)
+  prove every part in 0..parts {
+    within.contains(middle_of(part, parts, along))
+      == same_within.contains(middle_of(part, parts, same_along))
+  } by {
+    same_arcs_have_the_same_middles(part, parts, along, same_along)
+    arc.same_angles_are_contained_alike(
+      within,
+      middle_of(part, parts, along),
+      middle_of(part, parts, same_along),
+    )
+    arc.same_arcs_contain_alike(within, same_within, middle_of(part, parts, same_along))
+  }
+
+  count_same(
+    range_list(0, parts),
+    part => within.contains(middle_of(part, parts, along)),
+    part => same_within.contains(middle_of(part, parts, same_along)),
+  )
+}
+
+proof fn units_need_an_overlap(amount: Int, along: Arc, within: Arc) {
+  require along.size > 0 or amount == 0
+
+  claim along.overlaps(within) or units_in(amount, along, within) == 0
+
+  spec parts = max(amount, -amount)
+  prove every part in 0..parts {
+    along.overlaps(within) or not within.contains(middle_of(part, parts, along))
+  } by {
+    unit_is_in_its_tick(part, parts, along, along)
+    if within.contains(middle_of(part, parts, along)) {
+      arc.containing_one_angle_means_overlap(along, within, middle_of(part, parts, along))
+    }
+  }
+}
