@@ -14,7 +14,7 @@ import ./arc { shared_arc }
 import ./divisors { common_divisor, lcm }
 import ./ring { Ring }
 import ./turn { Ticks, common_multiple, fits }
-import ./units { units_in }
+import ./units { total_in, units_in }
 
 pub type Turn = turn.Turn
 pub type Arc = arc.Arc
@@ -418,6 +418,13 @@ pub fn spread(edit grid: Grid<Int>, ring: Int, span: Arc, amount: Int)
 pub fn total(grid: Grid<Int>, ring: Int, span: Arc) -> Int fails FractionOverflow | ValueOverflow {
   require grid.has_ring(ring)
 
+  spec sum = total_in(grid.rows[ring].shape, grid.rows[ring].values, span)
+
+  claim never panics
+  claim (fails FractionOverflow) == not grid.rows[ring].shape.can_measure(span.ticks)
+  claim if fails ValueOverflow(_) { not fits(sum) }
+  claim if succeeds { result == sum }
+
   units.total(grid.rows[ring].shape, grid.rows[ring].values, span)
 }
 
@@ -428,6 +435,20 @@ pub fn pour(source: Grid<Int>, from: Int, edit target: Grid<Int>, to: Int)
     fails FractionOverflow | ValueOverflow {
   require source.has_ring(from), target.has_ring(to)
 
+  claim never panics
+  claim (fails FractionOverflow)
+    == not source.rows[from].shape.can_measure(old target.rows[to].shape.ticks)
+  claim if fails ValueOverflow(_) { overfills(source.rows[from], old target.rows[to]) }
+  claim if succeeds {
+    was_poured(source.rows[from], old target.rows[to], target.rows[to].values)
+  }
+
+  claim if succeeds {
+    target.has_new_values_only_in(old target, to)
+  } else {
+    identical(target, old target)
+  }
+
   target.rows[to].values = poured(source.rows[from], target.rows[to])
 }
 
@@ -436,6 +457,25 @@ pub fn pour(source: Grid<Int>, from: Int, edit target: Grid<Int>, to: Int)
 pub fn pour_within(edit grid: Grid<Int>, from: Int, to: Int)
     fails FractionOverflow | ValueOverflow {
   require grid.has_ring(from), grid.has_ring(to)
+
+  spec before = old grid
+
+  claim never panics
+  claim (fails FractionOverflow)
+    == not before.rows[from].shape.can_measure(before.rows[to].shape.ticks)
+  claim if fails FractionOverflow(_) { from < to - 1 or to + 1 < from }
+  claim if fails ValueOverflow(_) { overfills(before.rows[from], before.rows[to]) }
+  claim if succeeds {
+    was_poured(before.rows[from], before.rows[to], grid.rows[to].values)
+  }
+
+  claim if succeeds { grid.has_new_values_only_in(before, to) } else { identical(grid, before) }
+
+  // A ring's own ticks measure it, and a border's measure the rings on both sides.
+  proof if -1 <= from - to <= 1 {
+    ticks = if from == to { grid.rows[to].shape.ticks } else { grid.border_ticks[min(from, to)] }
+    divisors.lcm_is_least(grid.rows[from].shape.ticks, grid.rows[to].shape.ticks, ticks)
+  }
 
   grid.rows[to].values = poured(grid.rows[from], grid.rows[to])
 }
@@ -574,6 +614,20 @@ spec fn Grid.has_new_values_only_in(self, before: Grid<T>, ring: Int) -> Bool {
   @rows.size == before.rows.size and every number, row in @rows {
     row.shape == before.rows[number].shape
       and (number == ring or identical(row.values, before.rows[number].values))
+  }
+}
+
+// Whether each value is the target's, plus the source's total over that cell.
+spec fn was_poured(source: Row<Int>, target: Row<Int>, values: [Int]) -> Bool {
+  values.size == target.values.size and every index, value in target.values {
+    values[index] == value + total_in(source.shape, source.values, target.shape.arc(index))
+  }
+}
+
+// Whether one of those sums doesn't fit in an Int.
+spec fn overfills(source: Row<Int>, target: Row<Int>) -> Bool {
+  any index, value in target.values {
+    not fits(value + total_in(source.shape, source.values, target.shape.arc(index)))
   }
 }
 

@@ -78,7 +78,15 @@ internal fn total(shape: Ring, values: [Int], span: Arc) -> Int
     fails FractionOverflow | ValueOverflow {
   require values.size == shape.count
 
-  narrowed(wide_total(shape, values, shape.measure(span)))
+  spec sum = total_in(shape, values, span)
+
+  claim (fails FractionOverflow) == not shape.can_measure(span.ticks)
+  claim if succeeds { result == sum }
+  claim if fails ValueOverflow(_) { not fits(sum) }
+
+  fine = shape.measure(span)
+  proof same_arcs_total_alike(shape, values, fine, span)
+  narrowed(wide_total(shape, values, fine))
 }
 
 // Returns the target's new values.
@@ -87,11 +95,25 @@ internal fn poured(source: Ring, amounts: [Int], target: Ring, values: [Int]) ->
   require amounts.size == source.count, values.size == target.count
 
   claim if succeeds { result.size == values.size }
+  claim (fails FractionOverflow) == not source.can_measure(target.ticks)
+  claim if succeeds {
+    every index, value in values {
+      result[index] == value + total_in(source, amounts, target.arc(index))
+    }
+  }
+
+  claim if fails ValueOverflow(_) {
+    any index, value in values {
+      not fits(value + total_in(source, amounts, target.arc(index)))
+    }
+  }
 
   ticks = common_multiple(source.ticks, target.ticks)
   var sums = List<Int>()
   for index, value in values {
-    sums.push(narrowed(value + wide_total(source, amounts, target.arc(index).refined(ticks))))
+    cell = target.arc(index).refined(ticks)
+    proof same_arcs_total_alike(source, amounts, cell, target.arc(index))
+    sums.push(narrowed(value + wide_total(source, amounts, cell)))
   }
 
   sums
@@ -102,15 +124,27 @@ fn wide_total(shape: Ring, values: [Int], span: Arc) -> i128 {
   require values.size == shape.count
   proved require span.ticks % shape.ticks == 0
 
+  claim result == total_in(shape, values, span)
   claim -(1 << 120) <= result <= 1 << 120
 
+  indexes = shape.indexes_in(span)
   var sum: i128 = 0
-  for step, index in shape.indexes_in(span) {
+  for step, index in indexes {
     invariant -step * (1 << 63) <= sum <= step * (1 << 63)
+    invariant sum == indexes[..step].sum(done => units_of_cell(shape, values, done, span))
 
-    sum += share(values[index], shape.arc(index).refined(span.ticks), span)
+    cell = shape.arc(index).refined(span.ticks)
+    proof same_arcs_share_alike(values[index], cell, shape.arc(index), span, span)
+    sum += share(values[index], cell, span)
   }
 
+  prove every index in 0..shape.count {
+    indexes.has(index) or units_of_cell(shape, values, index, span) == 0
+  } by {
+    units_need_an_overlap(values[index], shape.arc(index), span)
+  }
+
+  proof others_add_nothing(indexes, shape.count, index => units_of_cell(shape, values, index, span))
   sum
 }
 
@@ -158,4 +192,17 @@ internal spec fn units_in(amount: Int, along: Arc, within: Arc) -> Int {
   parts = max(amount, -amount)
   found = range_list(0, parts).count(part => within.contains(middle_of(part, parts, along)))
   if amount < 0 { -found } else { found }
+}
+
+// The sum of the units of all a ring's cells that fall in an arc.
+internal spec fn total_in(shape: Ring, values: [Int], span: Arc) -> Int {
+  range_list(0, values.size).sum(index => units_of_cell(shape, values, index, span))
+}
+
+spec fn units_of_cell(shape: Ring, values: [Int], index: Int, span: Arc) -> Int {
+  if 0 <= index < min(shape.count, values.size) {
+    units_in(values[index], shape.arc(index), span)
+  } else {
+    0
+  }
 }

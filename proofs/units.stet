@@ -145,3 +145,54 @@ proof fn units_need_an_overlap(amount: Int, along: Arc, within: Arc) {
     }
   }
 }
+
+internal proof fn same_arcs_total_alike(shape: Ring, values: [Int], a: Arc, b: Arc) {
+  require values.size == shape.count, a.is_same_as(b)
+
+  claim total_in(shape, values, a) == total_in(shape, values, b)
+
+  prove every index in 0..values.size {
+    units_of_cell(shape, values, index, a) == units_of_cell(shape, values, index, b)
+  } by {
+    same_arcs_share_alike(values[index], shape.arc(index), shape.arc(index), a, b)
+  }
+}
+
+// A sum over some different indexes is the sum over them all, with the others left out.
+proof fn sum_over_some(indexes: [Int], count: Int, term: fn(Int) -> Int) {
+  require every index in indexes { 0 <= index < count }
+  require every i in 0..indexes.size {
+    every j in 0..i { indexes[i] != indexes[j] }
+  }
+
+  decreases indexes.size
+
+  claim indexes.sum(term)
+    == range_list(0, count).sum(index => if indexes.has(index) { term(index) } else { 0 })
+
+  if indexes.last() is some(last) {
+    rest = indexes[..indexes.size - 1]
+    sum_over_some(rest, count, term)
+    prove indexes == rest + [last]
+    sum_differs_at(
+      range_list(0, count),
+      last,
+      index => if indexes.has(index) { term(index) } else { 0 },
+      index => if rest.has(index) { term(index) } else { 0 },
+    )
+  }
+}
+
+// So it's the whole sum, if the others add nothing.
+proof fn others_add_nothing(indexes: [Int], count: Int, term: fn(Int) -> Int) {
+  require every index in indexes { 0 <= index < count }
+  require every i in 0..indexes.size {
+    every j in 0..i { indexes[i] != indexes[j] }
+  }
+
+  require every index in 0..count { indexes.has(index) or term(index) == 0 }
+
+  claim indexes.sum(term) == range_list(0, count).sum(term)
+
+  sum_over_some(indexes, count, term)
+}
