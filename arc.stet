@@ -209,6 +209,11 @@ internal spec fn Arc.contains(self, angle: Fraction) -> Bool {
   @first * angle.bottom <= position < end or position + @ticks * angle.bottom < end
 }
 
+// Whether every angle is in exactly one of the arcs.
+internal spec fn divide_the_circle(arcs: [Arc]) -> Bool {
+  every angle: Fraction { arcs.count(one => one.contains(angle)) == 1 }
+}
+
 // The tick that's some steps forward of the start.
 internal spec fn Arc.tick_at(self, step: Int) -> Int {
   if @first + step < @ticks { @first + step } else { @first + step - @ticks }

@@ -7,6 +7,7 @@ import ./arc
 import ./divisors { euclid, lcm }
 import ./fraction { Fraction, exact }
 import ./rings { Arc, Cell, Grid, Neighbor, Turn }
+import ./units
 
 // Comparing fractions with == compares their values.
 pub proof fn equal_fractions_compare_as_equal(a: Turn, b: Turn) {
@@ -494,4 +495,70 @@ fn turn_by_steps(edit grid: Grid<Int>, ring: Int, move: Move, steps: Int, counts
       grid.set_rotation(ring, angle)
     }
   }
+}
+
+spec fn sum_of(grid: Grid<Int>, ring: Int) -> Int {
+  require grid.has_ring(ring)
+
+  range_list(0, grid.cell_count(ring)).sum(index => grid.value(Cell(ring, index)))
+}
+
+// The next four say that no unit is lost or made up.
+pub fn a_spread_adds_exactly_its_amount(edit grid: Grid<Int>, ring: Int, span: Arc, amount: Int) {
+  require grid.has_ring(ring)
+
+  claim grid.has_ring(ring)
+  claim if succeeds { sum_of(grid, ring) == sum_of(old grid, ring) + amount }
+
+  proof sum_is_of_the_values(grid, ring)
+  rings.spread(edit grid, ring, span, amount)
+  proof sum_is_of_the_values(grid, ring)
+}
+
+pub fn a_pour_adds_exactly_the_source(
+  source: Grid<Int>,
+  from: Int,
+  edit target: Grid<Int>,
+  to: Int,
+) {
+  require source.has_ring(from), target.has_ring(to)
+
+  claim target.has_ring(to)
+  claim if succeeds {
+    sum_of(target, to) == sum_of(old target, to) + sum_of(source, from)
+  }
+
+  proof sum_is_of_the_values(source, from)
+  proof sum_is_of_the_values(target, to)
+  rings.pour(source, from, edit target, to)
+  proof sum_is_of_the_values(target, to)
+}
+
+pub fn so_does_a_pour_within_a_grid(edit grid: Grid<Int>, from: Int, to: Int) {
+  require grid.has_ring(from), grid.has_ring(to)
+
+  claim grid.has_ring(to)
+  claim if succeeds {
+    sum_of(grid, to) == sum_of(old grid, to) + sum_of(old grid, from)
+  }
+
+  proof sum_is_of_the_values(grid, from)
+  proof sum_is_of_the_values(grid, to)
+  rings.pour_within(edit grid, from, to)
+  proof sum_is_of_the_values(grid, to)
+}
+
+pub proof fn totals_add_up_to_the_ring(grid: Grid<Int>, ring: Int, arcs: [Arc], totals: [Int]) {
+  require grid.has_ring(ring), arc.divide_the_circle(arcs), totals.size == arcs.size
+  require every at, span in arcs {
+    rings.total(grid, ring, span) returns found and found == totals[at]
+  }
+
+  claim totals.sum() == sum_of(grid, ring)
+
+  spec shape = grid.shape_of(ring)
+  spec values = rings.values_of(grid, ring)
+  sum_is_of_the_values(grid, ring)
+  units.totals_add_up(shape, values, arcs)
+  prove totals == arcs.map(span => units.total_in(shape, values, span))
 }

@@ -6,6 +6,7 @@ part proofs/ring
 
 import ./arc { Arc, ticks_from }
 import ./divisors { common_divisor, euclid, lcm }
+import ./fraction { Fraction }
 import ./turn { FractionOverflow, Turn, common_multiple }
 
 // A cell is `width` ticks long, and cell 0 starts at the tick `offset`. A ring has the fewest ticks

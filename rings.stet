@@ -617,6 +617,16 @@ spec fn Grid.has_new_values_only_in(self, before: Grid<T>, ring: Int) -> Bool {
   }
 }
 
+internal spec fn Grid.shape_of(self, ring: Int) -> Ring {
+  require @has_ring(ring)
+
+  @rows[ring].shape
+}
+
+internal spec fn values_of(grid: Grid<Int>, ring: Int) -> [Int] {
+  if grid.has_ring(ring) { grid.rows[ring].values } else { [] }
+}
+
 // Whether each value is the target's, plus the source's total over that cell.
 spec fn was_poured(source: Row<Int>, target: Row<Int>, values: [Int]) -> Bool {
   values.size == target.values.size and every index, value in target.values {

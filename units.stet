@@ -37,7 +37,7 @@ internal fn spread(shape: Ring, edit values: [Int], span: Arc, amount: Int)
     any index, value in before { not fits(value + units_in(amount, span, shape.arc(index))) }
   }
 
-  claim if fails { values == before }
+  claim if succeeds { values.sum() == before.sum() + amount } else { values == before }
   claim if succeeds {
     every index, value in before {
       values[index] == value + units_in(amount, span, shape.arc(index))
@@ -72,6 +72,10 @@ internal fn spread(shape: Ring, edit values: [Int], span: Arc, amount: Int)
   } by {
     units_need_an_overlap(amount, span, shape.arc(index))
   }
+
+  proof ring.cells_divide_the_circle(shape)
+  proof no_unit_is_lost(amount, span, shape.cell_arcs())
+  proof sums_grow_alike(before, values, shape.cell_arcs(), cell => units_in(amount, span, cell))
 }
 
 internal fn total(shape: Ring, values: [Int], span: Arc) -> Int
@@ -95,6 +99,7 @@ internal fn poured(source: Ring, amounts: [Int], target: Ring, values: [Int]) ->
   require amounts.size == source.count, values.size == target.count
 
   claim if succeeds { result.size == values.size }
+  claim if succeeds { result.sum() == values.sum() + amounts.sum() }
   claim (fails FractionOverflow) == not source.can_measure(target.ticks)
   claim if succeeds {
     every index, value in values {
@@ -116,6 +121,9 @@ internal fn poured(source: Ring, amounts: [Int], target: Ring, values: [Int]) ->
     sums.push(narrowed(value + wide_total(source, amounts, cell)))
   }
 
+  proof ring.cells_divide_the_circle(target)
+  proof totals_add_up(source, amounts, target.cell_arcs())
+  proof sums_grow_alike(values, sums, target.cell_arcs(), cell => total_in(source, amounts, cell))
   sums
 }
 

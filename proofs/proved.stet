@@ -295,3 +295,12 @@ proof fn denominator_is_least(a: Turn, b: Turn) {
 
   divisors.divides_other_factor(a.denominator, a.past_zero(), b.denominator)
 }
+
+proof fn sum_is_of_the_values(grid: Grid<Int>, ring: Int) {
+  require grid.has_ring(ring)
+
+  claim sum_of(grid, ring) == rings.values_of(grid, ring).sum()
+
+  prove rings.values_of(grid, ring)
+    == range_list(0, grid.cell_count(ring)).map(index => grid.value(Cell(ring, index)))
+}

@@ -43,3 +43,39 @@ proof fn cells_reached(ring: Ring, index: Int, low: Int, high: Int, reach: Int) 
   claim reaches(ring.arc(index), low, high)
     == (ticks_from(from / ring.width, index, ring.count) < reach)
 }
+
+internal spec fn Ring.cell_arcs(self) -> List<Arc> {
+  claim result.size == @count and every index, cell in result { cell == @arc(index) }
+
+  range_list(0, @count).map(index => @arc(index))
+}
+
+internal proof fn cells_divide_the_circle(ring: Ring) {
+  claim arc.divide_the_circle(ring.cell_arcs())
+
+  prove every angle: Fraction { ring.cell_arcs().count(cell => cell.contains(angle)) == 1 } by {
+    one_cell_contains(ring, angle)
+  }
+}
+
+proof fn one_cell_contains(ring: Ring, angle: Fraction) {
+  claim ring.cell_arcs().count(cell => cell.contains(angle)) == 1
+
+  spec tick = angle.top.floor_mod(angle.bottom) * ring.ticks / angle.bottom
+  prove 0 <= tick < ring.ticks
+  spec found = ticks_from(ring.offset, tick, ring.ticks) / ring.width
+  prove every index in 0..ring.count { ring.arc(index).contains(angle) == (index == found) } by {
+    arc.contains_by_tick(ring.arc(index), angle, tick)
+  }
+
+  only_one_counts(ring.cell_arcs(), found, angle)
+}
+
+proof fn only_one_counts(arcs: [Arc], found: Int, angle: Fraction) {
+  require every index, one in arcs { one.contains(angle) == (index == found) }
+  decreases arcs.size
+
+  claim arcs.count(one => one.contains(angle)) == if 0 <= found < arcs.size { 1 } else { 0 }
+
+  if arcs.size > 0 { only_one_counts(arcs[..arcs.size - 1], found, angle) }
+}

@@ -196,3 +196,63 @@ proof fn others_add_nothing(indexes: [Int], count: Int, term: fn(Int) -> Int) {
 
   sum_over_some(indexes, count, term)
 }
+
+// Each unit is in exactly one of the arcs.
+internal proof fn no_unit_is_lost(amount: Int, along: Arc, arcs: [Arc]) {
+  require arc.divide_the_circle(arcs)
+
+  claim arcs.sum(within => units_in(amount, along, within)) == amount
+
+  spec parts = max(amount, -amount)
+  spec worth = if amount < 0 { -1 } else { 1 }
+  prove every part in 0..parts {
+    arcs.count(within => within.contains(middle_of(part, parts, along))) == 1
+  }
+
+  sum_by_rows_or_columns(
+    arcs,
+    range_list(0, parts),
+    (within, part) => if within.contains(middle_of(part, parts, along)) { 1 } else { 0 },
+    within => worth * units_in(amount, along, within),
+    _ => 1,
+  )
+  sum_scaled(
+    arcs,
+    worth,
+    within => units_in(amount, along, within),
+    within => worth * units_in(amount, along, within),
+  )
+}
+
+internal proof fn totals_add_up(shape: Ring, values: [Int], arcs: [Arc]) {
+  require values.size == shape.count, arc.divide_the_circle(arcs)
+
+  claim arcs.sum(span => total_in(shape, values, span)) == values.sum()
+
+  prove every index in 0..values.size {
+    arcs.sum(span => units_of_cell(shape, values, index, span)) == values[index]
+  } by {
+    no_unit_is_lost(values[index], shape.arc(index), arcs)
+  }
+
+  sum_by_rows_or_columns(
+    arcs,
+    range_list(0, values.size),
+    (span, index) => units_of_cell(shape, values, index, span),
+    span => total_in(shape, values, span),
+    index => values[index],
+  )
+}
+
+proof fn sums_grow_alike(before: [Int], after: [Int], arcs: [Arc], added: fn(Arc) -> Int) {
+  require before.size == arcs.size, after.size == arcs.size
+  require every index, value in before { after[index] == value + added(arcs[index]) }
+  decreases arcs.size
+
+  claim after.sum() == before.sum() + arcs.sum(added)
+
+  spec last = arcs.size - 1
+  if last >= 0 {
+    sums_grow_alike(before[..last], after[..last], arcs[..last], added)
+  }
+}
