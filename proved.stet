@@ -6,7 +6,7 @@ part proofs/proved
 import ./arc
 import ./divisors { euclid, lcm }
 import ./fraction { Fraction, exact }
-import ./rings { Arc, Cell, Grid, Neighbor, Turn }
+import ./rings { Arc, Cell, Grid, Neighbor, Overlap, Turn }
 import ./units
 
 // Comparing fractions with == compares their values.
@@ -561,4 +561,31 @@ pub proof fn totals_add_up_to_the_ring(grid: Grid<Int>, ring: Int, arcs: [Arc], 
   sum_is_of_the_values(grid, ring)
   units.totals_add_up(shape, values, arcs)
   prove totals == arcs.map(span => units.total_in(shape, values, span))
+}
+
+spec fn length_of(overlaps: [Overlap]) -> Fraction {
+  last = overlaps.last() else return Fraction { top: 0, bottom: 1 }
+  length_of(overlaps[..overlaps.size - 1]).plus(exact(last.length))
+}
+
+pub fn a_cover_adds_up_to_its_arc(grid: Grid<Int>, ring: Int, span: Arc) -> List<Overlap> {
+  require grid.has_ring(ring)
+
+  claim if succeeds {
+    span.length().equals(length_of(result).top, length_of(result).bottom)
+  }
+
+  overlaps = grid.cover(ring, span)
+  spec shape = grid.shape_of(ring)
+  spec ticks = lcm(shape.ticks, span.ticks)
+  spec indexes = shape.indexes_in(span)
+  spec sizes = indexes.map(index => units.ticks_in(span, shape.cell_arcs()[index], ticks))
+  proof divisors.lcm_is_a_multiple(shape.ticks, span.ticks)
+  prove overlaps.map(found => found.cell) == indexes.map(index => Cell(ring, index))
+  prove every at, found in overlaps { found.cell == Cell(ring, indexes[at]) }
+  proof units.overlaps_add_up(shape, span, ticks, indexes)
+  proof lengths_add_up(overlaps, sizes, ticks)
+  prove sizes.sum() * span.ticks == span.size * ticks
+  prove span.length().equals(sizes.sum(), ticks)
+  overlaps
 }

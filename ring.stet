@@ -75,6 +75,8 @@ pub fn Ring.overlap(self, index: Int, span: Arc) -> Turn {
   require 0 <= index < @count
   proved require span.ticks % @ticks == 0
 
+  claim result.equals(span.pieces_in(@arc(index).refined(span.ticks)).size(), span.ticks)
+
   Turn(span.pieces_in(@arc(index).refined(span.ticks)).size(), span.ticks)
 }
 
@@ -82,6 +84,7 @@ pub fn Ring.overlap(self, index: Int, span: Arc) -> Turn {
 pub fn Ring.measure(self, span: Arc) -> Arc fails FractionOverflow {
   claim succeeds == @can_measure(span.ticks)
   claim if succeeds { result.is_same_as(span) and result.ticks % @ticks == 0 }
+  claim if succeeds { result.ticks == lcm(@ticks, span.ticks) }
 
   span.refined(common_multiple(@ticks, span.ticks))
 }

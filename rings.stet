@@ -14,7 +14,7 @@ import ./arc { shared_arc }
 import ./divisors { common_divisor, lcm }
 import ./ring { Ring }
 import ./turn { Ticks, common_multiple, fits }
-import ./units { total_in, units_in }
+import ./units { ticks_in, total_in, units_in }
 
 pub type Turn = turn.Turn
 pub type Arc = arc.Arc
@@ -371,8 +371,29 @@ pub fn Grid.wedge(self, span: Arc) -> List<Cell> {
 pub fn Grid.cover(self, ring: Int, span: Arc) -> List<Overlap> fails FractionOverflow {
   require @has_ring(ring)
 
+  spec ticks = lcm(@rows[ring].shape.ticks, span.ticks)
+
+  claim never panics
+  claim succeeds == @rows[ring].shape.can_measure(span.ticks)
+  claim if succeeds {
+    every found in result { @has(found.cell) }
+  }
+
+  claim if succeeds { result.map(found => found.cell) == @cells_in(ring, span) }
+  claim if succeeds {
+    every found in result {
+      found.length.equals(ticks_in(span, @outline(found.cell), ticks), ticks)
+    }
+  }
+
   shape = @rows[ring].shape
   fine = shape.measure(span)
+  prove every index in 0..shape.count {
+    shape.overlap(index, fine).equals(ticks_in(span, shape.arc(index), ticks), ticks)
+  } by {
+    units.overlap_counts_ticks(shape, index, span, fine)
+  }
+
   @cells_in(ring, span).map(cell => Overlap { cell, length: shape.overlap(cell.index, fine) })
 }
 

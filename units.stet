@@ -214,3 +214,8 @@ spec fn units_of_cell(shape: Ring, values: [Int], index: Int, span: Arc) -> Int 
     0
   }
 }
+
+// How many of an arc's ticks are in another, if a turn has that many. It puts a unit on each.
+internal spec fn ticks_in(along: Arc, within: Arc, ticks: Int) -> Int {
+  units_in(along.size * ticks / along.ticks, along, within)
+}

@@ -304,3 +304,30 @@ proof fn sum_is_of_the_values(grid: Grid<Int>, ring: Int) {
   prove rings.values_of(grid, ring)
     == range_list(0, grid.cell_count(ring)).map(index => grid.value(Cell(ring, index)))
 }
+
+proof fn lengths_add_up(overlaps: [Overlap], sizes: [Int], ticks: Int) {
+  require ticks > 0, sizes.size == overlaps.size
+  require every at, found in overlaps { found.length.equals(sizes[at], ticks) }
+  decreases sizes.size
+
+  claim length_of(overlaps).top * ticks == sizes.sum() * length_of(overlaps).bottom
+
+  spec last = sizes.size - 1
+  if last >= 0 {
+    lengths_add_up(overlaps[..last], sizes[..last], ticks)
+    prove sizes.sum() == sizes[..last].sum() + sizes[last]
+    numerators_add(
+      length_of(overlaps[..last]),
+      exact(overlaps[last].length),
+      sizes[..last].sum(),
+      sizes[last],
+      ticks,
+    )
+  }
+}
+
+proof fn numerators_add(a: Fraction, b: Fraction, a_size: Int, b_size: Int, ticks: Int) {
+  require a.top * ticks == a_size * a.bottom, b.top * ticks == b_size * b.bottom
+
+  claim a.plus(b).top * ticks == (a_size + b_size) * a.plus(b).bottom
+}

@@ -256,3 +256,47 @@ proof fn sums_grow_alike(before: [Int], after: [Int], arcs: [Arc], added: fn(Arc
     sums_grow_alike(before[..last], after[..last], arcs[..last], added)
   }
 }
+
+internal proof fn overlap_counts_ticks(shape: Ring, index: Int, span: Arc, fine: Arc) {
+  require 0 <= index < shape.count, fine.is_same_as(span), fine.ticks % shape.ticks == 0
+
+  claim shape.overlap(index, fine).equals(ticks_in(span, shape.arc(index), fine.ticks), fine.ticks)
+
+  cell = shape.arc(index).refined(fine.ticks)
+  pieces = fine.pieces_in(cell)
+  prove span.size * fine.ticks / span.ticks == fine.size
+  same_arcs_share_alike(fine.size, fine, span, cell, shape.arc(index))
+  if fine.size > 0 {
+    units_in_pieces(fine.size, fine, cell, fine.size, pieces)
+    prove every tick in 0..=fine.size { first_unit_from(tick, fine.size, fine.size) == tick }
+  }
+
+  prove pieces.size() == units_in(fine.size, fine, cell)
+}
+
+internal proof fn overlaps_add_up(shape: Ring, span: Arc, ticks: Int, indexes: [Int]) {
+  require every index in indexes { 0 <= index < shape.count }
+  require every i in 0..indexes.size {
+    every j in 0..i { indexes[i] != indexes[j] }
+  }
+
+  require every index in 0..shape.count { indexes.has(index) == span.overlaps(shape.arc(index)) }
+
+  spec size = span.size * ticks / span.ticks
+  spec cells = shape.cell_arcs()
+
+  claim indexes.sum(index => ticks_in(span, cells[index], ticks)) == size
+
+  prove every index in 0..shape.count {
+    indexes.has(index) or ticks_in(span, cells[index], ticks) == 0
+  } by {
+    units_need_an_overlap(size, span, cells[index])
+  }
+
+  spec sizes = cells.map(cell => ticks_in(span, cell, ticks))
+  others_add_nothing(indexes, shape.count, index => sizes.get(index) else 0)
+  ring.cells_divide_the_circle(shape)
+  no_unit_is_lost(size, span, cells)
+  prove sizes.sum() == size
+  prove range_list(0, shape.count).map(index => sizes.get(index) else 0) == sizes
+}
