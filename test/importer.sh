@@ -155,3 +155,50 @@ fn main() {
   Console.print("{survey(names, Cell(1, 0), Arc.between(Turn(0), angle))}")
 }
 STET
+
+prove "A user can share amounts out, with claims and without a panic." <<'STET'
+must not panic
+
+import local/rings { Arc, Cell, Grid, Turn }
+
+pub fn lit(grid: Grid<Text>, ring: Int, beam: Arc) -> List<Text> {
+  if not grid.has_ring(ring) { return [] }
+  grid.cover(ring, beam).map(found => "{grid.value(found.cell)} {found.length}")
+}
+
+pub fn weigh(grid: Grid<Text>, ring: Int, beam: Arc) -> List<rings.Overlap> {
+  require grid.has_ring(ring)
+
+  claim if succeeds { every found in result { grid.has(found.cell) and found.cell.ring == ring } }
+
+  grid.cover(ring, beam)
+}
+
+pub fn record(edit sensor: Grid<Int>, edit map: Grid<Int>, beam: Arc, reading: Int, cell: Cell) {
+  require sensor.has_ring(0), sensor.has_ring(1), map.has_ring(0), map.has(cell), cell.ring != 0
+
+  claim map.has(cell) and map.value(cell) == (old map).value(cell)
+  claim if fails { identical(map, old map) }
+
+  rings.spread(edit sensor, 0, beam, reading)
+  rings.pour_within(edit sensor, 0, 1)
+  rings.pour(sensor, 1, edit map, 0)
+}
+
+fn main() {
+  var sensor = Grid([3, 9], 0), map = Grid([4, 8], 0)
+  beam = Arc.between(Turn.degrees(350), Turn.degrees(10))
+  names = Grid([8], "wall")
+  if not (sensor.has_ring(1) and map.has(Cell(1, 0)) and names.has_ring(0)) { return }
+  Console.print("{lit(names, 0, beam)} {weigh(names, 0, beam)}")
+  record(edit sensor, edit map, beam, 1000, Cell(1, 0)) catch e {
+    Console.print(match e {
+      rings.FractionOverflow(_) => "too fine"
+      rings.ValueOverflow(_) => "too large"
+      rings.EmptyArc(_) => "empty"
+    })
+  }
+
+  if map.has_ring(0) { Console.print("{rings.total(map, 0, beam)}") }
+}
+STET
