@@ -10,9 +10,10 @@ fn main() {
   // Three rings of 3, 9 and 16 cells, which all hold 0. You can also list the counts yourself.
   var radar = Grid(rings.square_counts(3), 0)
 
-  // Count a sweep that crosses angle 0.
-  sweep = Arc.between(Turn.degrees(350), Turn.degrees(10))
-  for cell in radar.wedge(sweep) { radar.value(cell) += 1 }
+  // Spread a reading over a sweep that crosses angle 0. Small amounts share out coarsely, so pick a
+  // fine unit: this is one echo, counted in thousandths.
+  sweep = Arc.between(Turn.degrees(355), Turn.degrees(15))
+  rings.spread(edit radar, 2, sweep, 1000)
 
   // A ring carries its values as it turns.
   radar.rotate(2, Turn(1, 4))
@@ -25,7 +26,7 @@ fn main() {
 ```
 That prints:
 ```text
-0 1
+0 750
 cell 12 shares 1/16 of a turn from 0
 cell 13 shares 7/144 of a turn from 1/16
 ```
@@ -46,6 +47,7 @@ Ring 0 is the innermost. A ring's cells are equal arcs, numbered from 0 in the d
 | `next(cell)`, `previous(cell)` | Step sideways in a ring. |
 | `neighbors(cell)` | Lists the neighbors on all sides, once each. |
 | `wedge(arc)`, `cells_in(ring, arc)` | List the cells that an arc overlaps, in every ring or in one, in the order that it reaches them. |
+| `cover(ring, arc)` | Lists the cells of `cells_in`, each as its `cell` and the exact `length` of its overlap. |
 | `rotate(ring, amount)`, `rotate_cells(ring, cells)`, `set_rotation(ring, angle)`, `rotation(ring)` | Turn a ring. Its cells keep their indexes and values, and get new arcs and neighbors. |
 | `Turn(1, 4)`, `Turn.degrees(90)`, `Turn.nearest(radians, steps_per_turn)` | Make a fraction of a turn. It has `numerator`, `denominator`, `plus`, `minus`, `times`, `is_less_than` and `radians`. |
 | `Arc(start, length)`, `Arc.between(from, to)` | Make an arc of 0 to 1 turn. It has `start`, `end`, `length` and `has(angle)`. |
@@ -53,6 +55,28 @@ Ring 0 is the innermost. A ring's cells are equal arcs, numbered from 0 in the d
 Lookups and rotations take constant time, about 0.2 µs for one of each. A list takes time in proportion to its length, plus the number of rings for `wedge`.
 
 **How fine a fraction can be.** Fractions have 64-bit terms, and a call that would need more fails with `FractionOverflow` and changes nothing. The two fractions that a call combines need a common denominator below 2^63, even if the answer would reduce. So do the edges of two adjacent rings, where the start of a ring of one cell counts as an edge. So turn rings by multiples of one step, such as an encoder's 1/4096, and rotation can't fail as long as the steps per turn times the two counts, or a lone ring's count, stays below that. Lookups, wedges and neighbors never fail, however fine the angle.
+
+## Sharing amounts out
+These are for grids of Int, so they're functions of `rings` and not methods. They follow each ring's present rotation.
+
+| Call | What it does |
+|-|-|
+| `spread(edit grid, ring, arc, amount)` | Lays the amount along the arc, and adds to each cell the units that fall in it. |
+| `total(grid, ring, arc)` | Returns the sum of the ring's units that lie in the arc. |
+| `pour(source, from, edit target, to)` | Adds to each cell of the target's ring `to` the total of the source's ring `from` over that cell's arc. The source keeps its values. |
+| `pour_within(edit grid, from, to)` | Does the same in one grid, which `pour` would have to copy. A ring that's poured into itself doubles. |
+
+An amount of N along an arc is N units, one at the middle of each of N equal parts. A unit on an edge belongs to what starts there, and the units of -N each count -1. A cell's value lies in that way along the whole of the cell, so a total over the arc of a spread needn't be its amount.
+
+**Small amounts share out coarsely,** since a unit is never split. An amount of 1 all goes to the cell at the arc's middle, however many cells the arc overlaps. So pick a fine unit, such as thousandths of a reading. That costs nothing: time grows with the cells overlapped, or for a pour with the two counts, and never with the amounts.
+
+A call that's refused changes nothing, and fails with the first of these that applies:
+
+| Failure | When |
+|-|-|
+| `FractionOverflow` | It's too fine: the arc's ends and the ring's edges, or the two rings' edges, have no common denominator below 2^63. That goes for `cover` too, and for an empty arc. Adjacent rings are never too fine to pour. |
+| `EmptyArc` | A spread's arc is empty, and its amount isn't 0. |
+| `ValueOverflow` | It's too large: a cell's new value, or the total returned, doesn't fit in 64 bits. A sum along the way may be of any size. |
 
 ## What's proved
 These hold for any counts and rotations, and are checked for grids of Int. proved.stet states the main ones in terms of the calls above.
@@ -74,14 +98,20 @@ These hold for any counts and rotations, and are checked for grids of Int. prove
 - Each of the three ways to turn a ring moves its `rotation`, its cells' arcs, and what `cell_at` and `at` find, by exactly the amount. It changes no value and no other ring, and one that's refused changes nothing.
 - A rotation is accepted if, for each side of its ring, the amount and the two rings' edges have a common denominator below 2^63. Any number of turns by multiples of one step are accepted, within the limit above.
 
+**Covers and amounts**
+- A cover lists the cells of `cells_in`, in that order. Each length is exactly that cell's overlap, and they add up to the arc's length.
+- A spread, a total and a pour give just what placing every unit by itself would. A spread or a pour changes no other ring's values, and turns no ring.
+- A spread changes its ring's sum by exactly the amount, and a pour changes the target's by exactly the source's. If every angle is in exactly one of some arcs, their totals add up to the ring's sum.
+- These calls are refused just when the table above says, and then change nothing.
+
 **Fractions**
 - A Turn's `plus`, `minus` and `times` are exact, and succeed at least when the unreduced answer fits in 64 bits.
 - Equal fractions compare as equal, and so do equal arcs.
 
 **Time and panics**
 - A rotation finds at most four common divisors, of at most 63 passes each, however many rings and cells there are. The compiler also checks that it allocates nothing. That it does no other work that grows with the grid is only tested.
-- No lookup, wedge, list of neighbors or rotation panics, for a ring or a cell that's there. Nor does any call on a Turn or an Arc, given a denominator or a number of steps above 0. Running out of memory isn't covered.
+- No lookup, wedge, list of neighbors, rotation, cover, spread, total or pour panics, for a ring or a cell that's there. Nor does any call on a Turn or an Arc, given a denominator or a number of steps above 0. Running out of memory isn't covered.
 
-These are only tested, mostly against a model that paints each ring degree by degree: the order of lists, the order in which `filled_by` makes values, conversion to and from radians, how a Turn and an Arc print, that shared lengths add up with `plus`, and just where a rotation or a sum starts to be refused. So is the time that calls take: test/large.stet makes a million rotations, lookups and short lists against a deadline, both in a ring of ten million cells and in one ring among a million.
+These are only tested, mostly against a model that paints each ring degree by degree: the order of lists, the order in which `filled_by` makes values, conversion to and from radians, how a Turn and an Arc print, that shared lengths add up with `plus`, and just where a rotation or a sum starts to be refused. So is the time that calls take: test/large.stet makes a million rotations, lookups and short lists against a deadline, both in a ring of ten million cells and in one ring among a million. It does the same for short covers, spreads, totals and pours of huge amounts, and also runs each over ten million cells, which takes under a second.
 
-A program that says `must not panic` can make every call, and its own claims can rely on those in rings.stet. Both are only tested: test/importer.sh adds the package to a new project, and proves two sample programs there, with grids of Text.
+A program that says `must not panic` can make every call, and its own claims can rely on those in rings.stet. Both are only tested: test/importer.sh adds the package to a new project, and proves three sample programs there, with grids of Text and of Int.
