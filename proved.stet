@@ -510,7 +510,6 @@ pub fn a_spread_adds_exactly_its_amount(edit grid: Grid<Int>, ring: Int, span: A
   claim grid.has_ring(ring)
   claim if succeeds { sum_of(grid, ring) == sum_of(old grid, ring) + amount }
 
-  proof sum_is_of_the_values(grid, ring)
   rings.spread(edit grid, ring, span, amount)
   proof sum_is_of_the_values(grid, ring)
 }
@@ -560,7 +559,6 @@ pub proof fn totals_add_up_to_the_ring(grid: Grid<Int>, ring: Int, arcs: [Arc], 
   spec values = rings.values_of(grid, ring)
   sum_is_of_the_values(grid, ring)
   units.totals_add_up(shape, values, arcs)
-  prove totals == arcs.map(span => units.total_in(shape, values, span))
 }
 
 spec fn length_of(overlaps: [Overlap]) -> Fraction {
@@ -582,10 +580,8 @@ pub fn a_cover_adds_up_to_its_arc(grid: Grid<Int>, ring: Int, span: Arc) -> List
   spec sizes = indexes.map(index => units.ticks_in(span, shape.cell_arcs()[index], ticks))
   proof divisors.lcm_is_a_multiple(shape.ticks, span.ticks)
   prove overlaps.map(found => found.cell) == indexes.map(index => Cell(ring, index))
-  prove every at, found in overlaps { found.cell == Cell(ring, indexes[at]) }
   proof units.overlaps_add_up(shape, span, ticks, indexes)
   proof lengths_add_up(overlaps, sizes, ticks)
   prove sizes.sum() * span.ticks == span.size * ticks
-  prove span.length().equals(sizes.sum(), ticks)
   overlaps
 }

@@ -300,9 +300,6 @@ proof fn sum_is_of_the_values(grid: Grid<Int>, ring: Int) {
   require grid.has_ring(ring)
 
   claim sum_of(grid, ring) == rings.values_of(grid, ring).sum()
-
-  prove rings.values_of(grid, ring)
-    == range_list(0, grid.cell_count(ring)).map(index => grid.value(Cell(ring, index)))
 }
 
 proof fn lengths_add_up(overlaps: [Overlap], sizes: [Int], ticks: Int) {
@@ -313,21 +310,5 @@ proof fn lengths_add_up(overlaps: [Overlap], sizes: [Int], ticks: Int) {
   claim length_of(overlaps).top * ticks == sizes.sum() * length_of(overlaps).bottom
 
   spec last = sizes.size - 1
-  if last >= 0 {
-    lengths_add_up(overlaps[..last], sizes[..last], ticks)
-    prove sizes.sum() == sizes[..last].sum() + sizes[last]
-    numerators_add(
-      length_of(overlaps[..last]),
-      exact(overlaps[last].length),
-      sizes[..last].sum(),
-      sizes[last],
-      ticks,
-    )
-  }
-}
-
-proof fn numerators_add(a: Fraction, b: Fraction, a_size: Int, b_size: Int, ticks: Int) {
-  require a.top * ticks == a_size * a.bottom, b.top * ticks == b_size * b.bottom
-
-  claim a.plus(b).top * ticks == (a_size + b_size) * a.plus(b).bottom
+  if last >= 0 { lengths_add_up(overlaps[..last], sizes[..last], ticks) }
 }

@@ -62,7 +62,6 @@ proof fn one_cell_contains(ring: Ring, angle: Fraction) {
   claim ring.cell_arcs().count(cell => cell.contains(angle)) == 1
 
   spec tick = angle.top.floor_mod(angle.bottom) * ring.ticks / angle.bottom
-  prove 0 <= tick < ring.ticks
   spec found = ticks_from(ring.offset, tick, ring.ticks) / ring.width
   prove every index in 0..ring.count { ring.arc(index).contains(angle) == (index == found) } by {
     arc.contains_by_tick(ring.arc(index), angle, tick)

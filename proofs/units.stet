@@ -17,15 +17,8 @@ proof fn units_are_in_order(part: Int, parts: Int, size: Int, ticks: Int) {
 
   claim (step_of(part, parts, size) < ticks) == (part < first_unit_from(ticks, parts, size))
 
+  // Both sides say that the middle of the part comes before that many ticks.
   prove (step_of(part, parts, size) < ticks) == ((2 * part + 1) * size < 2 * parts * ticks)
-  prove (part < first_unit_from(ticks, parts, size))
-    == ((part + 1) * size <= parts * ticks + (size - 1) / 2)
-}
-
-proof fn later_ticks_have_later_units(low: Int, high: Int, parts: Int, size: Int) {
-  require 0 <= low <= high <= size, size > 0, parts >= 0
-
-  claim 0 <= first_unit_from(low, parts, size) <= first_unit_from(high, parts, size) <= parts
 }
 
 proof fn unit_is_in_its_tick(part: Int, parts: Int, along: Arc, within: Arc) {
@@ -38,11 +31,8 @@ proof fn unit_is_in_its_tick(part: Int, parts: Int, along: Arc, within: Arc) {
 
   spec angle = middle_of(part, parts, along)
   spec tick = along.tick_at(step)
-  prove 0 <= step < along.size
-  prove (along.first + step) * (2 * parts) <= angle.top < (along.first + step + 1) * (2 * parts)
   spec rest = if along.first + step < along.ticks { angle.top } else { angle.top - angle.bottom }
   prove tick * (2 * parts) <= rest < (tick + 1) * (2 * parts)
-  prove 0 <= rest < angle.bottom
   prove angle.top.floor_mod(angle.bottom) == rest
   arc.contains_by_tick(within, angle, tick)
 }
@@ -70,8 +60,6 @@ proof fn units_in_pieces(amount: Int, along: Arc, within: Arc, parts: Int, piece
   claim units_in(amount, along, within)
     == if amount < 0 { from - to - head } else { head + to - from }
 
-  later_ticks_have_later_units(pieces.head, pieces.from, parts, along.size)
-  later_ticks_have_later_units(pieces.from, pieces.to, parts, along.size)
   prove every part in 0..parts {
     within.contains(middle_of(part, parts, along)) == (part < head or from <= part < to)
   } by {
@@ -139,7 +127,6 @@ proof fn units_need_an_overlap(amount: Int, along: Arc, within: Arc) {
   prove every part in 0..parts {
     along.overlaps(within) or not within.contains(middle_of(part, parts, along))
   } by {
-    unit_is_in_its_tick(part, parts, along, along)
     if within.contains(middle_of(part, parts, along)) {
       arc.containing_one_angle_means_overlap(along, within, middle_of(part, parts, along))
     }
@@ -173,7 +160,6 @@ proof fn sum_over_some(indexes: [Int], count: Int, term: fn(Int) -> Int) {
   if indexes.last() is some(last) {
     rest = indexes[..indexes.size - 1]
     sum_over_some(rest, count, term)
-    prove indexes == rest + [last]
     sum_differs_at(
       range_list(0, count),
       last,
@@ -215,12 +201,6 @@ internal proof fn no_unit_is_lost(amount: Int, along: Arc, arcs: [Arc]) {
     (within, part) => if within.contains(middle_of(part, parts, along)) { 1 } else { 0 },
     within => worth * units_in(amount, along, within),
     _ => 1,
-  )
-  sum_scaled(
-    arcs,
-    worth,
-    within => units_in(amount, along, within),
-    within => worth * units_in(amount, along, within),
   )
 }
 
@@ -270,8 +250,6 @@ internal proof fn overlap_counts_ticks(shape: Ring, index: Int, span: Arc, fine:
     units_in_pieces(fine.size, fine, cell, fine.size, pieces)
     prove every tick in 0..=fine.size { first_unit_from(tick, fine.size, fine.size) == tick }
   }
-
-  prove pieces.size() == units_in(fine.size, fine, cell)
 }
 
 internal proof fn overlaps_add_up(shape: Ring, span: Arc, ticks: Int, indexes: [Int]) {
