@@ -497,6 +497,12 @@ fn turn_by_steps(edit grid: Grid<Int>, ring: Int, move: Move, steps: Int, counts
   }
 }
 
+// The claims about units ask whether an arc `contains` an angle, since a unit's may be too fine for
+// a Turn. For any other angle, that's just what `has` says.
+pub proof fn an_arc_contains_what_it_has(span: Arc, angle: Turn) {
+  claim span.contains(exact(angle)) == span.has(angle)
+}
+
 spec fn sum_of(grid: Grid<Int>, ring: Int) -> Int {
   require grid.has_ring(ring)
 
