@@ -1,21 +1,23 @@
 # Notes
 
 ## Open questions about the spec
-- **Can an empty arc be too fine?** The ticket makes no exception for one, so here it can: if its start has no 64-bit common denominator with the ring's edges, a cover, a total or a spread of any amount is refused as too fine. The alternative is to answer first that it's empty.
+- **A width is a fraction of which cell's arc, if the two cells differ?** Here it's the narrower one's, whichever of the two is asked. The cell that's asked would make doors that only open one way, against rule 2, and the wider cell doesn't give the ticket's figures (510 arcs under a quarter, the narrowest 1/116). The alternative is the outer cell, which gives them too. It only differs where counts shrink outward, and there it can leave out a neighbor that shares its whole arc.
 
 ## Rules that must always hold
 1. Every angle belongs to exactly one cell in each ring.
-2. If one cell is another's neighbor, the reverse is true too, and both name the same shared arc.
+2. If one cell is another's neighbor, the reverse is true too, and both name the same shared arc. The same goes for wide neighbors, at any one width.
 3. A cell's shared arcs with an adjacent ring add up exactly to its own arc.
 4. Cells that meet only at a point are never neighbors, and cells that share more always are.
 5. A wedge selects each cell that it overlaps once, and no others, even if it crosses the starting angle.
 6. Rotating a ring turns it by exactly the amount given, in constant time, and changes no value and no other ring. A rotation that's refused changes nothing.
 7. Rotations by multiples of one step are never refused, as long as the steps per turn times any two adjacent counts, or a lone ring's count, is below 2^63.
-8. Lookups, wedges and neighbors never fail or panic, for a ring or a cell that's there.
+8. Lookups, wedges, neighbors and wide neighbors never fail or panic, for a ring or a cell that's there.
 9. No unit is lost or made up. A spread changes its ring's sum by exactly the amount, a pour changes the target's by exactly the source's, and the totals of arcs that divide the circle add up to the ring's sum.
 10. A cover's lengths add up exactly to the arc's length.
 11. A refused call changes nothing.
 12. A cover, a spread, a total or a pour never panics, for a ring that's there. Its time grows with the cells overlapped, or for a pour with the two counts, and never with the amounts.
+13. Every wide neighbor is one of the cell's neighbors, and is listed once. Listing them takes time that grows with the cell's number of neighbors.
+14. A greater width never adds a cell to the wide neighbors.
 
 ## Other rules
 - A ring turns by any exact fraction, and not only by whole cells.
@@ -24,9 +26,10 @@
 - A cover lists the cells that `cells_in` does, in that order, each once with the whole length of its overlap.
 - An amount of N lies along an arc as N units, at the middles of N equal parts, and those of -N each count -1. A unit on an edge belongs to what starts there. A cell's value lies in that way along the cell's own arc, also in a ring of one cell.
 - A spread, a total or a pour is refused as too large only if a cell's new value, or the total returned, doesn't fit in 64 bits. A spread over an empty arc is refused unless its amount is 0.
-- A call that's too fine is refused as that, whatever its amount and the ring's values.
+- A call that's too fine is refused as that, whatever its amount and the ring's values, and even if its arc is empty.
 - A ring of one cell shares each neighbor's whole arc in one piece, and two such rings share the whole circle, starting at angle 0.
 - No cell is its own neighbor, though `next` and `previous` return the cell itself in a ring of one.
+- The wide neighbors keep the order of `neighbors`. Those in the cell's own ring are always listed, and the others if the shared arc is at least the width, compared exactly.
 - Cells of the innermost ring that meet only at the center aren't neighbors.
 - `Arc.between` is empty if its two angles are equal, and is the whole circle if the second is a turn or more above the first. An empty arc selects no cells.
 - Two arcs are equal if their starts and lengths are, so whole circles that start at different angles differ.
