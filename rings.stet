@@ -15,9 +15,11 @@ import ./divisors { common_divisor, lcm }
 import ./ring { Ring }
 import ./turn { Ticks, common_multiple, fits }
 import ./units { ticks_in, total_in, units_in }
+import ./width
 
 pub type Turn = turn.Turn
 pub type Arc = arc.Arc
+pub type Width = width.Width
 pub type InvalidLength = arc.InvalidLength
 pub type FractionOverflow = turn.FractionOverflow
 pub type ValueOverflow = units.ValueOverflow
@@ -294,6 +296,21 @@ pub fn Grid.neighbors(self, cell: Cell) -> List<Cell> {
   if @cell_count(cell.ring) > 1 { cells.push(@next(cell)) }
   cells.append(@outward(cell).map(found => found.cell))
   cells
+}
+
+// Lists the neighbors that are wide enough for a door, in the order of `neighbors`. Those in the
+// cell's own ring always are. One in another ring is if the shared arc is at least that fraction of
+// the narrower of the two cells, so a door is as wide from either side.
+pub fn Grid.wide_neighbors(self, cell: Cell, least: Width) -> List<Cell> {
+  require @has(cell)
+
+  @neighbors(cell).filter(
+    other => other.ring == cell.ring
+      or least.fits_in(
+        @arc_between(cell, other),
+        max(@cell_count(cell.ring), @cell_count(other.ring)),
+      )
+  )
 }
 
 internal fn Grid.neighbors_in(self, ring: Int, cell: Cell) -> List<Neighbor> {

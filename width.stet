@@ -1,0 +1,24 @@
+// Widths, which are exact fractions of a cell.
+
+must not panic
+
+import ./arc { Arc }
+import ./turn { Turn }
+
+// A width isn't an angle, so one width serves for every ring. It may be negative or above 1. It's
+// always in lowest terms, so == compares values.
+pub type Width { pub readonly numerator: Int, pub readonly denominator: Int } where denominator > 0
+
+pub fn Width.new(numerator: Int, denominator: Int = 1) -> Width {
+  require denominator > 0
+
+  reduced = Turn(numerator, denominator)
+  Width { numerator: reduced.numerator, denominator: reduced.denominator }
+}
+
+// Whether an arc is at least this fraction of a cell, in a ring of `count` cells.
+internal fn Width.fits_in(self, span: Arc, count: Size) -> Bool {
+  // The arc is size * count / ticks cells long. Multiplying that by the denominator too would take
+  // three factors, so the other side is divided by it.
+  i128(span.size) * count > (i128(@numerator) * span.ticks - 1).floor_div(@denominator)
+}
