@@ -2,7 +2,7 @@
 // the index of its cell. All counts and rotations here are whole degrees, so the model is exact.
 
 import random
-import rings { Arc, Cell, FractionOverflow, Grid, Neighbor, Turn }
+import rings { Arc, Cell, FractionOverflow, Grid, Neighbor, Turn, Width }
 
 const counts: List<Int> = [1, 2, 3, 4, 5, 6, 8, 9, 10, 12, 15, 24]
 
@@ -64,6 +64,33 @@ fn touches(strips: [Strip], a: Cell, b: Cell) -> Bool {
 fn check_neighbors(grid: Grid<Cell>, strips: [Strip], cell: Cell) {
   expect grid.neighbors(cell).sorted_by(other => (other.ring, other.index))
     == grid.cells().filter(other => touches(strips, cell, other))
+
+  check_wide_neighbors(grid, strips, cell)
+}
+
+// Returns how many degrees two cells share, and how many the narrower of them has.
+fn door_between(strips: [Strip], a: Cell, b: Cell) -> (Int, Int) {
+  own = all_degrees().filter(degree => strips[a.ring].paint[degree] == a.index)
+  other = all_degrees().filter(degree => strips[b.ring].paint[degree] == b.index)
+  (own.count(degree => strips[b.ring].paint[degree] == b.index), min(own.size, other.size))
+}
+
+// Tries each door's own width, and one just to either side of it.
+fn check_wide_neighbors(grid: Grid<Cell>, strips: [Strip], cell: Cell) {
+  doors = grid.neighbors(cell).map(other => (other, door_between(strips, cell, other)))
+  var widths: List<(Int, Int)> = [(-1, 1), (1, 2), (2, 1)]
+  for (_, (shared, narrower)) in doors {
+    for nudge in -1..=1 { widths.push_unique((1000 * shared + nudge, 1000 * narrower)) }
+  }
+
+  for (top, bottom) in widths {
+    var expected = List<Cell>()
+    for (other, (shared, narrower)) in doors {
+      if other.ring == cell.ring or shared * bottom >= top * narrower { expected.push(other) }
+    }
+
+    expect grid.wide_neighbors(cell, Width(top, bottom)) == expected
+  }
 }
 
 fn check_cells(grid: Grid<Cell>, strips: [Strip]) {

@@ -89,3 +89,11 @@ test "the finest widths are compared exactly, at the finest rotation" {
 }
 
 expect Width(2, 4) == Width(1, 2)
+
+// Otherwise a maze with such doors could have cells that nothing leads to.
+test "at half a cell, every cell has a door to each adjacent ring" (sizes: [u8; 2], step: u16) {
+  grid = turned(sizes.map(size => Int(size) + 1), Turn(step, 65_536))
+  for cell in grid.cells() {
+    expect grid.wide_neighbors(cell, Width(1, 2)).any(other => other.ring != cell.ring)
+  }
+}
