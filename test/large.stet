@@ -2,7 +2,7 @@
 // time in proportion to a ring's size, or to the number of rings, this would pass its deadline. So
 // it would if sharing an amount out took time in proportion to those, or to the amount.
 
-import rings { Arc, Cell, Grid, Turn, pour, pour_within, spread, total }
+import rings { Arc, Cell, Grid, Turn, Width, pour, pour_within, spread, total }
 
 const calls = 1_000_000
 
@@ -46,6 +46,11 @@ fn rotate_the_middle_of(counts: [Int]) {
     grid.rotation(ring) == Turn(0)
       and grid.cells_in(ring, grid.arc(cell)) == [cell]
       and grid.neighbors(cell).has(grid.next(cell))
+  })
+
+  timed_calls("a million short lists of wide neighbors", step => {
+    cell = grid.cell_at(ring, Turn(step, calls))
+    grid.wide_neighbors(cell, Width(1, 2)).any(other => other.ring > ring)
   })
 }
 
@@ -92,6 +97,16 @@ fn share_whole_rings() {
   })
 }
 
+// Each cell of the outer ring shares the whole of its arc with the center.
+fn list_many_wide_neighbors() {
+  var grid = Grid([1, 10_000_019], false)
+  grid.rotate(1, Turn(1, 4096))
+  timed(
+    "the ten million wide neighbors of one cell",
+    () => grid.wide_neighbors(Cell(0, 0), Width(1)).size == 10_000_019,
+  )
+}
+
 fn main() {
   for sizes in [[7, 13, 11], [7, 10_000_019, 11], List.filled_by(1_000_000, ring => 2 + ring % 5)] {
     rotate_the_middle_of(sizes)
@@ -99,6 +114,7 @@ fn main() {
   }
 
   share_whole_rings()
+  list_many_wide_neighbors()
 
   counts = rings.square_counts(600)
   var grid = Grid(counts, 0)
