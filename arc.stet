@@ -125,6 +125,7 @@ internal fn shared_arc(a: Arc, b: Arc, ticks: Int) -> Arc {
   proved require a.is_cell() and b.is_cell() and a.overlaps(b)
 
   claim result.size > 0 and result.is_reduced()
+  claim result.is_no_longer_than(a) and result.is_no_longer_than(b)
   claim every angle: Turn { result.holds(angle) == (a.holds(angle) and b.holds(angle)) }
 
   fine_a = a.refined(ticks)
@@ -149,7 +150,7 @@ fn intersection(a: Arc, b: Arc) -> Arc {
   require a.ticks == b.ticks
   proved require a.is_cell() and b.is_cell()
 
-  claim result.ticks == a.ticks
+  claim result.ticks == a.ticks and result.size <= min(a.size, b.size)
   claim (result.size > 0) == (a.covers(b.first) or b.covers(a.first))
   claim every tick in 0..a.ticks { result.covers(tick) == (a.covers(tick) and b.covers(tick)) }
 
@@ -238,6 +239,10 @@ pub spec fn Arc.starts_at(self, angle: Turn) -> Bool {
 // Whether two arcs have the same start and the same length.
 pub spec fn Arc.is_same_as(self, other: Arc) -> Bool {
   @first * other.ticks == other.first * @ticks and @size * other.ticks == other.size * @ticks
+}
+
+internal spec fn Arc.is_no_longer_than(self, other: Arc) -> Bool {
+  @size * other.ticks <= other.size * @ticks
 }
 
 // Whether two arcs have more than a point in common. Either each starts before the other ends, or

@@ -6,7 +6,7 @@ part proofs/proved
 import ./arc
 import ./divisors { euclid, lcm }
 import ./fraction { Fraction, exact }
-import ./rings { Arc, Cell, Grid, Neighbor, Overlap, Turn }
+import ./rings { Arc, Cell, Grid, Neighbor, Overlap, Turn, Width }
 import ./units
 
 // Comparing fractions with == compares their values.
@@ -305,6 +305,88 @@ pub proof fn only_the_next_cell_follows(grid: Grid<Int>, cell: Cell, other: Cell
 spec fn ends_where_starts(grid: Grid<Int>, cell: Cell, other: Cell) -> Bool {
   start = grid.arc(other).start()
   grid.arc(cell).end().equals(start.numerator, start.denominator)
+}
+
+// Whether one arc is at least that fraction of another.
+spec fn is_at_least(part: Arc, least: Width, whole: Arc) -> Bool {
+  part.length().numerator * least.denominator * whole.length().denominator
+    >= least.numerator * whole.length().numerator * part.length().denominator
+}
+
+// A neighbor in another ring is wide if the shared arc is enough of either cell, and so of the
+// narrower one.
+pub proof fn a_wide_neighbor_shares_enough(
+  grid: Grid<Int>,
+  cell: Cell,
+  side: Side,
+  found: Neighbor,
+  least: Width,
+) {
+  require grid.has(cell), across(grid, cell, side).has(found)
+
+  claim grid.wide_neighbors(cell, least).has(found.cell)
+    == (is_at_least(found.shared, least, grid.arc(cell))
+      or is_at_least(found.shared, least, grid.arc(found.cell)))
+
+  prove grid.has(found.cell) and found.shared == grid.arc_between(cell, found.cell)
+  prove grid.neighbors(cell).has(found.cell) and found.cell.ring != cell.ring
+
+  cells_are_equal_parts(grid, cell, Turn(0))
+  cells_are_equal_parts(grid, found.cell, Turn(0))
+  length_in_cells(found.shared, least, grid.arc(cell), grid.cell_count(cell.ring))
+  length_in_cells(found.shared, least, grid.arc(found.cell), grid.cell_count(found.cell.ring))
+}
+
+pub proof fn wide_neighbors_are_neighbors(grid: Grid<Int>, cell: Cell, other: Cell, least: Width) {
+  require grid.has(cell)
+
+  spec is_neighbor = grid.neighbors(cell).has(other)
+  spec is_wide = grid.wide_neighbors(cell, least).has(other)
+
+  claim if is_wide { is_neighbor }
+  claim if other.ring == cell.ring or least.numerator <= 0 { is_wide == is_neighbor }
+}
+
+pub proof fn a_width_above_one_leaves_one_ring(
+  grid: Grid<Int>,
+  cell: Cell,
+  other: Cell,
+  least: Width,
+) {
+  require grid.has(cell), grid.wide_neighbors(cell, least).has(other)
+  require least.numerator > least.denominator
+
+  claim other.ring == cell.ring
+
+  if other.ring != cell.ring {
+    shared = grid.arc_between(cell, other)
+    count = max(grid.cell_count(cell.ring), grid.cell_count(other.ring))
+    prove shared.is_no_longer_than(grid.outline(cell))
+    prove shared.is_no_longer_than(grid.outline(other))
+    prove shared.size * grid.cell_count(cell.ring) <= shared.ticks
+    prove shared.size * grid.cell_count(other.ring) <= shared.ticks
+    prove shared.size * count * least.denominator < least.numerator * shared.ticks
+  }
+}
+
+pub proof fn a_greater_width_adds_no_cell(
+  grid: Grid<Int>,
+  cell: Cell,
+  other: Cell,
+  lesser: Width,
+  greater: Width,
+) {
+  require grid.has(cell), grid.wide_neighbors(cell, greater).has(other)
+  require lesser.numerator * greater.denominator <= greater.numerator * lesser.denominator
+
+  claim grid.wide_neighbors(cell, lesser).has(other)
+}
+
+// No door opens only one way.
+pub proof fn wide_neighbors_are_mutual(grid: Grid<Int>, cell: Cell, other: Cell, least: Width) {
+  require grid.has(cell), grid.has(other)
+
+  claim grid.wide_neighbors(cell, least).has(other) == grid.wide_neighbors(other, least).has(cell)
 }
 
 pub type Rotation = by_amount(Turn) | by_cells(Int) | to_angle(Turn)

@@ -304,13 +304,30 @@ pub fn Grid.neighbors(self, cell: Cell) -> List<Cell> {
 pub fn Grid.wide_neighbors(self, cell: Cell, least: Width) -> List<Cell> {
   require @has(cell)
 
-  @neighbors(cell).filter(
-    other => other.ring == cell.ring
-      or least.fits_in(
-        @arc_between(cell, other),
-        max(@cell_count(cell.ring), @cell_count(other.ring)),
-      )
-  )
+  claim never panics
+  claim every other in result { @has(other) }
+  claim every other: Cell {
+    result.has(other) == (@are_neighbors(cell, other) and @is_wide(cell, other, least))
+  }
+
+  claim has_no_repeats(result)
+
+  var cells = List<Cell>()
+  neighbors = @neighbors(cell)
+  for at, other in neighbors {
+    invariant every one: Cell {
+      cells.has(one) == (neighbors[..at].has(one) and @is_wide(cell, one, least))
+    }
+
+    invariant has_no_repeats(cells)
+
+    count = max(@cell_count(cell.ring), @cell_count(other.ring))
+    if other.ring == cell.ring or least.fits_in(@arc_between(cell, other), count) {
+      cells.push(other)
+    }
+  }
+
+  cells
 }
 
 internal fn Grid.neighbors_in(self, ring: Int, cell: Cell) -> List<Neighbor> {
@@ -342,7 +359,12 @@ internal fn Grid.arc_between(self, cell: Cell, other: Cell) -> Arc {
   require @has(cell), @has(other), other.ring == cell.ring - 1 or other.ring == cell.ring + 1
   proved require @selects(@outline(cell), other)
 
-  shared_arc(@outline(cell), @outline(other), @border_ticks[min(cell.ring, other.ring)])
+  ticks = @border_ticks[min(cell.ring, other.ring)]
+  prove ticks % @rows[cell.ring].shape.ticks == 0
+  prove ticks % @rows[other.ring].shape.ticks == 0
+  prove ticks % @outline(cell).ticks == 0
+  prove ticks % @outline(other).ticks == 0
+  shared_arc(@outline(cell), @outline(other), ticks)
 }
 
 // Lists the cells of one ring that an arc overlaps by more than a point, in the order that the arc
@@ -689,6 +711,17 @@ spec fn Grid.are_neighbors(self, cell: Cell, other: Cell) -> Bool {
   } else {
     (other.ring == cell.ring - 1 or other.ring == cell.ring + 1) and @selects(@outline(cell), other)
   }
+}
+
+// Whether two cells are in one ring, or share at least that fraction of the narrower one's arc.
+spec fn Grid.is_wide(self, cell: Cell, other: Cell, least: Width) -> Bool {
+  opaque
+
+  if other.ring == cell.ring { return true }
+  if not (@has(cell) and @are_neighbors(cell, other)) { return false }
+  shared = @arc_between(cell, other)
+  count = max(@cell_count(cell.ring), @cell_count(other.ring))
+  shared.size * count * least.denominator >= least.numerator * shared.ticks
 }
 
 spec fn has_no_repeats(cells: [Cell]) -> Bool {

@@ -12,12 +12,16 @@ pub type Width { pub readonly numerator: Int, pub readonly denominator: Int } wh
 pub fn Width.new(numerator: Int, denominator: Int = 1) -> Width {
   require denominator > 0
 
+  claim result.numerator * denominator == numerator * result.denominator
+
   reduced = Turn(numerator, denominator)
   Width { numerator: reduced.numerator, denominator: reduced.denominator }
 }
 
 // Whether an arc is at least this fraction of a cell, in a ring of `count` cells.
 internal fn Width.fits_in(self, span: Arc, count: Size) -> Bool {
+  claim result == (span.size * count * @denominator >= @numerator * span.ticks)
+
   // The arc is size * count / ticks cells long. Multiplying that by the denominator too would take
   // three factors, so the other side is divided by it.
   i128(span.size) * count > (i128(@numerator) * span.ticks - 1).floor_div(@denominator)

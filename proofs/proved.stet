@@ -69,6 +69,24 @@ proof fn scaling_keeps_order(a: Int, b: Int, scale: Int) {
   claim (a <= b) == (a * scale <= b * scale)
 }
 
+// In a ring of `count` cells, an arc is size * count / ticks cells long.
+proof fn length_in_cells(part: Arc, least: Width, whole: Arc, count: Int) {
+  require count > 0, whole.length().equals(1, count)
+
+  claim is_at_least(part, least, whole)
+    == (part.size * count * least.denominator >= least.numerator * part.ticks)
+
+  spec length = part.length()
+  spec cells = length.numerator * count * least.denominator
+  scaling_keeps_order(least.numerator * length.denominator, cells, whole.length().numerator)
+  scaling_keeps_order(least.numerator * length.denominator, cells, part.ticks)
+  scaling_keeps_order(
+    least.numerator * part.ticks,
+    part.size * count * least.denominator,
+    length.denominator,
+  )
+}
+
 // These three restate what each kind of rotation claims of the private ring.
 proof fn offset_after_rotate(from: Fraction, to: Fraction, amount: Turn) {
   spec whole = from.bottom * amount.denominator
