@@ -356,7 +356,8 @@ internal fn Grid.neighbors_in(self, ring: Int, cell: Cell) -> List<Neighbor> {
 }
 
 internal fn Grid.arc_between(self, cell: Cell, other: Cell) -> Arc {
-  require @has(cell), @has(other), other.ring == cell.ring - 1 or other.ring == cell.ring + 1
+  require @has(cell), @has(other), other.ring != cell.ring
+  proved require other.ring == cell.ring - 1 or other.ring == cell.ring + 1
   proved require @selects(@outline(cell), other)
 
   ticks = @border_ticks[min(cell.ring, other.ring)]

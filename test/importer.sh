@@ -21,7 +21,7 @@ prove() {
 }
 
 prove "A user's claims can rely on the package's." <<'STET'
-import local/rings { Arc, Cell, Grid, Turn }
+import local/rings { Arc, Cell, Grid, Turn, Width }
 
 pub fn doors(grid: Grid<Text>, cell: Cell) -> List<Cell> {
   require grid.has(cell)
@@ -30,6 +30,15 @@ pub fn doors(grid: Grid<Text>, cell: Cell) -> List<Cell> {
   claim every other in result { grid.has(other) and other != cell }
 
   grid.neighbors(cell)
+}
+
+pub fn wide_doors(grid: Grid<Text>, cell: Cell, least: Width) -> List<Cell> {
+  require grid.has(cell)
+
+  claim never panics
+  claim every other in result { grid.has(other) and grid.neighbors(cell).has(other) }
+
+  grid.wide_neighbors(cell, least)
 }
 
 pub fn walls(grid: Grid<Text>, cell: Cell) -> List<rings.Neighbor> {
@@ -106,7 +115,7 @@ fn main() {
   angle = twice(gap(Turn.degrees(10), Turn(1, 4)))
   cell = find(grid, 0, angle)
   spin(edit grid, 1, angle, cell)
-  Console.print("{doors(grid, cell)} {walls(grid, cell)}")
+  Console.print("{doors(grid, cell)} {wide_doors(grid, cell, Width(1, 2))} {walls(grid, cell)}")
   Console.print("{sweep(grid, Turn(0), angle)} {sweep_ring(grid, 2, Turn(0), angle)}")
 }
 STET
@@ -114,7 +123,7 @@ STET
 prove "A program that must not panic can use the package." <<'STET'
 must not panic
 
-import local/rings { Arc, Cell, Grid, Turn }
+import local/rings { Arc, Cell, Grid, Turn, Width }
 
 pub fn paint(edit grid: Grid<Text>, cell: Cell, angle: Turn) {
   if not grid.has(cell) { return }
@@ -133,6 +142,7 @@ pub fn survey(grid: Grid<Text>, cell: Cell, span: Arc) -> List<Text> {
   for other in grid.wedge(span) { seen.push(grid.value(other)) }
   for other in grid.cells_in(cell.ring, span) { seen.push(grid.value(other)) }
   for other in grid.neighbors(cell) { seen.push(grid.value(other)) }
+  for other in grid.wide_neighbors(cell, Width(1, 2)) { seen.push(grid.value(other)) }
   for found in grid.inward(cell) { seen.push(grid.value(found.cell)) }
   for found in grid.outward(cell) { seen.push(grid.value(found.cell)) }
   seen
