@@ -46,13 +46,17 @@ Ring 0 is the innermost. A ring's cells are equal arcs, numbered from 0 in the d
 | `inward(cell)`, `outward(cell)` | List the neighbors in an adjacent ring, each with its `cell` and the `shared` arc. |
 | `next(cell)`, `previous(cell)` | Step sideways in a ring. |
 | `neighbors(cell)` | Lists the neighbors on all sides, once each. |
+| `wide_neighbors(cell, least)` | Lists those of them that are wide enough for a door, in the same order. |
 | `wedge(arc)`, `cells_in(ring, arc)` | List the cells that an arc overlaps, in every ring or in one, in the order that it reaches them. |
 | `cover(ring, arc)` | Lists the cells of `cells_in`, each as its `cell` and the exact `length` of its overlap. |
 | `rotate(ring, amount)`, `rotate_cells(ring, cells)`, `set_rotation(ring, angle)`, `rotation(ring)` | Turn a ring. Its cells keep their indexes and values, and get new arcs and neighbors. |
 | `Turn(1, 4)`, `Turn.degrees(90)`, `Turn.nearest(radians, steps_per_turn)` | Make a fraction of a turn. It has `numerator`, `denominator`, `plus`, `minus`, `times`, `is_less_than` and `radians`. |
 | `Arc(start, length)`, `Arc.between(from, to)` | Make an arc of 0 to 1 turn. It has `start`, `end`, `length` and `has(angle)`. |
+| `Width(1, 2)` | Makes an exact fraction of a cell. It has `numerator` and `denominator`. |
 
-Lookups and rotations take constant time, about 0.2 µs for one of each. A list takes time in proportion to its length, plus the number of rings for `wedge`.
+Lookups and rotations take constant time, about 0.2 µs for one of each. A list takes time in proportion to its length, plus the number of rings for `wedge`. For `wide_neighbors`, that's the length of `neighbors`.
+
+**Wide enough for a door.** Many neighbors meet along a sliver, and `grid.wide_neighbors(cell, Width(1, 2))` leaves out those that share less than half a cell. A width is a fraction of a cell and not an angle, so one serves from the center to the rim. An inward or outward neighbor is listed if the shared arc, as the rings are turned now, is at least that fraction of **the narrower of the two cells**. So a door is there from both sides or from neither. The neighbors in the cell's own ring are always listed. A width of 0 or less leaves no neighbor out, and one above 1 leaves only those in the cell's own ring. Up to 1/2, every cell keeps a door to each adjacent ring. Above that, two rings may have no door between them.
 
 **How fine a fraction can be.** Fractions have 64-bit terms, and a call that would need more fails with `FractionOverflow` and changes nothing. The two fractions that a call combines need a common denominator below 2^63, even if the answer would reduce. So do the edges of two adjacent rings, where the start of a ring of one cell counts as an edge. So turn rings by multiples of one step, such as an encoder's 1/4096, and rotation can't fail as long as the steps per turn times the two counts, or a lone ring's count, stays below that. Lookups, wedges and neighbors never fail, however fine the angle.
 
@@ -92,6 +96,8 @@ These hold for any counts and rotations, and are checked for grids of Int. prove
 - A shared arc is exactly the angles that the two cells have in common, and is never just a point.
 - A cell's shared arcs with an adjacent ring cover its own arc, with no gap and no overlap.
 - `neighbors` is mutual too. It lists, once each, the cells of adjacent rings that share more than a point with the cell, and the other cells of its ring that share an edge with it. It lists no others.
+- `wide_neighbors` lists, once each, just those of `neighbors` that are in the cell's own ring, or whose shared arc is at least the width of the narrower cell. That's all of them at a width of 0 or less, and none of another ring above 1.
+- Wide neighbors are mutual, and a greater width never adds one.
 - A wedge has each cell that it overlaps, once, and no other. `Arc` and `Arc.between` make the arc that was asked for, even across angle 0.
 
 **Rotation**
@@ -106,12 +112,12 @@ These hold for any counts and rotations, and are checked for grids of Int. prove
 
 **Fractions**
 - A Turn's `plus`, `minus` and `times` are exact, and succeed at least when the unreduced answer fits in 64 bits.
-- Equal fractions compare as equal, and so do equal arcs.
+- Equal Turns compare as equal, and so do equal arcs. A Width is exactly the fraction that it was made from.
 
 **Time and panics**
 - A rotation finds at most four common divisors, of at most 63 passes each, however many rings and cells there are. The compiler also checks that it allocates nothing. That it does no other work that grows with the grid is only tested.
-- No lookup, wedge, list of neighbors, rotation, cover, spread, total or pour panics, for a ring or a cell that's there. Nor does any call on a Turn or an Arc, given a denominator or a number of steps above 0. Running out of memory isn't covered.
+- No lookup, wedge, list of neighbors or wide neighbors, rotation, cover, spread, total or pour panics, for a ring or a cell that's there. Nor does any call on a Turn or an Arc, given a denominator or a number of steps above 0. Running out of memory isn't covered.
 
-These are only tested, mostly against a model that paints each ring degree by degree: the order of lists, the order in which `filled_by` makes values, conversion to and from radians, how a Turn and an Arc print, that shared lengths add up with `plus`, and just where a rotation or a sum starts to be refused. So is the time that calls take: test/large.stet makes a million rotations, lookups and short lists against a deadline, both in a ring of ten million cells and in one ring among a million. It does the same for short covers, spreads, totals and pours of huge amounts, and also runs each over ten million cells, which takes under a second.
+These are only tested, mostly against a model that paints each ring degree by degree: the order of lists, the order in which `filled_by` makes values, conversion to and from radians, how a Turn and an Arc print, that shared lengths add up with `plus`, that a width of 1/2 leaves a door to each adjacent ring, that equal Widths compare as equal, and just where a rotation or a sum starts to be refused. So is the time that calls take: test/large.stet makes a million rotations, lookups and short lists against a deadline, both in a ring of ten million cells and in one ring among a million. It does the same for short covers, spreads, totals and pours of huge amounts, and also runs each over ten million cells, which takes under a second. Listing ten million wide neighbors of one cell takes about a second and a half.
 
 A program that says `must not panic` can make every call, and its own claims can rely on those in rings.stet. Both are only tested: test/importer.sh adds the package to a new project, and proves three sample programs there, with grids of Text and of Int.
