@@ -361,6 +361,8 @@ pub proof fn a_width_above_one_leaves_one_ring(
   if other.ring != cell.ring {
     shared = grid.arc_between(cell, other)
     count = max(grid.cell_count(cell.ring), grid.cell_count(other.ring))
+
+    // The shared arc is no longer than either cell, so it's at most one cell of either ring.
     prove shared.is_no_longer_than(grid.outline(cell))
     prove shared.is_no_longer_than(grid.outline(other))
     prove shared.size * grid.cell_count(cell.ring) <= shared.ticks
@@ -599,7 +601,6 @@ pub fn a_spread_adds_exactly_its_amount(edit grid: Grid<Int>, ring: Int, span: A
   claim if succeeds { sum_of(grid, ring) == sum_of(old grid, ring) + amount }
 
   rings.spread(edit grid, ring, span, amount)
-  proof sum_is_of_the_values(grid, ring)
 }
 
 pub fn a_pour_adds_exactly_the_source(
