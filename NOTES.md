@@ -29,7 +29,6 @@
 - A call that's too fine is refused as that, whatever its amount and the ring's values, and even if its arc is empty.
 - A ring of one cell shares each neighbor's whole arc in one piece, and two such rings share the whole circle, starting at angle 0.
 - No cell is its own neighbor, though `next` and `previous` return the cell itself in a ring of one.
-- The wide neighbors keep the order of `neighbors`. Those in the cell's own ring are always listed, and the others if the shared arc is at least the width, compared exactly.
 - Cells of the innermost ring that meet only at the center aren't neighbors.
 - `Arc.between` is empty if its two angles are equal, and is the whole circle if the second is a turn or more above the first. An empty arc selects no cells.
 - Two arcs are equal if their starts and lengths are, so whole circles that start at different angles differ.
