@@ -83,41 +83,50 @@ A call that's refused changes nothing, and fails with the first of these that ap
 | `ValueOverflow` | It's too large: a cell's new value, or the total returned, doesn't fit in 64 bits. A sum along the way may be of any size. |
 
 ## What's proved
-These hold for any counts and rotations, and are checked for grids of Int. proved.stet states the main ones in terms of the calls above.
+These hold for any counts and rotations. They're proved for grids of Int, and grids of other values run the same code. proved.stet states the main ones in terms of the calls above.
 
 **Cells and values**
 - A ring's cells are equal arcs that follow one another from its `rotation`. Every angle is in exactly one of them, which is the one that `cell_at` returns.
 - `at` reads that cell's value. Assigning to `at` or `value` changes that one value, and no other value or arc.
-- `Grid(counts, value)` has those counts and that value, with no ring turned, and is only refused for a bad count, which it names, or for adjacent counts with no 64-bit common multiple. `cells` lists each cell once.
-- With `square_counts`, a cell is 0.87 to 1.17 times as wide, halfway across its ring, as the ring is thick.
+- `Grid(counts, value)` has those counts and that value, with no ring turned. It's only refused for a bad count, which it names, or for adjacent counts with no common multiple below 2^63.
+- `cells` lists each cell once.
+- With `square_counts`, a cell's width halfway across its ring is 0.87 to 1.17 times the ring's thickness.
 
 **Neighbors and wedges**
 - Inward and outward neighbors are mutual, and both name the same shared arc.
 - A shared arc is exactly the angles that the two cells have in common, and is never just a point.
 - A cell's shared arcs with an adjacent ring cover its own arc, with no gap and no overlap.
 - `neighbors` is mutual too. It lists, once each, the cells of adjacent rings that share more than a point with the cell, and the other cells of its ring that share an edge with it. It lists no others.
-- `wide_neighbors` lists, once each, just those of `neighbors` that are in the cell's own ring, or whose shared arc is at least the width of the narrower cell. That's all of them at a width of 0 or less, and none of another ring above 1.
+- `wide_neighbors` lists, once each, the neighbors in the cell's own ring, and those whose shared arc is at least the given fraction of the narrower cell. It lists no others. A width of 0 or less leaves no neighbor out, and one above 1 leaves only those in the cell's own ring.
 - Wide neighbors are mutual, and a greater width never adds one.
 - A wedge has each cell that it overlaps, once, and no other. `Arc` and `Arc.between` make the arc that was asked for, even across angle 0.
 
 **Rotation**
-- Each of the three ways to turn a ring moves its `rotation`, its cells' arcs, and what `cell_at` and `at` find, by exactly the amount. It changes no value and no other ring, and one that's refused changes nothing.
-- A rotation is accepted if, for each side of its ring, the amount and the two rings' edges have a common denominator below 2^63. Any number of turns by multiples of one step are accepted, within the limit above.
+- `rotate` and `rotate_cells` turn a ring by exactly the amount, and `set_rotation` turns it exactly to the angle. Its `rotation`, its cells' arcs, and what `cell_at` and `at` find all move together.
+- A rotation changes no value and no other ring, and one that's refused changes nothing.
+- A rotation is accepted if the amount and the ring's edges have a common denominator below 2^63, and also have one with each adjacent ring's edges.
+- If every ring of a grid is only ever turned by whole cells or by multiples of the same step, no rotation is refused, within the limit under "How fine a fraction can be".
 
 **Covers and amounts**
 - A cover lists the cells of `cells_in`, in that order. Each length is exactly that cell's overlap, and they add up to the arc's length.
 - A spread, a total and a pour give just what placing every unit by itself would. A spread or a pour changes no other ring's values, and turns no ring.
 - A spread changes its ring's sum by exactly the amount, and a pour changes the target's by exactly the source's. If every angle is in exactly one of some arcs, their totals add up to the ring's sum.
-- These calls are refused just when the table above says, and then change nothing.
+- These calls are refused just when the table of failures says, and then change nothing.
 
 **Fractions**
 - A Turn's `plus`, `minus` and `times` are exact, and succeed at least when the unreduced answer fits in 64 bits.
 - Equal Turns compare as equal, and so do equal arcs. A Width is exactly the fraction that it was made from.
 
 **Time and panics**
-- A rotation finds at most four common divisors, of at most 63 passes each, however many rings and cells there are. The compiler also checks that it allocates nothing. That it does no other work that grows with the grid is only tested.
+- A rotation allocates no memory, and looks for a common divisor at most four times. That it takes constant time is only tested.
 - No lookup, wedge, list of neighbors or wide neighbors, rotation, cover, spread, total or pour panics, for a ring or a cell that's there. Nor does any call on a Turn or an Arc, given a denominator or a number of steps above 0. Running out of memory isn't covered.
 
-These are only tested, mostly against a model that paints each ring degree by degree: the order of lists, the order in which `filled_by` makes values, conversion to and from radians, how a Turn and an Arc print, that shared lengths add up with `plus`, that a width of 1/2 leaves a door to each adjacent ring, that equal Widths compare as equal, and just where a rotation or a sum starts to be refused. So is the time that calls take: test/large.stet makes a million rotations, lookups and short lists against a deadline, both in a ring of ten million cells and in one ring among a million. It does the same for short covers, spreads, totals and pours of huge amounts, and also runs each over ten million cells, which takes under a second. Listing ten million wide neighbors of one cell takes about a second and a half.
+**Only tested**
+- The order of lists, mostly against a model that paints each ring degree by degree, and the order in which `filled_by` makes values.
+- That a width of 1/2 leaves a door to each adjacent ring, and that equal Widths compare as equal.
+- That `plus` can add up a cell's shared lengths, and just where a rotation, `plus`, `minus` or `times` starts to be refused.
+- Conversion to and from radians, and how a Turn and an Arc print.
+- The time that calls take. test/large.stet runs a million rotations, lookups, short lists, and small covers, spreads, totals and pours against a deadline, both in a ring of ten million cells and in a grid of a million rings. A cover, spread, total or pour over ten million cells takes under a second, and listing ten million wide neighbors takes about a second and a half.
+- That a program that says `must not panic` can make every call, and that its own claims can rely on those in rings.stet. test/importer.sh proves three sample programs in a new project, with grids of Text and of Int.
 
-A program that says `must not panic` can make every call, and its own claims can rely on those in rings.stet. Both are only tested: test/importer.sh adds the package to a new project, and proves three sample programs there, with grids of Text and of Int.
+**A known bug:** a `must not panic` program can't be released if it assigns to a cell, lists neighbors and also calls `cover`. Its answers are right, and it can say `must only panic explicitly` instead. REVIEWS.md has an example.
