@@ -1,24 +1,7 @@
 #!/bin/sh
-# Adds this package to a new project, as a user would, and proves their programs there. A user's
-# proofs check the package's code again, and may assume less of it than `stet prove` does here.
-set -eu
-
-package=$PWD
-project=$(mktemp -d)
-trap 'rm -rf "$project"' EXIT
-cd "$project"
-stet new . tool empty > /dev/null
-
-# Any guard that's counted here would stop a program that must not panic, whichever call it's in.
-stet add "$package" local/rings > added.txt 2>&1 || { cat added.txt; exit 1; }
-if grep "unproved guard" added.txt; then exit 1; fi
-
-# Proves the program that's on standard input.
-prove() {
-  echo "$1"
-  cat > src/main.stet
-  stet prove --thorough
-}
+# Proves a user's programs in a new project. A user's proofs check the package's code again, and may
+# assume less of it than `stet prove` does here.
+. test/support/project.sh
 
 prove "A user's claims can rely on the package's." <<'STET'
 import local/rings { Arc, Cell, Grid, Turn, Width }
