@@ -18,6 +18,7 @@
 12. A cover, a spread, a total or a pour never panics, for a ring that's there. Its time grows with the cells overlapped, or for a pour with the two counts, and never with the amounts.
 13. Every wide neighbor is one of the cell's neighbors, and is listed once. Listing them takes time that grows with the cell's number of neighbors.
 14. A greater width never adds a cell to the wide neighbors.
+15. A program that must not panic can be released with any mix of calls, on rings and cells that are there.
 
 ## Other rules
 - A ring turns by any exact fraction, and not only by whole cells.

@@ -106,12 +106,12 @@ internal fn Arc.reduced(self) -> Arc {
   Arc { first: @first / divisor, size: @size / divisor, ticks: @ticks / divisor }
 }
 
-// Returns the same arc in finer ticks.
+// Returns the same arc in finer ticks, which are a multiple of its own.
 internal fn Arc.refined(self, ticks: Int) -> Arc {
   require ticks > 0
-  proved require ticks % @ticks == 0
 
-  claim result.ticks == ticks and result.is_same_as(self)
+  claim result.ticks == ticks
+  claim if ticks % @ticks == 0 { result.is_same_as(self) }
 
   scale = ticks / @ticks
   Arc { first: @first * scale, size: @size * scale, ticks }
@@ -173,7 +173,7 @@ internal data Pieces { head: Int, from: Int, to: Int } where 0 <= head <= from <
 internal fn Pieces.size(self) -> Int { @head + (@to - @from) }
 
 internal fn Arc.pieces_in(self, other: Arc) -> Pieces {
-  proved require other.ticks == @ticks
+  require other.ticks == @ticks
 
   claim result.to <= @size
   claim every step in 0..@size { result.has(step) == other.covers(@tick_at(step)) }

@@ -389,6 +389,14 @@ pub proof fn wide_neighbors_are_mutual(grid: Grid<Int>, cell: Cell, other: Cell,
   require grid.has(cell), grid.has(other)
 
   claim grid.wide_neighbors(cell, least).has(other) == grid.wide_neighbors(other, least).has(cell)
+
+  // Each cell overlaps the other or neither does, and both measure the same shared arc.
+  a = grid.outline(cell)
+  b = grid.outline(other)
+  prove a.overlaps(b) == b.overlaps(a)
+  if (other.ring == cell.ring - 1 or other.ring == cell.ring + 1) and a.overlaps(b) {
+    prove grid.arc_between(cell, other) == grid.arc_between(other, cell)
+  }
 }
 
 pub type Rotation = by_amount(Turn) | by_cells(Int) | to_angle(Turn)

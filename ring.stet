@@ -73,7 +73,6 @@ pub fn Ring.indexes_in(self, span: Arc) -> List<Int> {
 // Returns how much of a cell an arc overlaps. The arc's ticks are a multiple of the ring's.
 pub fn Ring.overlap(self, index: Int, span: Arc) -> Turn {
   require 0 <= index < @count
-  proved require span.ticks % @ticks == 0
 
   claim result.equals(span.pieces_in(@arc(index).refined(span.ticks)).size(), span.ticks)
 

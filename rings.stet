@@ -8,7 +8,7 @@ pub module
 // A user's `must not panic` checks this file's guards again, for their own type of value. It can
 // use a `where`, a `require` or a short claim, but not a type's claims or a `proved require`. So no
 // guard may rest on those, and each list of cells claims by itself that the grid has them.
-// test/importer.sh checks that.
+// test/importer.sh and test/mixes.sh check that.
 
 import ./arc { shared_arc }
 import ./divisors { common_divisor, lcm }

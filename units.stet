@@ -160,8 +160,7 @@ fn narrowed(sum: i128) -> Int fails ValueOverflow { Int.of(sum) else fail ValueO
 
 // Lays an amount along one arc, and adds up the units that fall in another.
 fn share(amount: Int, along: Arc, within: Arc) -> i128 {
-  require along.size > 0
-  proved require along.ticks == within.ticks
+  require along.size > 0, along.ticks == within.ticks
 
   claim result == units_in(amount, along, within)
   claim -(1 << 63) <= result <= 1 << 63
