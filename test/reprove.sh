@@ -30,16 +30,63 @@ fn main() {
 }
 STET
 
-prove_with_each "A program has a claim about neighbors." 0 0.5 true <<'STET'
-import local/rings { Cell, Grid }
+# A user's claims have the package's generic code proved again, so this reaches all of it.
+prove_with_each "A program has claims about every call that a grid has." 0 0.5 true <<'STET'
+import local/rings { Arc, Cell, Grid, Turn, Width }
 
-fn doors<T: Owned>(grid: Grid<T>, cell: Cell) -> List<Cell> {
+fn around<T: Owned>(grid: Grid<T>, cell: Cell) -> List<Cell> {
   require grid.has(cell)
 
+  claim never panics
   claim every other in result { grid.has(other) }
 
-  grid.neighbors(cell)
+  grid.neighbors(cell) + grid.wide_neighbors(cell, Width(1, 2))
 }
 
-fn main() { Console.print("{doors(Grid([4, 8], VALUE), Cell(1, 0))}") }
+fn across<T: Owned>(grid: Grid<T>, cell: Cell) -> List<rings.Neighbor> {
+  require grid.has(cell)
+
+  claim never panics
+  claim every found in result { grid.has(found.cell) }
+
+  grid.inward(cell) + grid.outward(cell)
+}
+
+fn swept<T: Owned>(grid: Grid<T>, cell: Cell, span: Arc) -> List<Cell> {
+  require grid.has(cell)
+
+  claim never panics
+  claim every other in result { grid.has(other) }
+
+  grid.cells() + grid.wedge(span) + grid.cells_in(cell.ring, span)
+}
+
+fn covered<T: Owned>(grid: Grid<T>, cell: Cell) -> List<rings.Overlap> {
+  require grid.has(cell)
+
+  claim never panics
+  claim if succeeds { every found in result { grid.has(found.cell) } }
+
+  grid.cover(cell.ring, grid.arc(cell))
+}
+
+fn spin<T: Owned + Copy>(edit grid: Grid<T>, cell: Cell, angle: Turn) {
+  require grid.has(cell)
+
+  claim never panics
+  claim grid.has(cell)
+
+  grid.value(grid.next(grid.previous(cell))) = grid.at(cell.ring, angle)
+  grid.rotate(cell.ring, grid.rotation(cell.ring))
+  grid.rotate_cells(cell.ring, 1)
+  grid.set_rotation(cell.ring, angle)
+}
+
+fn main() {
+  var grid = Grid([4, 8], VALUE)
+  cell = grid.cell_at(1, Turn(0))
+  spin(edit grid, cell, Turn(1, 7))
+  Console.print("{around(grid, cell)} {across(grid, cell)} {covered(grid, cell)}")
+  Console.print("{swept(grid, cell, grid.arc(cell))}")
+}
 STET
