@@ -9,6 +9,10 @@ pub module
 // use a `where`, a `require` or a short claim, but not a type's claims or a `proved require`. So no
 // guard may rest on those, and each list of cells claims by itself that the grid has them.
 // test/importer.sh and test/mixes.sh check that.
+//
+// When a user changes that type, their next proof only searches briefly, and then knows nothing of
+// what a closure is given. So a call that has a `require` goes in a loop here, and not in a `map`.
+// test/reprove.sh checks that.
 
 import ./arc { shared_arc }
 import ./divisors { common_divisor, lcm }
@@ -351,8 +355,14 @@ internal fn Grid.neighbors_in(self, ring: Int, cell: Cell) -> List<Neighbor> {
   }
 
   if not @has_ring(ring) { return [] }
-  @cells_in(ring, @outline(cell))
-    .map(other => Neighbor { cell: other, shared: @arc_between(cell, other) })
+  others = @cells_in(ring, @outline(cell))
+  var neighbors = List<Neighbor>()
+  neighbors.reserve(others.size)
+  for other in others {
+    neighbors.push(Neighbor { cell: other, shared: @arc_between(cell, other) })
+  }
+
+  neighbors
 }
 
 internal fn Grid.arc_between(self, cell: Cell, other: Cell) -> Arc {
@@ -436,7 +446,14 @@ pub fn Grid.cover(self, ring: Int, span: Arc) -> List<Overlap> fails FractionOve
     units.overlap_counts_ticks(shape, index, span, fine)
   }
 
-  @cells_in(ring, span).map(cell => Overlap { cell, length: shape.overlap(cell.index, fine) })
+  cells = @cells_in(ring, span)
+  var overlaps = List<Overlap>()
+  overlaps.reserve(cells.size)
+  for cell in cells {
+    overlaps.push(Overlap { cell, length: shape.overlap(cell.index, fine) })
+  }
+
+  overlaps
 }
 
 // The calls that share amounts out are only for grids of Int, so they can't be methods.
