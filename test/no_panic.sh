@@ -90,3 +90,17 @@ prints <<'TEXT'
 1.7 by 1/36
 1.0 by 1/36
 TEXT
+
+release "It can use the cells of a new grid of floats, without checking that they're there." <<'STET'
+must not panic
+
+import local/rings { Cell, Grid, Turn }
+
+fn main() {
+  grid = Grid([4, 8], 0.5)
+  Console.print("{grid.at(1, Turn(1, 5))} {grid.neighbors(Cell(1, 0)).size}")
+}
+STET
+prints <<'TEXT'
+0.5 3
+TEXT
