@@ -25,6 +25,7 @@ grid.set_rotation(1, angle)
 _ = Grid.filled_by(rings.square_counts(3), _ => value)
 _ = Arc.between(span.start(), span.end().plus(span.length())).has(angle)
 _ = angle.times(3).minus(Turn.degrees(1)).is_less_than(Turn.nearest(angle.radians(), 9) else angle)
+if not grid.has(cell) { return }
 STET
 
 cat any_grid.txt - > int_grid.txt <<'STET'
@@ -49,7 +50,6 @@ fn main() {
   cell = Cell(1, 0)
   angle = Turn(1, 7)
   span = Arc(angle, Turn(1, 3))
-  if not grid.has(cell) { return }
 $calls
 }
 STET
@@ -65,7 +65,7 @@ draw() {
 }
 
 seed=0
-for value in 'value = 0' 'value: Text = "wall"' 'value = (0.5, [true])'; do
+for value in 'value = 0' 'value = 0.5' 'value: Text = "wall"' 'value = (0.5, [true])'; do
   if [ "$value" = 'value = 0' ]; then list=int_grid.txt; else list=any_grid.txt; fi
   prove_calls "$value" < "$list"
   for _ in 1 2 3 4 5 6; do
