@@ -90,6 +90,11 @@ pub fn Grid.new<T: Owned + Copy>(counts: [Int], value: T) -> Grid<T>
     any outer in 1..counts.size { lcm(counts[outer - 1], counts[outer]) > Int.max_value() }
   }
 
+  claim if succeeds {
+    result.ring_count() == counts.size
+      and every number, count in counts { result.cell_count(number) == count }
+  }
+
   Grid.filled_by(counts, _ => copy value)
 }
 
