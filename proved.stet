@@ -19,11 +19,10 @@ pub proof fn equal_fractions_compare_as_equal(a: Turn, b: Turn) {
   }
 }
 
-// Every arc that a user is given is reduced, so == compares starts and lengths.
+// Any two arcs with the same start and length are the same value, so no call can tell them apart.
 pub proof fn equal_arcs_compare_as_equal(a: Arc, b: Arc) {
-  require a.is_reduced(), b.is_reduced()
-
   claim (a == b) == a.is_same_as(b)
+  claim (a == b) == (a.start() == b.start() and a.length() == b.length())
 
   arc.common_divisor_scales(a.size, a.first, a.ticks, b.ticks)
   arc.common_divisor_scales(b.size, b.first, b.ticks, a.ticks)
