@@ -19,6 +19,7 @@
 13. Every wide neighbor is one of the cell's neighbors, and is listed once. Listing them takes time that grows with the cell's number of neighbors.
 14. A greater width never adds a cell to the wide neighbors.
 15. A program that must not panic can be released with any mix of calls, on rings and cells that are there.
+16. Two arcs with the same start and length are equal, and get the same answer from every call.
 
 ## Other rules
 - A ring turns by any exact fraction, and not only by whole cells.
@@ -32,6 +33,6 @@
 - No cell is its own neighbor, though `next` and `previous` return the cell itself in a ring of one.
 - Cells of the innermost ring that meet only at the center aren't neighbors.
 - `Arc.between` is empty if its two angles are equal, and is the whole circle if the second is a turn or more above the first. An empty arc selects no cells.
-- Two arcs are equal if their starts and lengths are, so whole circles that start at different angles differ.
+- Whole circles that start at different angles aren't equal, and nor are such empty arcs.
 - `Turn.nearest` and `radians` compute in floats, which have about 16 digits. So beyond some 10^15 steps from angle 0, `nearest` may miss the nearest step.
 - A grid may have no rings, and its counts needn't grow outward.

@@ -56,6 +56,8 @@ Ring 0 is the innermost. A ring's cells are equal arcs, numbered from 0 in the d
 
 Lookups and rotations take constant time, about 0.2 µs for one of each. A list takes time in proportion to its length, plus the number of rings for `wedge`. For `wide_neighbors`, that's the length of `neighbors`.
 
+**In your tests,** Stet can't generate a Turn, an Arc, a Width or a Grid, or a record that holds one, such as a Neighbor. Have the test take whole numbers, and make them from those.
+
 **Wide enough for a door.** Many neighbors meet along a sliver, and `grid.wide_neighbors(cell, Width(1, 2))` leaves out those that share less than half a cell. A width is a fraction of a cell and not an angle, so one serves from the center to the rim. An inward or outward neighbor is listed if the shared arc, as the rings are turned now, is at least that fraction of **the narrower of the two cells**. So a door is there from both sides or from neither. The neighbors in the cell's own ring are always listed. A width of 0 or less leaves no neighbor out, and one above 1 leaves only those in the cell's own ring. Up to 1/2, every cell keeps a door to each adjacent ring. Above that, two rings may have no door between them.
 
 **How fine a fraction can be.** Fractions have 64-bit terms, and a call that would need more fails with `FractionOverflow` and changes nothing. The two fractions that a call combines need a common denominator below 2^63, even if the answer would reduce. So do the edges of two adjacent rings, where the start of a ring of one cell counts as an edge. So turn rings by multiples of one step, such as an encoder's 1/4096, and rotation can't fail as long as the steps per turn times the two counts, or a lone ring's count, stays below that. Lookups, wedges and neighbors never fail, however fine the angle.
@@ -115,7 +117,8 @@ These hold for any counts and rotations. They're proved for grids of Int, and gr
 
 **Fractions**
 - A Turn's `plus`, `minus` and `times` are exact, and succeed at least when the unreduced answer fits in 64 bits.
-- Equal Turns compare as equal, and so do equal arcs. A Width is exactly the fraction that it was made from.
+- Equal Turns compare as equal. Any two arcs with the same start and length are the same value, so they compare as equal, and every call treats them alike.
+- A Width is exactly the fraction that it was made from.
 
 **Time and panics**
 - A rotation allocates no memory, and looks for a common divisor at most four times. That it takes constant time is only tested.
@@ -130,3 +133,4 @@ These hold for any counts and rotations. They're proved for grids of Int, and gr
 - That a program that says `must not panic` can make any mix of calls. In a new project, test/mixes.sh proves programs with every call and with drawn sets of them, for four types of value, and test/no_panic.sh releases and runs four more.
 - That a program's own claims can rely on those in rings.stet. test/importer.sh proves three samples, with grids of Text and of Int.
 - That the first ordinary `stet prove` passes after a program changes its type of value. test/reprove.sh tries that with an empty cache, in a plain program and in one with claims about every call.
+- That a user's tests can't generate an arc, which test/equal_arcs.sh tries.

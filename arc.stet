@@ -10,12 +10,18 @@ import ./turn { FractionOverflow, Turn, common_multiple }
 
 // An arc runs forward from its start, and may cross angle 0. It holds its start but not its end.
 //
-// It's measured in ticks, of which `ticks` make a turn. An arc that's given to a user always has
-// the fewest ticks possible, so == compares starts and lengths.
-pub type Arc { internal first: Int, internal size: Int, internal ticks: Int }
-  where 0 <= first < ticks, 0 <= size <= ticks
+// It has the fewest ticks possible, so == compares starts and lengths.
+pub type Arc { internal readonly outline: Outline }
+  claim @is_reduced()
 
 Arc is Equal
+
+// An arc as the package computes with it, in ticks of any fineness, of which `ticks` make a turn.
+// One arc has many outlines, so users never see one.
+pub type Outline { internal first: Int, internal size: Int, internal ticks: Int }
+  where 0 <= first < ticks, 0 <= size <= ticks
+
+Outline is Equal
 
 pub Arc is Shown {
   fn text(self) -> Text { "{@length()} of a turn from {@start()}" }
@@ -34,12 +40,12 @@ pub fn Arc.new(start: Turn, length: Turn) -> Arc fails InvalidLength | FractionO
   }
 
   claim if succeeds {
-    length.equals(result.size, result.ticks) and result.starts_at(start) and result.is_reduced()
+    length.equals(result.outline.size, result.outline.ticks) and result.starts_at(start)
   }
 
   if not (0 <= length.numerator <= length.denominator) { fail InvalidLength { length } }
   ticks = common_multiple(start.denominator, length.denominator)
-  Arc { first: start.tick(ticks), size: Int(length.in_ticks(ticks)), ticks }.reduced()
+  Outline { first: start.tick(ticks), size: Int(length.in_ticks(ticks)), ticks }.reduced()
 }
 
 // Returns the arc that runs forward from one angle until it reaches the other, so from 350 to 10
@@ -49,9 +55,10 @@ pub fn Arc.between(from: Turn, to: Turn) -> Arc fails FractionOverflow {
   spec gap = to.numerator * from.denominator - from.numerator * to.denominator
 
   claim succeeds == (lcm(from.denominator, to.denominator) <= Int.max_value())
-  claim if succeeds { result.starts_at(from) and result.is_reduced() }
+  claim if succeeds { result.starts_at(from) }
   claim if succeeds {
-    result.size * whole == result.ticks * if gap >= whole { whole } else { gap.floor_mod(whole) }
+    result.outline.size * whole
+      == result.outline.ticks * if gap >= whole { whole } else { gap.floor_mod(whole) }
   }
 
   ticks = common_multiple(from.denominator, to.denominator)
@@ -64,38 +71,38 @@ pub fn Arc.between(from: Turn, to: Turn) -> Arc fails FractionOverflow {
   )
   prove (distance >= ticks) == (gap >= whole)
   prove size * whole == ticks * if gap >= whole { whole } else { gap.floor_mod(whole) }
-  Arc { first: from.tick(ticks), size, ticks }.reduced()
+  Outline { first: from.tick(ticks), size, ticks }.reduced()
 }
 
 // The start and the end are at least 0, and less than a turn.
 pub fn Arc.start(self) -> Turn {
-  claim result.equals(@first, @ticks)
+  claim result.equals(@outline.first, @outline.ticks)
 
-  Turn(@first, @ticks)
+  Turn(@outline.first, @outline.ticks)
 }
 
 pub fn Arc.end(self) -> Turn {
-  claim result.equals((@first + @size) % @ticks, @ticks)
+  claim result.equals((@outline.first + @outline.size) % @outline.ticks, @outline.ticks)
 
-  Turn(ticks_from(@ticks - @size, @first, @ticks), @ticks)
+  Turn(ticks_from(@outline.ticks - @outline.size, @outline.first, @outline.ticks), @outline.ticks)
 }
 
 pub fn Arc.length(self) -> Turn {
-  claim result.equals(@size, @ticks)
+  claim result.equals(@outline.size, @outline.ticks)
 
-  Turn(@size, @ticks)
+  Turn(@outline.size, @outline.ticks)
 }
 
 // The angle may be negative or more than a turn.
 pub fn Arc.has(self, angle: Turn) -> Bool {
   claim result == @holds(angle)
 
-  ticks_from(@first, angle.tick(@ticks), @ticks) < @size
+  ticks_from(@outline.first, angle.tick(@outline.ticks), @outline.ticks) < @outline.size
 }
 
 // Returns the same arc with the fewest ticks possible.
-internal fn Arc.reduced(self) -> Arc {
-  claim result.is_same_as(self) and result.is_reduced()
+internal fn Outline.reduced(self) -> Arc {
+  claim result.outline.is_same_as(self)
   claim every angle: Turn { result.holds(angle) == @holds(angle) }
 
   common = common_divisor(@size, @first)
@@ -103,29 +110,31 @@ internal fn Arc.reduced(self) -> Arc {
   proof divides_multiple(divisor, common, @first)
   proof divides_multiple(divisor, common, @size)
   proof common_divisor_scales(@size / divisor, @first / divisor, @ticks / divisor, divisor)
-  Arc { first: @first / divisor, size: @size / divisor, ticks: @ticks / divisor }
+  Arc {
+    outline: Outline { first: @first / divisor, size: @size / divisor, ticks: @ticks / divisor },
+  }
 }
 
 // Returns the same arc in finer ticks, which are a multiple of its own.
-internal fn Arc.refined(self, ticks: Int) -> Arc {
+internal fn Outline.refined(self, ticks: Int) -> Outline {
   require ticks > 0
 
   claim result.ticks == ticks
   claim if ticks % @ticks == 0 { result.is_same_as(self) }
 
   scale = ticks / @ticks
-  Arc { first: @first * scale, size: @size * scale, ticks }
+  Outline { first: @first * scale, size: @size * scale, ticks }
 }
 
 // Returns the part that two overlapping cells share, given a multiple of both their ticks. It's
 // always one piece, because a cell is either the whole circle or at most half of it.
-internal fn shared_arc(a: Arc, b: Arc, ticks: Int) -> Arc {
+internal fn shared_arc(a: Outline, b: Outline, ticks: Int) -> Arc {
   require ticks > 0
   proved require ticks % a.ticks == 0 and ticks % b.ticks == 0
   proved require a.is_cell() and b.is_cell() and a.overlaps(b)
 
-  claim result.size > 0 and result.is_reduced()
-  claim result.is_no_longer_than(a) and result.is_no_longer_than(b)
+  claim result.outline.size > 0
+  claim result.outline.is_no_longer_than(a) and result.outline.is_no_longer_than(b)
   claim every angle: Turn { result.holds(angle) == (a.holds(angle) and b.holds(angle)) }
 
   fine_a = a.refined(ticks)
@@ -146,7 +155,7 @@ internal fn shared_arc(a: Arc, b: Arc, ticks: Int) -> Arc {
 }
 
 // Returns the part that two cells share, which is empty if they don't overlap.
-fn intersection(a: Arc, b: Arc) -> Arc {
+fn intersection(a: Outline, b: Outline) -> Outline {
   require a.ticks == b.ticks
   proved require a.is_cell() and b.is_cell()
 
@@ -155,15 +164,15 @@ fn intersection(a: Arc, b: Arc) -> Arc {
   claim every tick in 0..a.ticks { result.covers(tick) == (a.covers(tick) and b.covers(tick)) }
 
   // A cell that's the whole circle has no edges, so its start mustn't cut the other one in two.
-  if a.size == a.ticks and b.size == b.ticks { return Arc { ..a, first: 0 } }
+  if a.size == a.ticks and b.size == b.ticks { return Outline { ..a, first: 0 } }
   if a.size == a.ticks { return b }
   if b.size == b.ticks { return a }
 
   gap = ticks_from(a.first, b.first, a.ticks)
-  if gap < a.size { return Arc { ..b, size: min(b.size, a.size - gap) } }
+  if gap < a.size { return Outline { ..b, size: min(b.size, a.size - gap) } }
 
   back = a.ticks - gap
-  Arc { ..a, size: if back < b.size { min(a.size, b.size - back) } else { 0 } }
+  Outline { ..a, size: if back < b.size { min(a.size, b.size - back) } else { 0 } }
 }
 
 // The ticks of an arc that are also in another, counted from its own start. They're those below
@@ -172,7 +181,7 @@ internal data Pieces { head: Int, from: Int, to: Int } where 0 <= head <= from <
 
 internal fn Pieces.size(self) -> Int { @head + (@to - @from) }
 
-internal fn Arc.pieces_in(self, other: Arc) -> Pieces {
+internal fn Outline.pieces_in(self, other: Outline) -> Pieces {
   require other.ticks == @ticks
 
   claim result.to <= @size
@@ -196,58 +205,65 @@ internal fn ticks_from(from: Int, to: Int, ticks: Int) -> Int {
 
 // The claims are written in terms of these definitions.
 
+// Whether it has the fewest ticks possible, as every Arc does.
+pub spec fn Arc.is_reduced(self) -> Bool {
+  euclid(euclid(@outline.size, @outline.first), @outline.ticks) == 1
+}
+
+// Whether the start is this angle, less some whole turns.
+pub spec fn Arc.starts_at(self, angle: Turn) -> Bool {
+  @outline.first * angle.denominator == angle.past_zero() * @outline.ticks
+}
+
+// These three give a user's claims the definitions of the same names below.
+pub spec fn Arc.holds(self, angle: Turn) -> Bool { @outline.holds(angle) }
+pub spec fn Arc.is_same_as(self, other: Arc) -> Bool { @outline.is_same_as(other.outline) }
+pub spec fn Arc.overlaps(self, other: Arc) -> Bool { @outline.overlaps(other.outline) }
+
 // Whether the angle, less some whole turns, is at or after the start and before the end.
-pub spec fn Arc.holds(self, angle: Turn) -> Bool {
+internal spec fn Outline.holds(self, angle: Turn) -> Bool {
   position = angle.past_zero() * @ticks
   end = (@first + @size) * angle.denominator
   @first * angle.denominator <= position < end or position + @ticks * angle.denominator < end
 }
 
 // The same, for an angle whose terms may be of any size.
-internal spec fn Arc.contains(self, angle: Fraction) -> Bool {
+internal spec fn Outline.contains(self, angle: Fraction) -> Bool {
   position = angle.top.floor_mod(angle.bottom) * @ticks
   end = (@first + @size) * angle.bottom
   @first * angle.bottom <= position < end or position + @ticks * angle.bottom < end
 }
 
 // Whether every angle is in exactly one of the arcs.
-internal spec fn divide_the_circle(arcs: [Arc]) -> Bool {
+internal spec fn divide_the_circle(arcs: [Outline]) -> Bool {
   every angle: Fraction { arcs.count(one => one.contains(angle)) == 1 }
 }
 
 // The tick that's some steps forward of the start.
-internal spec fn Arc.tick_at(self, step: Int) -> Int {
+internal spec fn Outline.tick_at(self, step: Int) -> Int {
   if @first + step < @ticks { @first + step } else { @first + step - @ticks }
 }
 
 internal spec fn Pieces.has(self, step: Int) -> Bool { step < @head or @from <= step < @to }
 
-internal spec fn Arc.covers(self, tick: Int) -> Bool {
+internal spec fn Outline.covers(self, tick: Int) -> Bool {
   @first <= tick < @first + @size or tick + @ticks < @first + @size
 }
 
-internal spec fn Arc.is_cell(self) -> Bool { @size == @ticks or 0 < 2 * @size <= @ticks }
-
-// Whether it has the fewest ticks possible.
-pub spec fn Arc.is_reduced(self) -> Bool { euclid(euclid(@size, @first), @ticks) == 1 }
-
-// Whether the start is this angle, less some whole turns.
-pub spec fn Arc.starts_at(self, angle: Turn) -> Bool {
-  @first * angle.denominator == angle.past_zero() * @ticks
-}
+internal spec fn Outline.is_cell(self) -> Bool { @size == @ticks or 0 < 2 * @size <= @ticks }
 
 // Whether two arcs have the same start and the same length.
-pub spec fn Arc.is_same_as(self, other: Arc) -> Bool {
+internal spec fn Outline.is_same_as(self, other: Outline) -> Bool {
   @first * other.ticks == other.first * @ticks and @size * other.ticks == other.size * @ticks
 }
 
-internal spec fn Arc.is_no_longer_than(self, other: Arc) -> Bool {
+internal spec fn Outline.is_no_longer_than(self, other: Outline) -> Bool {
   @size * other.ticks <= other.size * @ticks
 }
 
 // Whether two arcs have more than a point in common. Either each starts before the other ends, or
 // one runs past angle 0 and on past the other's start.
-pub spec fn Arc.overlaps(self, other: Arc) -> Bool {
+internal spec fn Outline.overlaps(self, other: Outline) -> Bool {
   turn = @ticks * other.ticks
   start = @first * other.ticks
   end = (@first + @size) * other.ticks

@@ -3,7 +3,7 @@
 
 part proofs/proved
 
-import ./arc
+import ./arc { Outline }
 import ./divisors { euclid, lcm }
 import ./fraction { Fraction, exact }
 import ./rings { Arc, Cell, Grid, Neighbor, Overlap, Turn, Width }
@@ -24,8 +24,8 @@ pub proof fn equal_arcs_compare_as_equal(a: Arc, b: Arc) {
   claim (a == b) == a.is_same_as(b)
   claim (a == b) == (a.start() == b.start() and a.length() == b.length())
 
-  arc.common_divisor_scales(a.size, a.first, a.ticks, b.ticks)
-  arc.common_divisor_scales(b.size, b.first, b.ticks, a.ticks)
+  arc.common_divisor_scales(a.outline.size, a.outline.first, a.outline.ticks, b.outline.ticks)
+  arc.common_divisor_scales(b.outline.size, b.outline.first, b.outline.ticks, a.outline.ticks)
 }
 
 // A new grid has the counts and the value that it was given, and no ring is turned.
@@ -123,16 +123,20 @@ pub proof fn an_arc_runs_forward_from_its_start(span: Arc, angle: Turn) {
   claim span.has(angle) == gap.is_within(exact(span.length()))
 
   spec wrapped = Fraction { top: angle.past_zero(), bottom: angle.denominator }
-  spec first = Fraction { top: span.first, bottom: span.ticks }
+  spec first = Fraction { top: span.outline.first, bottom: span.outline.ticks }
   spec near = wrapped.minus(first)
   prove near.top.floor_mod(near.bottom)
     == if near.top < 0 { near.top + near.bottom } else { near.top }
-  scaling_keeps_order(span.size * angle.denominator, near.top.floor_mod(near.bottom), span.ticks)
+  scaling_keeps_order(
+    span.outline.size * angle.denominator,
+    near.top.floor_mod(near.bottom),
+    span.outline.ticks,
+  )
   fraction.whole_turns_apart(exact(span.start()), first, 0)
   fraction.same_angles_add_alike(exact(angle), wrapped, exact(span.start()), first)
   fraction.same_angles_are_within_alike(gap, near, exact(span.length()), Fraction {
-    top: span.size,
-    bottom: span.ticks,
+    top: span.outline.size,
+    bottom: span.outline.ticks,
   })
 }
 
@@ -141,7 +145,7 @@ pub proof fn a_wedge_misses_no_cell(grid: Grid<Int>, span: Arc, cell: Cell, angl
 
   claim grid.wedge(span).has(cell)
 
-  arc.shared_angle_means_overlap(span, grid.outline(cell), angle)
+  arc.shared_angle_means_overlap(span.outline, grid.outline(cell), angle)
 }
 
 // An arc never holds its end, so two arcs that hold the same angle share more than a point.
@@ -151,10 +155,10 @@ pub proof fn a_wedge_only_has_cells_that_it_overlaps(grid: Grid<Int>, span: Arc,
   claim grid.has(cell)
   claim any angle: Turn { span.has(angle) and grid.arc(cell).has(angle) }
 
-  arc.overlap_means_shared_start(span, grid.outline(cell))
+  arc.overlap_means_shared_start(span.outline, grid.outline(cell))
 
   // Naming the angle saves the prover a long search.
-  angle = arc.shared_start(span, grid.outline(cell))
+  angle = arc.shared_start(span.outline, grid.outline(cell))
   prove span.has(angle) and grid.arc(cell).has(angle)
 }
 
@@ -198,11 +202,11 @@ pub proof fn neighbors_share_an_arc(
   require grid.has(cell), across(grid, cell, side).has(found)
 
   claim grid.has(found.cell) and found.cell.ring == ring_on(side, cell)
-  claim found.shared.length().numerator > 0 and found.shared.is_reduced()
+  claim found.shared.length().numerator > 0
   claim found.shared.has(angle) == (grid.arc(cell).has(angle) and grid.arc(found.cell).has(angle))
 
-  arc.same_arcs_hold_alike(grid.arc(cell), grid.outline(cell), angle)
-  arc.same_arcs_hold_alike(grid.arc(found.cell), grid.outline(found.cell), angle)
+  arc.same_arcs_hold_alike(grid.arc(cell).outline, grid.outline(cell), angle)
+  arc.same_arcs_hold_alike(grid.arc(found.cell).outline, grid.outline(found.cell), angle)
 }
 
 // With the law above, the next two say that a cell's shared arcs add up to exactly its own arc.
@@ -358,7 +362,7 @@ pub proof fn a_width_above_one_leaves_one_ring(
   claim other.ring == cell.ring
 
   if other.ring != cell.ring {
-    shared = grid.arc_between(cell, other)
+    shared = grid.arc_between(cell, other).outline
     count = max(grid.cell_count(cell.ring), grid.cell_count(other.ring))
 
     // The shared arc is no longer than either cell, so it's at most one cell of either ring.
@@ -591,7 +595,7 @@ fn turn_by_steps(edit grid: Grid<Int>, ring: Int, move: Move, steps: Int, counts
 // The claims about units ask whether an arc `contains` an angle, since a unit's may be too fine for
 // a Turn. For any other angle, that's just what `has` says.
 pub proof fn an_arc_contains_what_it_has(span: Arc, angle: Turn) {
-  claim span.contains(exact(angle)) == span.has(angle)
+  claim span.outline.contains(exact(angle)) == span.has(angle)
 }
 
 spec fn sum_of(grid: Grid<Int>, ring: Int) -> Int {
@@ -644,7 +648,9 @@ pub fn so_does_a_pour_within_a_grid(edit grid: Grid<Int>, from: Int, to: Int) {
 }
 
 pub proof fn totals_add_up_to_the_ring(grid: Grid<Int>, ring: Int, arcs: [Arc], totals: [Int]) {
-  require grid.has_ring(ring), arc.divide_the_circle(arcs), totals.size == arcs.size
+  spec outlines = arcs.map(span => span.outline)
+
+  require grid.has_ring(ring), arc.divide_the_circle(outlines), totals.size == arcs.size
   require every at, span in arcs {
     rings.total(grid, ring, span) returns found and found == totals[at]
   }
@@ -654,7 +660,7 @@ pub proof fn totals_add_up_to_the_ring(grid: Grid<Int>, ring: Int, arcs: [Arc], 
   spec shape = grid.shape_of(ring)
   spec values = rings.values_of(grid, ring)
   sum_is_of_the_values(grid, ring)
-  units.totals_add_up(shape, values, arcs)
+  units.totals_add_up(shape, values, outlines)
 }
 
 spec fn length_of(overlaps: [Overlap]) -> Fraction {
@@ -671,13 +677,13 @@ pub fn a_cover_adds_up_to_its_arc(grid: Grid<Int>, ring: Int, span: Arc) -> List
 
   overlaps = grid.cover(ring, span)
   spec shape = grid.shape_of(ring)
-  spec ticks = lcm(shape.ticks, span.ticks)
-  spec indexes = shape.indexes_in(span)
-  spec sizes = indexes.map(index => units.ticks_in(span, shape.cell_arcs()[index], ticks))
-  proof divisors.lcm_is_a_multiple(shape.ticks, span.ticks)
+  spec ticks = lcm(shape.ticks, span.outline.ticks)
+  spec indexes = shape.indexes_in(span.outline)
+  spec sizes = indexes.map(index => units.ticks_in(span.outline, shape.cell_arcs()[index], ticks))
+  proof divisors.lcm_is_a_multiple(shape.ticks, span.outline.ticks)
   prove overlaps.map(found => found.cell) == indexes.map(index => Cell(ring, index))
-  proof units.overlaps_add_up(shape, span, ticks, indexes)
+  proof units.overlaps_add_up(shape, span.outline, ticks, indexes)
   proof lengths_add_up(overlaps, sizes, ticks)
-  prove sizes.sum() * span.ticks == span.size * ticks
+  prove sizes.sum() * span.outline.ticks == span.outline.size * ticks
   overlaps
 }

@@ -4,7 +4,7 @@ must not panic
 
 part proofs/ring
 
-import ./arc { Arc, ticks_from }
+import ./arc { Outline, ticks_from }
 import ./divisors { common_divisor, euclid, lcm }
 import ./fraction { Fraction }
 import ./turn { FractionOverflow, Turn, common_multiple }
@@ -29,14 +29,18 @@ pub fn Ring.rotation(self) -> Turn {
   Turn(@offset, @ticks)
 }
 
-// Returns a cell's arc in the ring's ticks, so it has to be reduced before a user sees it.
-pub fn Ring.arc(self, index: Int) -> Arc {
+// Returns a cell's arc in the ring's ticks.
+pub fn Ring.arc(self, index: Int) -> Outline {
   require 0 <= index < @count
 
   claim result.ticks == @ticks and result.size == @width and result.is_cell()
   claim result.first == @edge(index)
 
-  Arc { first: ticks_from(@ticks - index * @width, @offset, @ticks), size: @width, ticks: @ticks }
+  Outline {
+    first: ticks_from(@ticks - index * @width, @offset, @ticks),
+    size: @width,
+    ticks: @ticks,
+  }
 }
 
 pub fn Ring.index_at(self, angle: Turn) -> Int {
@@ -53,7 +57,7 @@ pub fn Ring.index_at(self, angle: Turn) -> Int {
 }
 
 // Returns the cells that an arc overlaps, in the order that it reaches them.
-pub fn Ring.indexes_in(self, span: Arc) -> List<Int> {
+pub fn Ring.indexes_in(self, span: Outline) -> List<Int> {
   claim every index in result { 0 <= index < @count }
   claim every index in 0..@count { result.has(index) == span.overlaps(@arc(index)) }
   claim every i in 0..result.size {
@@ -71,7 +75,7 @@ pub fn Ring.indexes_in(self, span: Arc) -> List<Int> {
 }
 
 // Returns how much of a cell an arc overlaps. The arc's ticks are a multiple of the ring's.
-pub fn Ring.overlap(self, index: Int, span: Arc) -> Turn {
+pub fn Ring.overlap(self, index: Int, span: Outline) -> Turn {
   require 0 <= index < @count
 
   claim result.equals(span.pieces_in(@arc(index).refined(span.ticks)).size(), span.ticks)
@@ -80,7 +84,7 @@ pub fn Ring.overlap(self, index: Int, span: Arc) -> Turn {
 }
 
 // Returns the same arc in ticks that also measure this ring's edges.
-pub fn Ring.measure(self, span: Arc) -> Arc fails FractionOverflow {
+pub fn Ring.measure(self, span: Outline) -> Outline fails FractionOverflow {
   claim succeeds == @can_measure(span.ticks)
   claim if succeeds { result.is_same_as(span) and result.ticks % @ticks == 0 }
   claim if succeeds { result.ticks == lcm(@ticks, span.ticks) }
@@ -91,7 +95,7 @@ pub fn Ring.measure(self, span: Arc) -> Arc fails FractionOverflow {
 // Consecutive cells, which may go on from the last cell to cell 0.
 data Run { first: Int, size: Int }
 
-fn Ring.run_of(self, span: Arc) -> Run {
+fn Ring.run_of(self, span: Outline) -> Run {
   claim 0 <= result.first < @count and 0 <= result.size <= @count
   claim every index in 0..@count {
     span.overlaps(@arc(index)) == (ticks_from(result.first, index, @count) < result.size)

@@ -1,3 +1,5 @@
+import ./arc { Arc }
+
 test "an angle on an edge belongs to the cell that starts there" {
   ring = Ring(3)
   expect ring.index_at(Turn(1, 3)) == 1

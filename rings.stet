@@ -14,7 +14,7 @@ pub module
 // what a closure is given. So a call that has a `require` goes in a loop here, and not in a `map`.
 // test/reprove.sh checks that.
 
-import ./arc { shared_arc }
+import ./arc { Outline, shared_arc }
 import ./divisors { common_divisor, lcm }
 import ./ring { Ring }
 import ./turn { Ticks, common_multiple, fits }
@@ -223,13 +223,13 @@ pub fn Grid.arc(self, cell: Cell) -> Arc {
   require @has(cell)
 
   claim never panics
-  claim result.is_same_as(@outline(cell)) and result.is_reduced()
+  claim result.outline.is_same_as(@outline(cell))
 
   @outline(cell).reduced()
 }
 
 // Returns the same arc in its ring's ticks, which saves reducing it.
-internal fn Grid.outline(self, cell: Cell) -> Arc {
+internal fn Grid.outline(self, cell: Cell) -> Outline {
   require @has(cell)
 
   @rows[cell.ring].shape.arc(cell.index)
@@ -331,7 +331,7 @@ pub fn Grid.wide_neighbors(self, cell: Cell, least: Width) -> List<Cell> {
     invariant has_no_repeats(cells)
 
     count = max(@cell_count(cell.ring), @cell_count(other.ring))
-    if other.ring == cell.ring or least.fits_in(@arc_between(cell, other), count) {
+    if other.ring == cell.ring or least.fits_in(@arc_between(cell, other).outline, count) {
       cells.push(other)
     }
   }
@@ -360,10 +360,11 @@ internal fn Grid.neighbors_in(self, ring: Int, cell: Cell) -> List<Neighbor> {
   }
 
   if not @has_ring(ring) { return [] }
-  others = @cells_in(ring, @outline(cell))
+  indexes = @rows[ring].shape.indexes_in(@outline(cell))
   var neighbors = List<Neighbor>()
-  neighbors.reserve(others.size)
-  for other in others {
+  neighbors.reserve(indexes.size)
+  for index in indexes {
+    other = Cell(ring, index)
     neighbors.push(Neighbor { cell: other, shared: @arc_between(cell, other) })
   }
 
@@ -393,25 +394,25 @@ pub fn Grid.cells_in(self, ring: Int, span: Arc) -> List<Cell> {
   claim never panics
   claim every cell in result { @has(cell) and cell.ring == ring }
   claim every cell: Cell {
-    result.has(cell) == (cell.ring == ring and @selects(span, cell))
+    result.has(cell) == (cell.ring == ring and @selects(span.outline, cell))
   }
 
   claim has_no_repeats(result)
 
-  @rows[ring].shape.indexes_in(span).map(index => Cell(ring, index))
+  @rows[ring].shape.indexes_in(span.outline).map(index => Cell(ring, index))
 }
 
 // Lists those cells for every ring, innermost first.
 pub fn Grid.wedge(self, span: Arc) -> List<Cell> {
   claim never panics
   claim every cell in result { @has(cell) }
-  claim every cell: Cell { result.has(cell) == @selects(span, cell) }
+  claim every cell: Cell { result.has(cell) == @selects(span.outline, cell) }
   claim has_no_repeats(result)
 
   var cells = List<Cell>()
   for ring in 0..@rows.size {
     invariant every cell: Cell {
-      cells.has(cell) == (cell.ring < ring and @selects(span, cell))
+      cells.has(cell) == (cell.ring < ring and @selects(span.outline, cell))
     }
 
     invariant has_no_repeats(cells)
@@ -428,10 +429,10 @@ pub fn Grid.wedge(self, span: Arc) -> List<Cell> {
 pub fn Grid.cover(self, ring: Int, span: Arc) -> List<Overlap> fails FractionOverflow {
   require @has_ring(ring)
 
-  spec ticks = lcm(@rows[ring].shape.ticks, span.ticks)
+  spec ticks = lcm(@rows[ring].shape.ticks, span.outline.ticks)
 
   claim never panics
-  claim succeeds == @rows[ring].shape.can_measure(span.ticks)
+  claim succeeds == @rows[ring].shape.can_measure(span.outline.ticks)
   claim if succeeds {
     every found in result { @has(found.cell) }
   }
@@ -439,16 +440,16 @@ pub fn Grid.cover(self, ring: Int, span: Arc) -> List<Overlap> fails FractionOve
   claim if succeeds { result.map(found => found.cell) == @cells_in(ring, span) }
   claim if succeeds {
     every found in result {
-      found.length.equals(ticks_in(span, @outline(found.cell), ticks), ticks)
+      found.length.equals(ticks_in(span.outline, @outline(found.cell), ticks), ticks)
     }
   }
 
   shape = @rows[ring].shape
-  fine = shape.measure(span)
+  fine = shape.measure(span.outline)
   prove every index in 0..shape.count {
-    shape.overlap(index, fine).equals(ticks_in(span, shape.arc(index), ticks), ticks)
+    shape.overlap(index, fine).equals(ticks_in(span.outline, shape.arc(index), ticks), ticks)
   } by {
-    units.overlap_counts_ticks(shape, index, span, fine)
+    units.overlap_counts_ticks(shape, index, span.outline, fine)
   }
 
   cells = @cells_in(ring, span)
@@ -475,27 +476,27 @@ pub fn spread(edit grid: Grid<Int>, ring: Int, span: Arc, amount: Int)
   require grid.has_ring(ring)
 
   spec before = old grid
-  spec is_measured = before.rows[ring].shape.can_measure(span.ticks)
+  spec is_measured = before.rows[ring].shape.can_measure(span.outline.ticks)
 
   claim never panics
   claim (fails FractionOverflow) == not is_measured
-  claim (fails EmptyArc) == (is_measured and span.size == 0 and amount != 0)
+  claim (fails EmptyArc) == (is_measured and span.outline.size == 0 and amount != 0)
   claim if fails ValueOverflow(_) {
     any index, value in before.rows[ring].values {
-      not fits(value + units_in(amount, span, before.outline(Cell(ring, index))))
+      not fits(value + units_in(amount, span.outline, before.outline(Cell(ring, index))))
     }
   }
 
   claim if succeeds {
     every index, value in before.rows[ring].values {
       grid.rows[ring].values[index]
-        == value + units_in(amount, span, before.outline(Cell(ring, index)))
+        == value + units_in(amount, span.outline, before.outline(Cell(ring, index)))
     }
   }
 
   claim if succeeds { grid.has_new_values_only_in(before, ring) } else { identical(grid, before) }
 
-  units.spread(grid.rows[ring].shape, edit grid.rows[ring].values, span, amount)
+  units.spread(grid.rows[ring].shape, edit grid.rows[ring].values, span.outline, amount)
 }
 
 // Returns the sum of a ring's units that lie in an arc. It fails if `cover` would, or if that sum
@@ -503,14 +504,14 @@ pub fn spread(edit grid: Grid<Int>, ring: Int, span: Arc, amount: Int)
 pub fn total(grid: Grid<Int>, ring: Int, span: Arc) -> Int fails FractionOverflow | ValueOverflow {
   require grid.has_ring(ring)
 
-  spec sum = total_in(grid.rows[ring].shape, grid.rows[ring].values, span)
+  spec sum = total_in(grid.rows[ring].shape, grid.rows[ring].values, span.outline)
 
   claim never panics
-  claim (fails FractionOverflow) == not grid.rows[ring].shape.can_measure(span.ticks)
+  claim (fails FractionOverflow) == not grid.rows[ring].shape.can_measure(span.outline.ticks)
   claim if fails ValueOverflow(_) { not fits(sum) }
   claim if succeeds { result == sum }
 
-  units.total(grid.rows[ring].shape, grid.rows[ring].values, span)
+  units.total(grid.rows[ring].shape, grid.rows[ring].values, span.outline)
 }
 
 // Adds to each cell of the target's ring `to` the total of the source's ring `from` over that
@@ -726,7 +727,7 @@ spec fn overfills(source: Row<Int>, target: Row<Int>) -> Bool {
   }
 }
 
-internal spec fn Grid.selects(self, span: Arc, cell: Cell) -> Bool {
+internal spec fn Grid.selects(self, span: Outline, cell: Cell) -> Bool {
   @has(cell) and span.overlaps(@outline(cell))
 }
 
@@ -744,7 +745,7 @@ spec fn Grid.is_wide(self, cell: Cell, other: Cell, least: Width) -> Bool {
 
   if other.ring == cell.ring { return true }
   if not (@has(cell) and @are_neighbors(cell, other)) { return false }
-  shared = @arc_between(cell, other)
+  shared = @arc_between(cell, other).outline
   count = max(@cell_count(cell.ring), @cell_count(other.ring))
   shared.size * count * least.denominator >= least.numerator * shared.ticks
 }

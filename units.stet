@@ -7,7 +7,7 @@ must not panic
 
 part proofs/units
 
-import ./arc { Arc }
+import ./arc { Outline }
 import ./fraction { Fraction }
 import ./ring { Ring }
 import ./turn { FractionOverflow, common_multiple, fits }
@@ -24,7 +24,7 @@ pub EmptyArc is Shown {
   fn text(self) -> Text { "an empty arc can't hold any amount but 0" }
 }
 
-internal fn spread(shape: Ring, edit values: [Int], span: Arc, amount: Int)
+internal fn spread(shape: Ring, edit values: [Int], span: Outline, amount: Int)
     fails FractionOverflow | EmptyArc | ValueOverflow {
   require values.size == shape.count
 
@@ -78,7 +78,7 @@ internal fn spread(shape: Ring, edit values: [Int], span: Arc, amount: Int)
   proof sums_grow_alike(before, values, shape.cell_arcs(), cell => units_in(amount, span, cell))
 }
 
-internal fn total(shape: Ring, values: [Int], span: Arc) -> Int
+internal fn total(shape: Ring, values: [Int], span: Outline) -> Int
     fails FractionOverflow | ValueOverflow {
   require values.size == shape.count
 
@@ -128,7 +128,7 @@ internal fn poured(source: Ring, amounts: [Int], target: Ring, values: [Int]) ->
 }
 
 // A sum along the way may not fit in an Int, but no ring has enough cells to fill an i128.
-fn wide_total(shape: Ring, values: [Int], span: Arc) -> i128 {
+fn wide_total(shape: Ring, values: [Int], span: Outline) -> i128 {
   require values.size == shape.count
   proved require span.ticks % shape.ticks == 0
 
@@ -159,7 +159,7 @@ fn wide_total(shape: Ring, values: [Int], span: Arc) -> i128 {
 fn narrowed(sum: i128) -> Int fails ValueOverflow { Int.of(sum) else fail ValueOverflow {} }
 
 // Lays an amount along one arc, and adds up the units that fall in another.
-fn share(amount: Int, along: Arc, within: Arc) -> i128 {
+fn share(amount: Int, along: Outline, within: Outline) -> i128 {
   require along.size > 0, along.ticks == within.ticks
 
   claim result == units_in(amount, along, within)
@@ -187,7 +187,7 @@ fn units_before(ticks: Int, units: i128, size: Int) -> i128 {
 // The claims are written in terms of these definitions, which place every unit by itself.
 
 // The middle of one of an arc's equal parts.
-internal spec fn middle_of(part: Int, parts: Int, along: Arc) -> Fraction {
+internal spec fn middle_of(part: Int, parts: Int, along: Outline) -> Fraction {
   Fraction {
     top: 2 * parts * along.first + (2 * part + 1) * along.size,
     bottom: 2 * max(parts, 1) * along.ticks,
@@ -195,18 +195,18 @@ internal spec fn middle_of(part: Int, parts: Int, along: Arc) -> Fraction {
 }
 
 // The sum of the units that fall in one arc, when an amount is laid along another.
-internal spec fn units_in(amount: Int, along: Arc, within: Arc) -> Int {
+internal spec fn units_in(amount: Int, along: Outline, within: Outline) -> Int {
   parts = max(amount, -amount)
   found = range_list(0, parts).count(part => within.contains(middle_of(part, parts, along)))
   if amount < 0 { -found } else { found }
 }
 
 // The sum of the units of all a ring's cells that fall in an arc.
-internal spec fn total_in(shape: Ring, values: [Int], span: Arc) -> Int {
+internal spec fn total_in(shape: Ring, values: [Int], span: Outline) -> Int {
   range_list(0, values.size).sum(index => units_of_cell(shape, values, index, span))
 }
 
-spec fn units_of_cell(shape: Ring, values: [Int], index: Int, span: Arc) -> Int {
+spec fn units_of_cell(shape: Ring, values: [Int], index: Int, span: Outline) -> Int {
   if 0 <= index < min(shape.count, values.size) {
     units_in(values[index], shape.arc(index), span)
   } else {
@@ -215,6 +215,6 @@ spec fn units_of_cell(shape: Ring, values: [Int], index: Int, span: Arc) -> Int 
 }
 
 // How many of an arc's ticks are in another, if a turn has that many. It puts a unit on each.
-internal spec fn ticks_in(along: Arc, within: Arc, ticks: Int) -> Int {
+internal spec fn ticks_in(along: Outline, within: Outline, ticks: Int) -> Int {
   units_in(along.size * ticks / along.ticks, along, within)
 }

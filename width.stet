@@ -2,7 +2,7 @@
 
 must not panic
 
-import ./arc { Arc }
+import ./arc { Outline }
 import ./turn { Turn }
 
 // A width isn't an angle, so one width serves for every ring. It may be negative or above 1. It's
@@ -19,7 +19,7 @@ pub fn Width.new(numerator: Int, denominator: Int = 1) -> Width {
 }
 
 // Whether an arc is at least this fraction of a cell, in a ring of `count` cells.
-internal fn Width.fits_in(self, span: Arc, count: Size) -> Bool {
+internal fn Width.fits_in(self, span: Outline, count: Size) -> Bool {
   claim result == (span.size * count * @denominator >= @numerator * span.ticks)
 
   // The arc is size * count / ticks cells long. Multiplying that by the denominator too would take

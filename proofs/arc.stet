@@ -10,25 +10,25 @@ proof fn divides_multiple(divisor: Int, middle: Int, multiple: Int) {
 }
 
 // An arc's ends are whole ticks, so an angle is in it just when the angle's tick is.
-internal proof fn holds_by_tick(arc: Arc, angle: Turn) {
+internal proof fn holds_by_tick(arc: Outline, angle: Turn) {
   claim arc.holds(angle) == arc.covers(angle.tick(arc.ticks))
 }
 
 // It makes no difference to an arc how fine its ticks are.
-internal proof fn same_arcs_hold_alike(a: Arc, b: Arc, angle: Turn) {
+internal proof fn same_arcs_hold_alike(a: Outline, b: Outline, angle: Turn) {
   require a.is_same_as(b)
 
   claim a.holds(angle) == b.holds(angle)
 }
 
 // These two show that `overlaps` means what it says.
-internal proof fn shared_angle_means_overlap(a: Arc, b: Arc, angle: Turn) {
+internal proof fn shared_angle_means_overlap(a: Outline, b: Outline, angle: Turn) {
   require a.holds(angle), b.holds(angle)
 
   claim a.overlaps(b)
 }
 
-internal proof fn overlap_means_shared_start(a: Arc, b: Arc) {
+internal proof fn overlap_means_shared_start(a: Outline, b: Outline) {
   require a.overlaps(b)
 
   claim (a.holds(a.start()) and b.holds(a.start())) or (a.holds(b.start()) and b.holds(b.start()))
@@ -36,12 +36,14 @@ internal proof fn overlap_means_shared_start(a: Arc, b: Arc) {
   holds_start(a, a)
 }
 
+spec fn Outline.start(self) -> Turn { Turn(@first, @ticks) }
+
 // An angle that two overlapping arcs both hold.
-internal spec fn shared_start(a: Arc, b: Arc) -> Turn {
+internal spec fn shared_start(a: Outline, b: Outline) -> Turn {
   if a.holds(a.start()) and b.holds(a.start()) { a.start() } else { b.start() }
 }
 
-proof fn holds_start(a: Arc, b: Arc) {
+proof fn holds_start(a: Outline, b: Outline) {
   spec position = b.first * a.ticks
   spec end = (a.first + a.size) * b.ticks
 
@@ -52,7 +54,7 @@ proof fn holds_start(a: Arc, b: Arc) {
   prove start.past_zero() == start.numerator
 }
 
-proof fn refining_keeps_overlap(a: Arc, b: Arc, ticks: Int) {
+proof fn refining_keeps_overlap(a: Outline, b: Outline, ticks: Int) {
   require 0 < ticks <= Int.max_value(), ticks % a.ticks == 0, ticks % b.ticks == 0
   require a.is_cell(), b.is_cell(), a.overlaps(b)
 
@@ -80,7 +82,7 @@ internal proof fn common_divisor_scales(a: Int, b: Int, c: Int, scale: Int) {
 }
 
 // The next four are about angles whose terms may be of any size.
-internal proof fn contains_by_tick(arc: Arc, angle: Fraction, tick: Int) {
+internal proof fn contains_by_tick(arc: Outline, angle: Fraction, tick: Int) {
   require tick * angle.bottom
     <= angle.top.floor_mod(angle.bottom) * arc.ticks
     < (tick + 1) * angle.bottom
@@ -88,19 +90,19 @@ internal proof fn contains_by_tick(arc: Arc, angle: Fraction, tick: Int) {
   claim arc.contains(angle) == arc.covers(tick)
 }
 
-internal proof fn same_arcs_contain_alike(a: Arc, b: Arc, angle: Fraction) {
+internal proof fn same_arcs_contain_alike(a: Outline, b: Outline, angle: Fraction) {
   require a.is_same_as(b)
 
   claim a.contains(angle) == b.contains(angle)
 }
 
-internal proof fn same_angles_are_contained_alike(arc: Arc, a: Fraction, b: Fraction) {
+internal proof fn same_angles_are_contained_alike(arc: Outline, a: Fraction, b: Fraction) {
   require a.is_same_angle(b)
 
   claim arc.contains(a) == arc.contains(b)
 }
 
-internal proof fn containing_one_angle_means_overlap(a: Arc, b: Arc, angle: Fraction) {
+internal proof fn containing_one_angle_means_overlap(a: Outline, b: Outline, angle: Fraction) {
   require a.contains(angle), b.contains(angle)
 
   claim a.overlaps(b)

@@ -17,7 +17,7 @@ proof fn rotation_is_the_offset(grid: Grid<Int>, ring: Int) {
 }
 
 // Whether an arc is one of `count` equal cells, the first of which starts at the offset.
-spec fn is_nth_cell(outline: Arc, offset: Fraction, index: Int, count: Int) -> Bool {
+spec fn is_nth_cell(outline: Outline, offset: Fraction, index: Int, count: Int) -> Bool {
   edge = offset.top + index * outline.size
   0 <= index < count
     and 0 <= offset.top < offset.bottom
@@ -26,8 +26,14 @@ spec fn is_nth_cell(outline: Arc, offset: Fraction, index: Int, count: Int) -> B
     and outline.first == if edge < outline.ticks { edge } else { edge - outline.ticks }
 }
 
-proof fn nth_cell_has_its_ends(shown: Arc, outline: Arc, offset: Fraction, index: Int, count: Int) {
-  require is_nth_cell(outline, offset, index, count), shown.is_same_as(outline)
+proof fn nth_cell_has_its_ends(
+  shown: Arc,
+  outline: Outline,
+  offset: Fraction,
+  index: Int,
+  count: Int,
+) {
+  require is_nth_cell(outline, offset, index, count), shown.outline.is_same_as(outline)
 
   spec edge = offset.plus(Fraction { top: index, bottom: count })
 
@@ -35,13 +41,13 @@ proof fn nth_cell_has_its_ends(shown: Arc, outline: Arc, offset: Fraction, index
   claim exact(shown.start()).is_same_angle(edge)
 
   spec first = Fraction { top: outline.first, bottom: outline.ticks }
-  prove shown.size * count == shown.ticks
+  prove shown.outline.size * count == shown.outline.ticks
   fraction.whole_turns_apart(exact(shown.start()), first, 0)
   fraction.whole_turns_apart(first, edge, if outline.first < offset.top { -1 } else { 0 })
 }
 
 proof fn nth_cell_holds_its_part(
-  outline: Arc,
+  outline: Outline,
   offset: Fraction,
   index: Int,
   count: Int,
@@ -74,15 +80,15 @@ proof fn length_in_cells(part: Arc, least: Width, whole: Arc, count: Int) {
   require count > 0, whole.length().equals(1, count)
 
   claim is_at_least(part, least, whole)
-    == (part.size * count * least.denominator >= least.numerator * part.ticks)
+    == (part.outline.size * count * least.denominator >= least.numerator * part.outline.ticks)
 
   spec length = part.length()
   spec cells = length.numerator * count * least.denominator
   scaling_keeps_order(least.numerator * length.denominator, cells, whole.length().numerator)
-  scaling_keeps_order(least.numerator * length.denominator, cells, part.ticks)
+  scaling_keeps_order(least.numerator * length.denominator, cells, part.outline.ticks)
   scaling_keeps_order(
-    least.numerator * part.ticks,
-    part.size * count * least.denominator,
+    least.numerator * part.outline.ticks,
+    part.outline.size * count * least.denominator,
     length.denominator,
   )
 }
@@ -290,18 +296,19 @@ proof fn two_rings_fit(inner_ticks: Int, outer_ticks: Int, steps: Int, inner: In
   divisors.lcm_is_least(inner_ticks, outer_ticks, steps * inner * outer)
 }
 
-proof fn ends_meet_in_any_ticks(a: Arc, fine_a: Arc, b: Arc, fine_b: Arc) {
-  require a.is_same_as(fine_a), b.is_same_as(fine_b), fine_a.ticks == fine_b.ticks
+proof fn ends_meet_in_any_ticks(a: Arc, fine_a: Outline, b: Arc, fine_b: Outline) {
+  require a.outline.is_same_as(fine_a), b.outline.is_same_as(fine_b), fine_a.ticks == fine_b.ticks
 
   spec sum = fine_a.first + fine_a.size
   spec end = if sum < fine_a.ticks { sum } else { sum - fine_a.ticks }
 
   claim a.end().equals(b.start().numerator, b.start().denominator) == (end == fine_b.first)
 
-  spec coarse = a.first + a.size
-  prove (coarse < a.ticks) == (sum < fine_a.ticks)
-  prove coarse % a.ticks == if coarse < a.ticks { coarse } else { coarse - a.ticks }
-  prove (coarse % a.ticks) * fine_a.ticks == end * a.ticks
+  spec coarse = a.outline.first + a.outline.size
+  prove (coarse < a.outline.ticks) == (sum < fine_a.ticks)
+  prove coarse % a.outline.ticks
+    == if coarse < a.outline.ticks { coarse } else { coarse - a.outline.ticks }
+  prove (coarse % a.outline.ticks) * fine_a.ticks == end * a.outline.ticks
   prove a.end().equals(end, fine_a.ticks)
   prove b.start().equals(fine_b.first, fine_b.ticks)
 }

@@ -20,12 +20,12 @@ proof fn cancel(a: Int, b: Int, divisor: Int, numerator: Int, denominator: Int) 
 }
 
 // Whether a cell shares a tick with the range low..high, which may run past angle 0.
-spec fn reaches(cell: Arc, low: Int, high: Int) -> Bool {
+spec fn reaches(cell: Outline, low: Int, high: Int) -> Bool {
   end = cell.first + cell.size
   (low < end and cell.first < high) or cell.first + cell.ticks < high or low + cell.ticks < end
 }
 
-proof fn widening_is_harmless(span: Arc, cell: Arc, low: Int, high: Int) {
+proof fn widening_is_harmless(span: Outline, cell: Outline, low: Int, high: Int) {
   require span.size > 0, cell.size > 0
   require low * span.ticks <= span.first * cell.ticks < (low + 1) * span.ticks
   require (high - 1) * span.ticks < (span.first + span.size) * cell.ticks <= high * span.ticks
@@ -44,7 +44,7 @@ proof fn cells_reached(ring: Ring, index: Int, low: Int, high: Int, reach: Int) 
     == (ticks_from(from / ring.width, index, ring.count) < reach)
 }
 
-internal spec fn Ring.cell_arcs(self) -> List<Arc> {
+internal spec fn Ring.cell_arcs(self) -> List<Outline> {
   claim result.size == @count and every index, cell in result { cell == @arc(index) }
 
   range_list(0, @count).map(index => @arc(index))
@@ -70,7 +70,7 @@ proof fn one_cell_contains(ring: Ring, angle: Fraction) {
   only_one_counts(ring.cell_arcs(), found, angle)
 }
 
-proof fn only_one_counts(arcs: [Arc], found: Int, angle: Fraction) {
+proof fn only_one_counts(arcs: [Outline], found: Int, angle: Fraction) {
   require every index, one in arcs { one.contains(angle) == (index == found) }
   decreases arcs.size
 

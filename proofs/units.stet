@@ -21,7 +21,7 @@ proof fn units_are_in_order(part: Int, parts: Int, size: Int, ticks: Int) {
   prove (step_of(part, parts, size) < ticks) == ((2 * part + 1) * size < 2 * parts * ticks)
 }
 
-proof fn unit_is_in_its_tick(part: Int, parts: Int, along: Arc, within: Arc) {
+proof fn unit_is_in_its_tick(part: Int, parts: Int, along: Outline, within: Outline) {
   require 0 <= part < parts, along.size > 0, along.ticks == within.ticks
 
   spec step = step_of(part, parts, along.size)
@@ -47,7 +47,13 @@ proof fn count_of_two_ranges(size: Int, head: Int, from: Int, to: Int) {
   if size > 0 { count_of_two_ranges(size - 1, head, from, to) }
 }
 
-proof fn units_in_pieces(amount: Int, along: Arc, within: Arc, parts: Int, pieces: arc.Pieces) {
+proof fn units_in_pieces(
+  amount: Int,
+  along: Outline,
+  within: Outline,
+  parts: Int,
+  pieces: arc.Pieces,
+) {
   require along.size > 0, along.ticks == within.ticks, parts == max(amount, -amount)
   require pieces.to <= along.size
   require every step in 0..along.size { pieces.has(step) == within.covers(along.tick_at(step)) }
@@ -77,7 +83,7 @@ proof fn units_in_pieces(amount: Int, along: Arc, within: Arc, parts: Int, piece
   )
 }
 
-proof fn same_arcs_have_the_same_middles(part: Int, parts: Int, a: Arc, b: Arc) {
+proof fn same_arcs_have_the_same_middles(part: Int, parts: Int, a: Outline, b: Outline) {
   require a.is_same_as(b)
 
   claim middle_of(part, parts, a).is_same_angle(middle_of(part, parts, b))
@@ -88,10 +94,10 @@ proof fn same_arcs_have_the_same_middles(part: Int, parts: Int, a: Arc, b: Arc) 
 // It makes no difference to the units how fine either arc's ticks are.
 internal proof fn same_arcs_share_alike(
   amount: Int,
-  along: Arc,
-  same_along: Arc,
-  within: Arc,
-  same_within: Arc,
+  along: Outline,
+  same_along: Outline,
+  within: Outline,
+  same_within: Outline,
 ) {
   require along.is_same_as(same_along), within.is_same_as(same_within)
 
@@ -118,7 +124,7 @@ internal proof fn same_arcs_share_alike(
   )
 }
 
-proof fn units_need_an_overlap(amount: Int, along: Arc, within: Arc) {
+proof fn units_need_an_overlap(amount: Int, along: Outline, within: Outline) {
   require along.size > 0 or amount == 0
 
   claim along.overlaps(within) or units_in(amount, along, within) == 0
@@ -133,7 +139,7 @@ proof fn units_need_an_overlap(amount: Int, along: Arc, within: Arc) {
   }
 }
 
-internal proof fn same_arcs_total_alike(shape: Ring, values: [Int], a: Arc, b: Arc) {
+internal proof fn same_arcs_total_alike(shape: Ring, values: [Int], a: Outline, b: Outline) {
   require values.size == shape.count, a.is_same_as(b)
 
   claim total_in(shape, values, a) == total_in(shape, values, b)
@@ -184,7 +190,7 @@ proof fn others_add_nothing(indexes: [Int], count: Int, term: fn(Int) -> Int) {
 }
 
 // Each unit is in exactly one of the arcs.
-internal proof fn no_unit_is_lost(amount: Int, along: Arc, arcs: [Arc]) {
+internal proof fn no_unit_is_lost(amount: Int, along: Outline, arcs: [Outline]) {
   require arc.divide_the_circle(arcs)
 
   claim arcs.sum(within => units_in(amount, along, within)) == amount
@@ -204,7 +210,7 @@ internal proof fn no_unit_is_lost(amount: Int, along: Arc, arcs: [Arc]) {
   )
 }
 
-internal proof fn totals_add_up(shape: Ring, values: [Int], arcs: [Arc]) {
+internal proof fn totals_add_up(shape: Ring, values: [Int], arcs: [Outline]) {
   require values.size == shape.count, arc.divide_the_circle(arcs)
 
   claim arcs.sum(span => total_in(shape, values, span)) == values.sum()
@@ -224,7 +230,7 @@ internal proof fn totals_add_up(shape: Ring, values: [Int], arcs: [Arc]) {
   )
 }
 
-proof fn sums_grow_alike(before: [Int], after: [Int], arcs: [Arc], added: fn(Arc) -> Int) {
+proof fn sums_grow_alike(before: [Int], after: [Int], arcs: [Outline], added: fn(Outline) -> Int) {
   require before.size == arcs.size, after.size == arcs.size
   require every index, value in before { after[index] == value + added(arcs[index]) }
   decreases arcs.size
@@ -237,7 +243,7 @@ proof fn sums_grow_alike(before: [Int], after: [Int], arcs: [Arc], added: fn(Arc
   }
 }
 
-internal proof fn overlap_counts_ticks(shape: Ring, index: Int, span: Arc, fine: Arc) {
+internal proof fn overlap_counts_ticks(shape: Ring, index: Int, span: Outline, fine: Outline) {
   require 0 <= index < shape.count, fine.is_same_as(span), fine.ticks % shape.ticks == 0
 
   claim shape.overlap(index, fine).equals(ticks_in(span, shape.arc(index), fine.ticks), fine.ticks)
@@ -252,7 +258,7 @@ internal proof fn overlap_counts_ticks(shape: Ring, index: Int, span: Arc, fine:
   }
 }
 
-internal proof fn overlaps_add_up(shape: Ring, span: Arc, ticks: Int, indexes: [Int]) {
+internal proof fn overlaps_add_up(shape: Ring, span: Outline, ticks: Int, indexes: [Int]) {
   require every index in indexes { 0 <= index < shape.count }
   require every i in 0..indexes.size {
     every j in 0..i { indexes[i] != indexes[j] }
