@@ -32,7 +32,6 @@
 - A ring of one cell shares each neighbor's whole arc in one piece, and two such rings share the whole circle, starting at angle 0.
 - No cell is its own neighbor, though `next` and `previous` return the cell itself in a ring of one.
 - Cells of the innermost ring that meet only at the center aren't neighbors.
-- `Arc.between` is empty if its two angles are equal, and is the whole circle if the second is a turn or more above the first. An empty arc selects no cells.
 - Whole circles that start at different angles aren't equal, and nor are such empty arcs.
 - `Turn.nearest` and `radians` compute in floats, which have about 16 digits. So beyond some 10^15 steps from angle 0, `nearest` may miss the nearest step.
 - A grid may have no rings, and its counts needn't grow outward.

@@ -56,6 +56,14 @@ Ring 0 is the innermost. A ring's cells are equal arcs, numbered from 0 in the d
 
 Lookups and rotations take constant time, about 0.2 µs for one of each. A list takes time in proportion to its length, plus the number of rings for `wedge`. For `wide_neighbors`, that's the length of `neighbors`.
 
+**A whole circle ends where it starts.** `Arc.between(from, to)` runs forward from `from` until it reaches `to`. It's empty if the two angles are equal, and it's the whole circle if `to` is a turn or more above `from`. An arc's `start` and `end` are both at least 0 and less than a turn, so a whole circle's are equal, and **the arc between a whole circle's own ends is empty.** It selects no cells, and its total is 0. The cell of a ring of one is such a circle. So to make an arc again, use its length and not its end:
+```stet
+whole = Arc(Turn(1, 4), Turn(1))                 // The whole circle, from a quarter turn.
+also_whole = Arc.between(Turn(1, 4), Turn(5, 4))
+copied = Arc(whole.start(), whole.length())      // This works for any arc.
+empty = Arc.between(whole.start(), whole.end())  // Both are 1/4.
+```
+
 **In your tests,** Stet can't generate a Turn, an Arc, a Width or a Grid, or a record that holds one, such as a Neighbor. Have the test take whole numbers, and make them from those.
 
 **Wide enough for a door.** Many neighbors meet along a sliver, and `grid.wide_neighbors(cell, Width(1, 2))` leaves out those that share less than half a cell. A width is a fraction of a cell and not an angle, so one serves from the center to the rim. An inward or outward neighbor is listed if the shared arc, as the rings are turned now, is at least that fraction of **the narrower of the two cells**. So a door is there from both sides or from neither. The neighbors in the cell's own ring are always listed. A width of 0 or less leaves no neighbor out, and one above 1 leaves only those in the cell's own ring. Up to 1/2, every cell keeps a door to each adjacent ring. Above that, two rings may have no door between them.

@@ -49,7 +49,8 @@ pub fn Arc.new(start: Turn, length: Turn) -> Arc fails InvalidLength | FractionO
 }
 
 // Returns the arc that runs forward from one angle until it reaches the other, so from 350 to 10
-// degrees is 20 degrees long. If `to` is a turn or more above `from`, it's the whole circle.
+// degrees is 20 degrees long. It's empty if the two are equal, and it's the whole circle if `to` is
+// a turn or more above `from`.
 pub fn Arc.between(from: Turn, to: Turn) -> Arc fails FractionOverflow {
   spec whole = from.denominator * to.denominator
   spec gap = to.numerator * from.denominator - from.numerator * to.denominator
@@ -74,7 +75,8 @@ pub fn Arc.between(from: Turn, to: Turn) -> Arc fails FractionOverflow {
   Outline { first: from.tick(ticks), size, ticks }.reduced()
 }
 
-// The start and the end are at least 0, and less than a turn.
+// The start and the end are at least 0, and less than a turn. So a whole circle ends where it
+// starts, as an empty arc does.
 pub fn Arc.start(self) -> Turn {
   claim result.equals(@outline.first, @outline.ticks)
 

@@ -176,3 +176,20 @@ test "a pour can be too fine for two rings, unless they're adjacent" {
   pour_within(edit grid, 0, 1)
   expect values_of(grid, 1) == [36, 36]
 }
+
+test "a whole circle ends where it starts, so the arc between its own ends is empty" {
+  grid = Grid([1, 8], 10)
+  whole = grid.arc(Cell(0, 0))
+  expect total(grid, 1, whole) == 80
+  expect whole.start() == Turn(0) and whole.end() == Turn(0)
+  expect total(grid, 1, Arc.between(whole.start(), whole.end())) == 0
+  expect total(grid, 1, Arc(whole.start(), whole.length())) == 80
+}
+
+test "an arc between two angles that are a turn apart is the whole circle" {
+  grid = Grid([1, 8], 10)
+  whole = Arc.between(Turn(1, 4), Turn(5, 4))
+  expect whole == Arc(Turn(1, 4), Turn(1))
+  expect total(grid, 1, whole) == 80
+  expect grid.wedge(whole) == [Cell(0, 0)] + [2, 3, 4, 5, 6, 7, 0, 1].map(index => Cell(1, index))
+}
