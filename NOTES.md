@@ -1,7 +1,7 @@
 # Notes
 
 ## Open questions about the spec
-- **A width is a fraction of which cell's arc, if the two cells differ?** Here it's the narrower one's, whichever of the two is asked. The cell that's asked would make doors that only open one way, against rule 2, and the wider cell doesn't give the ticket's figures (510 arcs under a quarter, the narrowest 1/116). The alternative is the outer cell, which gives them too. It only differs where counts shrink outward, and there it can leave out a neighbor that shares its whole arc.
+None.
 
 ## Rules that must always hold
 1. Every angle belongs to exactly one cell in each ring.
