@@ -338,6 +338,15 @@ pub proof fn a_wide_neighbor_shares_enough(
   cells_are_equal_parts(grid, found.cell, Turn(0))
   length_in_cells(found.shared, least, grid.arc(cell), grid.cell_count(cell.ring))
   length_in_cells(found.shared, least, grid.arc(found.cell), grid.cell_count(found.cell.ring))
+
+  // The arc is more cells long in the ring that has more cells. Saying so saves a long search.
+  shared = found.shared.outline
+  spec here = shared.size * grid.cell_count(cell.ring) * least.denominator
+  spec there = shared.size * grid.cell_count(found.cell.ring) * least.denominator
+  spec count = max(grid.cell_count(cell.ring), grid.cell_count(found.cell.ring))
+  prove shared.size * count * least.denominator == max(here, there)
+  prove grid.wide_neighbors(cell, least).has(found.cell)
+    == (max(here, there) >= least.numerator * shared.ticks)
 }
 
 pub proof fn wide_neighbors_are_neighbors(grid: Grid<Int>, cell: Cell, other: Cell, least: Width) {

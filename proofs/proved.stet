@@ -311,6 +311,14 @@ proof fn ends_meet_in_any_ticks(a: Arc, fine_a: Outline, b: Arc, fine_b: Outline
   prove (coarse % a.outline.ticks) * fine_a.ticks == end * a.outline.ticks
   prove a.end().equals(end, fine_a.ticks)
   prove b.start().equals(fine_b.first, fine_b.ticks)
+  equal_numerators(a.end(), b.start(), end, fine_b.first, fine_a.ticks)
+}
+
+// Two fractions are equal just when their numerators are, over a common denominator.
+proof fn equal_numerators(a: Turn, b: Turn, of_a: Int, of_b: Int, ticks: Int) {
+  require ticks > 0, a.equals(of_a, ticks), b.equals(of_b, ticks)
+
+  claim a.equals(b.numerator, b.denominator) == (of_a == of_b)
 }
 
 proof fn denominator_is_least(a: Turn, b: Turn) {
