@@ -363,7 +363,12 @@ internal fn Grid.neighbors_in(self, ring: Int, cell: Cell) -> List<Neighbor> {
   indexes = @rows[ring].shape.indexes_in(@outline(cell))
   var neighbors = List<Neighbor>()
   neighbors.reserve(indexes.size)
-  for index in indexes {
+  for at, index in indexes {
+    // A user's proof may be brief, so this saves it a long search.
+    invariant neighbors.size == at and every done, found in neighbors {
+      found.cell == Cell(ring, indexes[done]) and found.shared == @arc_between(cell, found.cell)
+    }
+
     other = Cell(ring, index)
     neighbors.push(Neighbor { cell: other, shared: @arc_between(cell, other) })
   }
