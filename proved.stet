@@ -332,8 +332,8 @@ pub proof fn a_wide_neighbor_shares_enough(
       or is_at_least(found.shared, least, grid.arc(found.cell)))
 
   prove grid.has(found.cell) and found.shared == grid.arc_between(cell, found.cell)
-  prove grid.neighbors(cell).has(found.cell) and found.cell.ring != cell.ring
 
+  // Each cell is one of its ring's equal parts, so the shared arc can be measured in either.
   cells_are_equal_parts(grid, cell, Turn(0))
   cells_are_equal_parts(grid, found.cell, Turn(0))
   length_in_cells(found.shared, least, grid.arc(cell), grid.cell_count(cell.ring))

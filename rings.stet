@@ -383,7 +383,8 @@ internal fn Grid.arc_between(self, cell: Cell, other: Cell) -> Arc {
 
   ticks = @border_ticks[min(cell.ring, other.ring)]
 
-  // The border's ticks measure both rings, and so both cells. Saying so saves a long search.
+  // The border's ticks measure both rings, and so both cells. Each step saves a search, also in a
+  // user's brief proof.
   prove ticks % @rows[cell.ring].shape.ticks == 0
   prove ticks % @rows[other.ring].shape.ticks == 0
   prove ticks % @outline(cell).ticks == 0

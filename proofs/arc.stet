@@ -49,9 +49,6 @@ proof fn holds_start(a: Outline, b: Outline) {
 
   claim a.holds(b.start())
     == (a.first * b.ticks <= position < end or position + a.ticks * b.ticks < end)
-
-  start = b.start()
-  prove start.past_zero() == start.numerator
 }
 
 proof fn refining_keeps_overlap(a: Outline, b: Outline, ticks: Int) {

@@ -308,9 +308,6 @@ proof fn ends_meet_in_any_ticks(a: Arc, fine_a: Outline, b: Arc, fine_b: Outline
   prove (coarse < a.outline.ticks) == (sum < fine_a.ticks)
   prove coarse % a.outline.ticks
     == if coarse < a.outline.ticks { coarse } else { coarse - a.outline.ticks }
-  prove (coarse % a.outline.ticks) * fine_a.ticks == end * a.outline.ticks
-  prove a.end().equals(end, fine_a.ticks)
-  prove b.start().equals(fine_b.first, fine_b.ticks)
   equal_numerators(a.end(), b.start(), end, fine_b.first, fine_a.ticks)
 }
 
