@@ -1,4 +1,4 @@
-fn between(from: Int, to: Int) -> Arc { Arc.between(Turn.degrees(from), Turn.degrees(to)) }
+import ./tests/helpers { between, highest, lowest }
 
 test "an arc may cross angle 0" {
   arc = between(350, 10)
@@ -29,22 +29,22 @@ test "a length outside 0 to 1 is refused" {
 }
 
 test "ends with no common denominator are refused" {
-  expect Arc(Turn(1, Int.max_value()), Turn(1, 2)) fails FractionOverflow {}
-  expect Arc.between(Turn(1, Int.max_value()), Turn(1, 2)) fails FractionOverflow {}
+  expect Arc(Turn(1, highest), Turn(1, 2)) fails FractionOverflow {}
+  expect Arc.between(Turn(1, highest), Turn(1, 2)) fails FractionOverflow {}
 }
 
 test "between needs a common denominator even for the whole circle, which Arc can make" {
-  start = Turn(1, Int.max_value())
+  start = Turn(1, highest)
   expect Arc.between(start, Turn(3, 2)) fails FractionOverflow {}
   expect Arc(start, Turn(1)).start() == start
 }
 
 test "the finest arcs don't overflow" {
-  ticks = Int.max_value()
+  ticks = highest
   arc = Arc(Turn(-1, ticks), Turn(ticks - 1, ticks))
   expect arc.end() == Turn(ticks - 2, ticks)
-  expect arc.has(Turn(Int.min_value())) and not arc.has(arc.end())
-  expect Arc.between(Turn(Int.min_value()), Turn(1, ticks)).length() == Turn(1)
+  expect arc.has(Turn(lowest)) and not arc.has(arc.end())
+  expect Arc.between(Turn(lowest), Turn(1, ticks)).length() == Turn(1)
 }
 
 test "between reaches the end that it was given" (a: i16, b: u8, c: i16, d: u8) {

@@ -1,4 +1,5 @@
 import ./arc { Arc }
+import ./tests/helpers { highest }
 
 test "an angle on an edge belongs to the cell that starts there" {
   ring = Ring(3)
@@ -26,7 +27,7 @@ test "turning by cells is turning by their share of a turn" (count: u8, cells: I
 }
 
 test "the finest ring doesn't overflow" {
-  ticks = Int.max_value()  // This is a multiple of 7.
+  ticks = highest  // This is a multiple of 7.
   ring = Ring(7).rotated(Turn(-1, ticks)).rotated(Turn(-1, ticks))
   expect ring.rotation() == Turn(ticks - 2, ticks)
   expect ring.index_at(Turn(-2, ticks)) == 0 and ring.index_at(Turn(-3, ticks)) == 6

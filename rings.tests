@@ -1,4 +1,5 @@
 import math { tau }
+import ./tests/helpers { between, highest }
 
 test "values are addressed by cell, or by ring and angle" {
   var grid = Grid.filled_by([1, 4, 6], cell => "{cell.ring}.{cell.index}")
@@ -32,7 +33,7 @@ test "a grid's values are made in the order of its cells" {
 }
 
 test "a count that no ring can have is refused" {
-  count = each(0, -1, Size.max_items() + 1, Size.largest(), Int.max_value())
+  count = each(0, -1, Size.max_items() + 1, Size.largest(), highest)
   expect Grid([3, count], 0) fails InvalidCount { ring: 1, .. }
 }
 
@@ -62,8 +63,8 @@ test "many small rotations don't drift" {
 test "a rotation that's too fine is refused, and changes nothing" {
   var grid = Grid([6], 0)
   grid.rotate(0, Turn(1, 5))
-  expect grid.rotate(0, Turn(1, Int.max_value())) fails FractionOverflow {}
-  expect grid.set_rotation(0, Turn(1, Int.max_value())) fails FractionOverflow {}
+  expect grid.rotate(0, Turn(1, highest)) fails FractionOverflow {}
+  expect grid.set_rotation(0, Turn(1, highest)) fails FractionOverflow {}
   expect grid.rotation(0) == Turn(1, 5)
 }
 
@@ -74,8 +75,6 @@ test "an amount needs a common denominator with its ring, even if their sum woul
   grid.set_rotation(0, Turn(1, 15 << 57))
   expect grid.rotation(0) == Turn(1, 15 << 57)
 }
-
-fn between(from: Int, to: Int) -> Arc { Arc.between(Turn.degrees(from), Turn.degrees(to)) }
 
 test "a wedge may cross the starting angle" {
   grid = Grid([1, 4, 12], 0)
@@ -97,7 +96,7 @@ test "a wedge that ends in the cell where it starts has that cell once" {
 
 test "the thinnest wedge finds its cells, however the ring is turned" {
   var grid = Grid([7], 0)
-  sliver = Turn(1, Int.max_value())
+  sliver = Turn(1, highest)
   grid.rotate(0, sliver)
   expect grid.wedge(Arc(Turn(0), sliver)) == [Cell(0, 6)]
   expect grid.wedge(Arc(Turn(0), sliver.times(2))) == [Cell(0, 6), Cell(0, 0)]

@@ -1,5 +1,4 @@
-const highest = Int.max_value()
-const lowest = Int.min_value()
+import ./tests/helpers { highest, lowest }
 
 expect Turn(2, 8) == Turn.degrees(90)
 expect Turn(0, 7) == Turn(0)

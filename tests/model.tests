@@ -3,8 +3,7 @@
 
 import random
 import rings { Arc, Cell, FractionOverflow, Grid, Neighbor, Turn, Width }
-
-const counts: List<Int> = [1, 2, 3, 4, 5, 6, 8, 9, 10, 12, 15, 24]
+import ./helpers { highest, whole_degree_counts }
 
 type Strip { count: Int, paint: List<Int> }
 
@@ -115,7 +114,7 @@ fn check_cells(grid: Grid<Cell>, strips: [Strip]) {
 type Step = rotate(u8, i16) | rotate_cells(u8, i8) | set_rotation(u8, i16) | select(i16, u16)
 
 test "a grid behaves like painted strips" (picks: [u8; 3], steps: List<Step>) {
-  sizes = picks.map(pick => counts[Int(pick) % counts.size])
+  sizes = picks.map(pick => whole_degree_counts[Int(pick) % whole_degree_counts.size])
   var grid = Grid.filled_by(sizes, cell => cell), strips = sizes.map(count => Strip(count))
   for step in steps {
     match step {
@@ -176,7 +175,7 @@ fn check_fine_rotations(sizes: [Int], amounts: [Turn]) {
   var grid = Grid(sizes, 0), denominator = least_common_multiple(sizes[0], sizes[1])
   for ring, amount in amounts {
     needed = least_common_multiple(denominator, amount.denominator)
-    if needed > Int.max_value() {
+    if needed > highest {
       expect grid.rotate(ring, amount) fails FractionOverflow {}
     } else {
       grid.rotate(ring, amount)

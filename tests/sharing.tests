@@ -2,11 +2,7 @@
 
 import rings { Arc, Cell, EmptyArc, FractionOverflow, Grid, Overlap, Turn, ValueOverflow }
 import rings { pour, pour_within, spread, total }
-
-const most = Int.max_value()
-const least = Int.min_value()
-
-fn between(from: Int, to: Int) -> Arc { Arc.between(Turn.degrees(from), Turn.degrees(to)) }
+import ./helpers { between, highest, lowest }
 
 fn overlap(index: Int, parts: Int) -> Overlap {
   Overlap { cell: Cell(0, index), length: Turn(1, parts) }
@@ -68,23 +64,23 @@ test "a unit on an edge goes to the cell that starts there, whatever its sign" {
 
 test "an empty arc refuses any amount but 0" {
   var grid = Grid([4], 0)
-  expect spread(edit grid, 0, between(45, 45), each(5, -1, least)) fails EmptyArc {}
+  expect spread(edit grid, 0, between(45, 45), each(5, -1, lowest)) fails EmptyArc {}
   spread(edit grid, 0, between(45, 45), 0)
   expect grid == Grid([4], 0)
 }
 
 test "the largest amounts are spread exactly" {
   var grid = Grid([3, 1], 0)
-  spread(edit grid, 0, between(0, 360), most)
+  spread(edit grid, 0, between(0, 360), highest)
   expect values_of(grid) == [3074457345618258602, 3074457345618258603, 3074457345618258602]
-  spread(edit grid, 0, between(0, 360), least)
+  spread(edit grid, 0, between(0, 360), lowest)
   expect values_of(grid) == [-1, 1, -1]
-  spread(edit grid, 1, Arc(Turn(-1, most), Turn(1)), least)
-  expect values_of(grid, 1) == [least]
+  spread(edit grid, 1, Arc(Turn(-1, highest), Turn(1)), lowest)
+  expect values_of(grid, 1) == [lowest]
 }
 
 test "a spread that one cell can't hold changes no cell" {
-  (full, amount) = each((most, 4), (least, -4))
+  (full, amount) = each((highest, 4), (lowest, -4))
   var grid = ring_of([0, 0, full, 0])
   expect spread(edit grid, 0, between(0, 360), amount) fails ValueOverflow {}
   expect values_of(grid) == [0, 0, full, 0]
@@ -121,10 +117,10 @@ test "the value of a ring's only cell lies forward from that cell's start" {
 }
 
 test "a total is refused if it doesn't fit, but not for a sum along the way" {
-  expect total(ring_of([most, 1, -2]), 0, between(0, 360)) == most - 1
-  expect total(ring_of([most, 1, 0]), 0, between(0, 360)) fails ValueOverflow {}
-  expect total(ring_of([least, least, most, 1]), 0, between(0, 360)) == least
-  expect total(ring_of([least, -1]), 0, between(0, 360)) fails ValueOverflow {}
+  expect total(ring_of([highest, 1, -2]), 0, between(0, 360)) == highest - 1
+  expect total(ring_of([highest, 1, 0]), 0, between(0, 360)) fails ValueOverflow {}
+  expect total(ring_of([lowest, lowest, highest, 1]), 0, between(0, 360)) == lowest
+  expect total(ring_of([lowest, -1]), 0, between(0, 360)) fails ValueOverflow {}
 }
 
 test "a total needs a common denominator" {
@@ -153,11 +149,11 @@ test "pouring a ring into itself doubles its values" {
 }
 
 test "a pour is refused if a new value doesn't fit, but not for a sum along the way" {
-  var target = ring_of([least])
-  pour(ring_of([most, most, 1]), 0, edit target, 0)
-  expect values_of(target) == [most]
+  var target = ring_of([lowest])
+  pour(ring_of([highest, highest, 1]), 0, edit target, 0)
+  expect values_of(target) == [highest]
 
-  var grid = ring_of([1, each(most, least)])
+  var grid = ring_of([1, each(highest, lowest)])
   before = copy grid
   expect pour_within(edit grid, 0, 0) fails ValueOverflow {}
   expect pour(before, 0, edit grid, 0) fails ValueOverflow {}

@@ -2,8 +2,7 @@
 // every unit by itself, and then asks which arc has it.
 
 import rings { Arc, Cell, Grid, Overlap, Turn, pour, pour_within, spread, total }
-
-const counts: List<Int> = [1, 2, 3, 4, 5, 6, 8, 9, 10, 12, 15, 24]
+import ./helpers { highest, whole_degree_counts }
 
 fn arc_of(start: Int, degrees: Int) -> Arc { Arc(Turn.degrees(start), Turn.degrees(degrees)) }
 
@@ -20,7 +19,12 @@ fn check_cover(count: Int, rotation: Int, start: Int, degrees: Int) {
 }
 
 test "a cover counts each degree once" (pick: u8, rotation: i16, start: i16, degrees: u16) {
-  check_cover(counts[Int(pick) % counts.size], rotation, start, degrees % 361)
+  check_cover(
+    whole_degree_counts[Int(pick) % whole_degree_counts.size],
+    rotation,
+    start,
+    degrees % 361,
+  )
 }
 
 test "every small cover agrees, with ends on edges and off them" {
@@ -142,7 +146,7 @@ fn sum_of(grid: Grid<Int>, ring: Int) -> i128 {
 // The model can't place this many units, so this checks the rules directly. The common denominator
 // is just below 2^63, and the amounts are as large as they come.
 test "nothing is lost at any amount and fraction" (amount: Int, turns: [Int; 2], cuts: [Int; 2]) {
-  steps = Int.max_value() / 77
+  steps = highest / 77
   var grid = Grid([7, 11], 0)
   for ring, size in turns { grid.rotate(ring, Turn(size, steps)) }
   from = Turn(cuts[0].floor_mod(steps), steps)

@@ -1,6 +1,7 @@
 // Examples of the wide neighbors.
 
 import rings { Cell, Grid, Turn, Width }
+import ./helpers { highest, lowest }
 
 // Writes cell 3 of ring 1 as 1.3.
 fn wide(grid: Grid<Text>, cell: Cell, least: Width) -> Text {
@@ -36,14 +37,14 @@ test "wide neighbors are listed inward, previous, next and then outward" {
 }
 
 test "a width of 0 or less leaves no neighbor out" {
-  least = Width(each(0, -1, Int.min_value()))
+  least = Width(each(0, -1, lowest))
   expect wide(Grid([4, 8], "wall"), Cell(0, 0), least) == "0.3 0.1 1.0 1.1"
 }
 
 test "a width above 1 leaves only the cell's own ring" {
   grid = Grid([6, 6], "wall")
   expect wide(grid, Cell(1, 2), Width(1)) == "0.2 1.1 1.3"
-  expect wide(grid, Cell(1, 2), each(Width(3, 2), Width(Int.max_value()))) == "1.1 1.3"
+  expect wide(grid, Cell(1, 2), each(Width(3, 2), Width(highest))) == "1.1 1.3"
 }
 
 test "in the smallest rings, no cell is its own wide neighbor, or another's twice" {
@@ -78,14 +79,13 @@ test "in 20 square rings, 510 of 2,347 arcs are under a quarter, and the narrowe
   expect inward_doors(grid, Width(1, 4)) == 2347 - 510
 }
 
-// Cell 0.0 shares 7/most of a cell with 1.6, and the rest with 1.0.
+// Cell 0.0 shares 7/highest of a cell with 1.6, and the rest with 1.0.
 test "the finest widths are compared exactly, at the finest rotation" {
-  most = Int.max_value()
-  grid = turned([7, 7], Turn(1, most))
-  expect wide(grid, Cell(0, 0), Width(7, most)) == "0.6 0.1 1.6 1.0"
-  expect wide(grid, Cell(0, 0), Width(7, most - 1)) == "0.6 0.1 1.0"
-  expect wide(grid, Cell(0, 0), Width(most - 7, most)) == "0.6 0.1 1.0"
-  expect wide(grid, Cell(0, 0), Width(most - 6, most)) == "0.6 0.1"
+  grid = turned([7, 7], Turn(1, highest))
+  expect wide(grid, Cell(0, 0), Width(7, highest)) == "0.6 0.1 1.6 1.0"
+  expect wide(grid, Cell(0, 0), Width(7, highest - 1)) == "0.6 0.1 1.0"
+  expect wide(grid, Cell(0, 0), Width(highest - 7, highest)) == "0.6 0.1 1.0"
+  expect wide(grid, Cell(0, 0), Width(highest - 6, highest)) == "0.6 0.1"
 }
 
 expect Width(2, 4) == Width(1, 2)
