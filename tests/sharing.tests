@@ -189,3 +189,30 @@ test "an arc between two angles that are a turn apart is the whole circle" {
   expect total(grid, 1, whole) == 80
   expect grid.wedge(whole) == [Cell(0, 0)] + [2, 3, 4, 5, 6, 7, 0, 1].map(index => Cell(1, index))
 }
+
+fn sum_of(grid: Grid<Int>, ring: Int) -> i128 {
+  grid.cells().filter(cell => cell.ring == ring).sum(cell => i128(grid.value(cell)))
+}
+
+// No model can place this many units, so this checks the rules directly. The common denominator is
+// just below 2^63, and the amounts are as large as they come.
+test "nothing is lost at any amount and fraction" (amount: Int, turns: [Int; 2], cuts: [Int; 2]) {
+  steps = highest / 77
+  var grid = Grid([7, 11], 0)
+  for ring, size in turns { grid.rotate(ring, Turn(size, steps)) }
+  from = Turn(cuts[0].floor_mod(steps), steps)
+  to = Turn(cuts[1].floor_mod(steps), steps)
+  span = Arc.between(from, to)
+  rest = if from == to { Arc(from, Turn(1)) } else { Arc.between(to, from) }
+
+  var covered = Turn(0)
+  for found in grid.cover(0, rest) { covered = covered.plus(found.length) }
+  expect covered == rest.length()
+
+  spread(edit grid, 0, rest, amount)
+  pour_within(edit grid, 0, 1)
+  for ring in 0..2 {
+    expect sum_of(grid, ring) == amount
+    expect total(grid, ring, span) + total(grid, ring, rest) == amount
+  }
+}

@@ -2,7 +2,7 @@
 // every unit by itself, and then asks which arc has it.
 
 import rings { Arc, Cell, Grid, Overlap, Turn, pour, pour_within, spread, total }
-import ./helpers { highest, whole_degree_counts }
+import ./helpers { whole_degree_counts }
 
 fn arc_of(start: Int, degrees: Int) -> Arc { Arc(Turn.degrees(start), Turn.degrees(degrees)) }
 
@@ -137,31 +137,4 @@ test "a pour puts each of the source's units in the cell at its angle" (
   pour(source, from % 3, edit target, to % 3)
   pour_within(edit both, from % 3, to % 3)
   expect target == expected and both == expected
-}
-
-fn sum_of(grid: Grid<Int>, ring: Int) -> i128 {
-  grid.cells().filter(cell => cell.ring == ring).sum(cell => i128(grid.value(cell)))
-}
-
-// The model can't place this many units, so this checks the rules directly. The common denominator
-// is just below 2^63, and the amounts are as large as they come.
-test "nothing is lost at any amount and fraction" (amount: Int, turns: [Int; 2], cuts: [Int; 2]) {
-  steps = highest / 77
-  var grid = Grid([7, 11], 0)
-  for ring, size in turns { grid.rotate(ring, Turn(size, steps)) }
-  from = Turn(cuts[0].floor_mod(steps), steps)
-  to = Turn(cuts[1].floor_mod(steps), steps)
-  span = Arc.between(from, to)
-  rest = if from == to { Arc(from, Turn(1)) } else { Arc.between(to, from) }
-
-  var covered = Turn(0)
-  for found in grid.cover(0, rest) { covered = covered.plus(found.length) }
-  expect covered == rest.length()
-
-  spread(edit grid, 0, rest, amount)
-  pour_within(edit grid, 0, 1)
-  for ring in 0..2 {
-    expect sum_of(grid, ring) == amount
-    expect total(grid, ring, span) + total(grid, ring, rest) == amount
-  }
 }
