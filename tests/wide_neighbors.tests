@@ -1,4 +1,4 @@
-// Examples of the wide neighbors.
+// The neighbors that are wide enough for a door.
 
 import rings { Cell, Grid, Turn, Width }
 import ./helpers { highest, lowest }
