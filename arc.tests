@@ -1,4 +1,4 @@
-import ./tests/helpers { between, highest, lowest }
+import ./tests/helpers { between, highest, lowest, refusal_of }
 
 test "an arc may cross angle 0" {
   arc = between(350, 10)
@@ -57,4 +57,17 @@ test "between reaches the end that it was given" (a: i16, b: u8, c: i16, d: u8) 
   } else {
     expect arc.length() == Turn(1)
   }
+}
+
+test "a bad length is named, even if the start is too fine for it" {
+  start = each(Turn(0), Turn(1, highest))
+  expect refusal_of(() => Arc(start, Turn(3, 2)))
+    == "an arc's length must be from 0 to 1 turn, but is 3/2"
+}
+
+test "whole circles are only equal if they start at the same angle, and so are empty arcs" {
+  expect Arc(Turn(0), Turn(1)) != Arc(Turn(1, 4), Turn(1))
+  expect Arc(Turn(0), Turn(0)) != Arc(Turn(1, 4), Turn(0))
+  expect Arc(Turn(-3, 4), Turn(1)) == Arc(Turn(1, 4), Turn(1))
+  expect "{Arc(Turn(-3, 4), Turn(1))}" == "1 of a turn from 1/4"
 }

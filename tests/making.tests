@@ -2,7 +2,7 @@
 
 import math { tau }
 import rings { Cell, FractionOverflow, Grid, InvalidCount, square_counts }
-import ./helpers { highest }
+import ./helpers { highest, refusal_of }
 
 test "a grid's values are made in the order of its cells" {
   var made = List<Cell>()
@@ -41,4 +41,9 @@ test "square counts grow outward, and follow the circumference" (hole_radius: u1
     expect (F64(count) - circumference).abs() <= 0.5 + circumference * 1e-7
     expect ring == 0 or counts[ring - 1] < count
   }
+}
+
+test "the first bad count is named, even if the counts before it are too fine" {
+  expect refusal_of(() => Grid([3, 0, -2], 0)) == "ring 1 can't have 0 cells"
+  expect refusal_of(() => Grid([1 << 40, (1 << 40) + 1, 0], 0)) == "ring 2 can't have 0 cells"
 }

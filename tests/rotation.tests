@@ -1,7 +1,7 @@
 // Turning rings, and the turns that are refused.
 
 import rings { Arc, Cell, FractionOverflow, Grid, Turn }
-import ./helpers { highest }
+import ./helpers { highest, lowest }
 
 test "a rotated ring carries its values, and the other rings stay put" {
   var grid = Grid.filled_by([4, 6], cell => cell.index)
@@ -60,4 +60,22 @@ test "a ring with no adjacent ring still needs room for its count times the step
   expect grid.rotate(0, Turn(1, 1 << 62)) fails FractionOverflow {}
   grid.rotate(0, Turn(1, 1 << 61))
   expect grid.rotation(0) == Turn(1, 1 << 61)
+}
+
+test "varied turns use up the room of two rings, and setting the rotation gives it back" {
+  var grid = Grid([3, 9], 0)
+  for period in 1000..1007 { grid.rotate(1, Turn(16, period)) }
+  expect grid.rotate(1, Turn(16, 1007)) fails FractionOverflow {}
+  expect grid.rotate(0, Turn(1, 4096)) fails FractionOverflow {}
+
+  grid.set_rotation(1, Turn(1, 8))
+  grid.rotate(0, Turn(1, 4096))
+  expect grid.rotation(0) == Turn(1, 4096) and grid.rotation(1) == Turn(1, 8)
+}
+
+test "a ring turns by the lowest number of cells" {
+  var grid = Grid.filled_by([7], cell => cell.index)
+  grid.rotate(0, Turn(1, 5))
+  grid.rotate_cells(0, lowest)
+  expect grid.rotation(0) == Turn(2, 35) and grid.at(0, Turn(0)) == 6
 }

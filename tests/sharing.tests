@@ -2,7 +2,7 @@
 
 import rings { Arc, Cell, EmptyArc, FractionOverflow, Grid, Turn, ValueOverflow }
 import rings { pour, pour_within, spread, total }
-import ./helpers { between, highest, lowest }
+import ./helpers { between, highest, lowest, refusal_of }
 
 fn ring_of(values: [Int]) -> Grid<Int> { Grid.filled_by([values.size], cell => values[cell.index]) }
 
@@ -188,4 +188,32 @@ test "nothing is lost at any amount and fraction" (amount: Int, turns: [Int; 2],
     expect sum_of(grid, ring) == amount
     expect total(grid, ring, span) + total(grid, ring, rest) == amount
   }
+}
+
+test "each refusal says what was wrong" {
+  var grid = Grid([2], highest)
+  expect refusal_of(() => spread(edit grid, 0, between(0, 0), 5))
+    == "an empty arc can't hold any amount but 0"
+
+  expect refusal_of(() => spread(edit grid, 0, between(0, 360), 5))
+    == "a cell's value or a total would need more than 64 bits"
+
+  expect refusal_of(() => grid.rotate(0, Turn(1, highest)))
+    == "an exact fraction of a turn would need more than 64 bits"
+}
+
+test "a copy is turned and poured without changing the original" {
+  values: List<Int> = [7, -3, 0, 12, -8]
+  original = Grid.filled_by([5, 2], cell => if cell.ring == 0 { values[cell.index] } else { 0 })
+  var grid = copy original
+  grid.rotate(1, Turn(1, 8))
+  pour_within(edit grid, 0, 1)
+  expect values_of(grid, 1) == [1, 7]
+  expect grid.inward(Cell(1, 1)).map(found => (found.cell, found.shared)) == [
+    (Cell(0, 3), Arc(Turn(5, 8), Turn(7, 40))),
+    (Cell(0, 4), Arc(Turn(4, 5), Turn(1, 5))),
+    (Cell(0, 0), Arc(Turn(0), Turn(1, 8))),
+  ]
+
+  expect values_of(original, 1) == [0, 0] and original.rotation(1) == Turn(0)
 }
