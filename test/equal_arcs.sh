@@ -1,17 +1,16 @@
 #!/bin/sh
 # Runs a user's generated tests of arcs, in a new project.
 . test/support/project.sh
+enter_new_project
 
-# Expects the test on standard input to be told that its arc can't be generated.
+# Expects the program's test to be told that its arc can't be generated.
 is_declined() {
-  echo "$1"
-  cat > src/main.stet
   if stet test --thorough > tested.txt 2>&1; then exit 1; fi
   cat tested.txt
   grep -q "not-tested: .*Arc.*only that type's own functions can make" tested.txt
 }
 
-is_declined "An arc only comes from the package." <<'STET'
+with_program "An arc only comes from the package." is_declined <<'STET'
 import local/rings { Arc }
 
 fn main() {}
@@ -21,7 +20,7 @@ test "an arc equals one with its start and length" (a: Arc) {
 }
 STET
 
-is_declined "So does a neighbor's." <<'STET'
+with_program "So does a neighbor's." is_declined <<'STET'
 import local/rings { Arc, Neighbor }
 
 fn main() {}
@@ -31,8 +30,7 @@ test "a shared arc equals one with its start and length" (found: Neighbor) {
 }
 STET
 
-echo "Arcs that are made from whole numbers are equal, as keys too."
-cat > src/main.stet <<'STET'
+with_program "Arcs from whole numbers are equal, as keys too." stet test --thorough <<'STET'
 import local/rings { Arc, Turn }
 
 fn main() {}
@@ -44,4 +42,3 @@ test "an arc equals one with its start and length" (start: Int, size: u32, rest:
   expect Set.of([a]).has(Arc(a.start(), a.length()))
 }
 STET
-stet test --thorough

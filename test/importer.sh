@@ -1,9 +1,13 @@
 #!/bin/sh
 # Proves a user's programs in a new project. A user's proofs check the package's code again, and may
 # assume less of it than `stet prove` does here.
+#
+# A new call of the package belongs in a program here, and also in mixes.sh and reprove.sh.
 . test/support/project.sh
+enter_new_project
 
-prove "A user's claims can rely on the package's." <<'STET'
+with_program "A user's claims can rely on the package's." \
+  stet prove --thorough <<'STET'
 import local/rings { Arc, Cell, Grid, Turn, Width }
 
 pub fn doors(grid: Grid<Text>, cell: Cell) -> List<Cell> {
@@ -103,7 +107,8 @@ fn main() {
 }
 STET
 
-prove "A program that must not panic can use the package." <<'STET'
+with_program "A program that must not panic can use the package." \
+  stet prove --thorough <<'STET'
 must not panic
 
 import local/rings { Arc, Cell, Grid, Turn, Width }
@@ -149,7 +154,8 @@ fn main() {
 }
 STET
 
-prove "A user can share amounts out, with claims and without a panic." <<'STET'
+with_program "A user can share amounts out, with claims and without a panic." \
+  stet prove --thorough <<'STET'
 must not panic
 
 import local/rings { Arc, Cell, Grid, Turn }

@@ -2,8 +2,9 @@
 # A program that must not panic has to be proved whichever calls it mixes. Calls that pass alone can
 # fail together, so this tries them all at once, and then some drawn sets of them.
 . test/support/project.sh
+enter_new_project
 
-# A new call of the package belongs in one of these two lists.
+# A new call of the package belongs in one of these two lists, and also in importer.sh and reprove.sh.
 cat > any_grid.txt <<'STET'
 grid.at(1, angle) = value
 grid.value(cell) = value
@@ -38,8 +39,8 @@ STET
 # Proves a program that declares its grid's value in this way, and makes the calls on standard input.
 prove_calls() {
   calls=$(sed 's/^/  /')
-  prove "With $1:
-$calls" <<STET
+  with_program "With $1:
+$calls" stet prove --thorough <<STET
 must not panic
 
 import local/rings { Arc, Cell, Grid, Turn, Width }

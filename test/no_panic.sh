@@ -1,13 +1,7 @@
 #!/bin/sh
 # Releases a user's programs that must not panic, and runs them.
 . test/support/project.sh
-
-# Releases the program that's on standard input.
-release() {
-  echo "$1"
-  cat > src/main.stet
-  stet release
-}
+enter_new_project
 
 # Checks that the released program prints what's on standard input.
 prints() {
@@ -15,7 +9,8 @@ prints() {
   diff - printed.txt
 }
 
-release "It can assign by angle, list neighbors and cover an arc." <<'STET'
+with_program "It can assign by angle, list neighbors and cover an arc." \
+  stet release <<'STET'
 must not panic
 
 import local/rings { Arc, Cell, Grid, Turn }
@@ -39,7 +34,8 @@ prints <<'TEXT'
 1.2 by 1/12
 TEXT
 
-release "It can assign by cell, list wide neighbors and share amounts out." <<'STET'
+with_program "It can assign by cell, list wide neighbors and share amounts out." \
+  stet release <<'STET'
 must not panic
 
 import local/rings { Arc, Cell, Grid, Turn, Width }
@@ -68,7 +64,8 @@ prints <<'TEXT'
 [70, 20, 0, 0, 40, 30, 20, 0, 0, 0, 0, 0]
 TEXT
 
-release "It can assign text, list inward neighbors and cover an arc across angle 0." <<'STET'
+with_program "It can assign text, list inward neighbors and cover an arc across angle 0." \
+  stet release <<'STET'
 must not panic
 
 import local/rings { Arc, Cell, Grid, Turn }
@@ -91,7 +88,8 @@ prints <<'TEXT'
 1.0 by 1/36
 TEXT
 
-release "It can use the cells of a new grid of floats, without checking that they're there." <<'STET'
+with_program "It can use the cells of a new grid of floats, without checking that they're there." \
+  stet release <<'STET'
 must not panic
 
 import local/rings { Cell, Grid, Turn }

@@ -1,22 +1,20 @@
 #!/bin/sh
 # Changes the type of a user's values, again and again, and expects the first ordinary proof to pass
 # each time. After such an edit, that proof only searches briefly.
+. test/support/project.sh
 
 # A type that this machine has proved before would pass from the cache, so this has an empty one.
-STET_CACHE=$(mktemp -d)
-export STET_CACHE
-. test/support/project.sh
-trap 'rm -rf "$project" "$STET_CACHE"' EXIT
+export STET_CACHE="$scratch/cache"
+mkdir "$STET_CACHE"
+enter_new_project
 
 # Proves the program on standard input with each of these in place of VALUE, and nothing else changed.
 prove_with_each() {
-  echo "$1"
+  title=$1
   shift
   program=$(cat)
   for value in "$@"; do
-    echo "With $value:"
-    echo "$program" | sed "s/VALUE/$value/" > src/main.stet
-    stet prove
+    echo "$program" | sed "s/VALUE/$value/" | with_program "$title With $value:" stet prove
   done
 }
 
@@ -30,7 +28,8 @@ fn main() {
 }
 STET
 
-# A user's claims have the package's generic code proved again, so this reaches all of it.
+# A user's claims have the package's generic code proved again, so this reaches all of it. A new
+# method of a grid belongs in this program, and also in importer.sh and mixes.sh.
 prove_with_each "A program has claims about every call that a grid has." 0 0.5 true <<'STET'
 import local/rings { Arc, Cell, Grid, Turn, Width }
 
