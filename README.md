@@ -139,6 +139,6 @@ These hold for any counts and rotations. They're proved for grids of Int, and gr
 - Conversion to and from radians, and how a Turn and an Arc print.
 - The time that calls take. test/large.stet runs a million rotations, lookups, short lists, and small covers, spreads, totals and pours against a deadline, both in a ring of ten million cells and in a grid of a million rings. A cover, spread, total or pour over ten million cells takes under a second, and listing ten million wide neighbors takes about a second and a half.
 - That a program that says `must not panic` can make any mix of calls. In a new project, test/mixes.sh proves programs with every call and with drawn sets of them, for four types of value, and test/no_panic.sh releases and runs four more.
-- That a program's own claims can rely on those in rings.stet. test/importer.sh proves three samples, with grids of Text and of Int.
+- That a program's own claims can rely on those in rings.stet. test/importer.sh proves four samples, with grids of Text and of Int.
 - That the first ordinary `stet prove` passes after a program changes its type of value. test/reprove.sh tries that with an empty cache, in a plain program and in one with claims about every call.
 - That a user's tests can't generate an arc, which test/equal_arcs.sh tries.

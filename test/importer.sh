@@ -201,3 +201,60 @@ fn main() {
   if map.has_ring(0) { Console.print("{rings.total(map, 0, beam)}") }
 }
 STET
+
+with_program "A user's claims can spell out the conditions that the package's give names to." \
+  stet prove --thorough <<'STET'
+import local/rings { Arc, Cell, Grid, InvalidCount, Turn }
+
+pub fn make(counts: [Int]) -> Grid<Text> {
+  claim (fails InvalidCount) == counts.any(count => count < 1 or count > Size.max_items())
+  claim if fails InvalidCount(bad) { bad.count < 1 or bad.count > Size.max_items() }
+  claim if succeeds { every ring, count in counts { result.cell_count(ring) == count } }
+
+  Grid(counts, "wall")
+}
+
+pub fn make_by(counts: [Int]) -> Grid<Int> {
+  claim (fails InvalidCount) == counts.any(count => count < 1 or count > Size.max_items())
+
+  Grid.filled_by(counts, cell => cell.index)
+}
+
+pub proof fn no_cell_is_listed_twice(grid: Grid<Text>, cell: Cell, span: Arc, i: Int, j: Int) {
+  require grid.has(cell), 0 <= i < j
+
+  spec inward = grid.inward(cell)
+  spec around = grid.neighbors(cell)
+  spec swept = grid.wedge(span)
+
+  claim if j < inward.size { inward[i].cell != inward[j].cell }
+  claim if j < around.size { around[i] != around[j] }
+  claim if j < swept.size { swept[i] != swept[j] }
+}
+
+pub proof fn neighbors_are_near(grid: Grid<Text>, cell: Cell, other: Cell) {
+  require grid.has(cell), grid.neighbors(cell).has(other)
+
+  claim -1 <= other.ring - cell.ring <= 1
+}
+
+pub fn pour_outward(edit grid: Grid<Int>, ring: Int) {
+  require grid.has_ring(ring), grid.has_ring(ring + 1)
+
+  claim never fails rings.FractionOverflow
+
+  rings.pour_within(edit grid, ring, ring + 1)
+}
+
+pub proof fn arcs_have_their_terms(a: Arc, b: Arc, angle: Turn) {
+  claim a.is_reduced() and a.is_same_as(a) and a.starts_at(a.start())
+  claim a.holds(angle) == a.has(angle) and a.overlaps(b) == b.overlaps(a)
+  claim angle.equals(angle.numerator, angle.denominator) and angle.past_zero() >= 0
+}
+
+fn main() {
+  var grid = make_by([3, 4])
+  pour_outward(edit grid, 0)
+  Console.print("{make([3, 4]).wedge(span: Arc(Turn(0), Turn(1, 2)))}")
+}
+STET
