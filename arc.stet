@@ -162,8 +162,10 @@ fn intersection(a: Outline, b: Outline) -> Outline {
   proved require a.is_cell() and b.is_cell()
 
   claim result.ticks == a.ticks and result.size <= min(a.size, b.size)
-  claim (result.size > 0) == (a.covers(b.first) or b.covers(a.first))
-  claim every tick in 0..a.ticks { result.covers(tick) == (a.covers(tick) and b.covers(tick)) }
+  claim (result.size > 0) == (a.holds_tick(b.first) or b.holds_tick(a.first))
+  claim every tick in 0..a.ticks {
+    result.holds_tick(tick) == (a.holds_tick(tick) and b.holds_tick(tick))
+  }
 
   // A cell that's the whole circle has no edges, so its start mustn't cut the other one in two.
   if a.size == a.ticks and b.size == b.ticks { return Outline { ..a, first: 0 } }
@@ -187,7 +189,7 @@ internal fn Outline.pieces_in(self, other: Outline) -> Pieces {
   require other.ticks == @ticks
 
   claim result.to <= @size
-  claim every step in 0..@size { result.has(step) == other.covers(@tick_at(step)) }
+  claim every step in 0..@size { result.has(step) == other.holds_tick(@tick_at(step)) }
 
   gap = ticks_from(@first, other.first, @ticks)
   before_start = min(other.size, @ticks - gap)
@@ -230,15 +232,20 @@ internal spec fn Outline.holds(self, angle: Turn) -> Bool {
 }
 
 // The same, for an angle whose terms may be of any size.
-internal spec fn Outline.contains(self, angle: Fraction) -> Bool {
+internal spec fn Outline.holds_fraction(self, angle: Fraction) -> Bool {
   position = angle.top.floor_mod(angle.bottom) * @ticks
   end = (@first + @size) * angle.bottom
   @first * angle.bottom <= position < end or position + @ticks * angle.bottom < end
 }
 
+// The same, for one of the outline's own ticks.
+internal spec fn Outline.holds_tick(self, tick: Int) -> Bool {
+  @first <= tick < @first + @size or tick + @ticks < @first + @size
+}
+
 // Whether every angle is in exactly one of the arcs.
 internal spec fn divide_the_circle(arcs: [Outline]) -> Bool {
-  every angle: Fraction { arcs.count(one => one.contains(angle)) == 1 }
+  every angle: Fraction { arcs.count(one => one.holds_fraction(angle)) == 1 }
 }
 
 // The tick that's some steps forward of the start.
@@ -247,10 +254,6 @@ internal spec fn Outline.tick_at(self, step: Int) -> Int {
 }
 
 internal spec fn Pieces.has(self, step: Int) -> Bool { step < @head or @from <= step < @to }
-
-internal spec fn Outline.covers(self, tick: Int) -> Bool {
-  @first <= tick < @first + @size or tick + @ticks < @first + @size
-}
 
 internal spec fn Outline.is_cell(self) -> Bool { @size == @ticks or 0 < 2 * @size <= @ticks }
 

@@ -172,7 +172,7 @@ pub proof fn neighbors_are_mutual(grid: Grid<Int>, cell: Cell, other: Cell, shar
   b = grid.outline(other)
   prove a.overlaps(b) == b.overlaps(a)
   if other.ring == cell.ring + 1 and a.overlaps(b) {
-    prove grid.arc_between(cell, other) == grid.arc_between(other, cell)
+    prove grid.shared_arc(cell, other) == grid.shared_arc(other, cell)
   }
 }
 
@@ -331,7 +331,7 @@ pub proof fn a_wide_neighbor_shares_enough(
     == (is_at_least(found.shared, least, grid.arc(cell))
       or is_at_least(found.shared, least, grid.arc(found.cell)))
 
-  prove grid.has(found.cell) and found.shared == grid.arc_between(cell, found.cell)
+  prove grid.has(found.cell) and found.shared == grid.shared_arc(cell, found.cell)
 
   // Each cell is one of its ring's equal parts, so the shared arc can be measured in either.
   cells_are_equal_parts(grid, cell, Turn(0))
@@ -371,7 +371,7 @@ pub proof fn a_width_above_one_leaves_one_ring(
   claim other.ring == cell.ring
 
   if other.ring != cell.ring {
-    shared = grid.arc_between(cell, other).outline
+    shared = grid.shared_arc(cell, other).outline
     count = max(grid.cell_count(cell.ring), grid.cell_count(other.ring))
 
     // The shared arc is no longer than either cell, so it's at most one cell of either ring.
@@ -407,7 +407,7 @@ pub proof fn wide_neighbors_are_mutual(grid: Grid<Int>, cell: Cell, other: Cell,
   b = grid.outline(other)
   prove a.overlaps(b) == b.overlaps(a)
   if (other.ring == cell.ring - 1 or other.ring == cell.ring + 1) and a.overlaps(b) {
-    prove grid.arc_between(cell, other) == grid.arc_between(other, cell)
+    prove grid.shared_arc(cell, other) == grid.shared_arc(other, cell)
   }
 }
 
@@ -601,10 +601,10 @@ fn turn_by_steps(edit grid: Grid<Int>, ring: Int, move: Move, steps: Int, counts
   }
 }
 
-// The claims about units ask whether an arc `contains` an angle, since a unit's may be too fine for
-// a Turn. For any other angle, that's just what `has` says.
-pub proof fn an_arc_contains_what_it_has(span: Arc, angle: Turn) {
-  claim span.outline.contains(exact(angle)) == span.has(angle)
+// The claims about units use `holds_fraction`, since a unit's angle may be too fine for a Turn. For
+// any other angle, that's just what `has` says.
+pub proof fn an_arc_holds_the_fractions_that_it_has(span: Arc, angle: Turn) {
+  claim span.outline.holds_fraction(exact(angle)) == span.has(angle)
 }
 
 spec fn sum_of(grid: Grid<Int>, ring: Int) -> Int {
@@ -688,7 +688,7 @@ pub fn a_cover_adds_up_to_its_arc(grid: Grid<Int>, ring: Int, span: Arc) -> List
   spec shape = grid.shape_of(ring)
   spec ticks = lcm(shape.ticks, span.outline.ticks)
   spec indexes = shape.indexes_in(span.outline)
-  spec sizes = indexes.map(index => units.ticks_in(span.outline, shape.cell_arcs()[index], ticks))
+  spec sizes = indexes.map(index => units.ticks_in(span.outline, shape.outlines()[index], ticks))
   proof divisors.lcm_is_a_multiple(shape.ticks, span.outline.ticks)
   prove overlaps.map(found => found.cell) == indexes.map(index => Cell(ring, index))
   proof units.overlaps_add_up(shape, span.outline, ticks, indexes)

@@ -9,18 +9,18 @@ import ./divisors { common_divisor, euclid, lcm }
 import ./fraction { Fraction }
 import ./turn { FractionOverflow, Turn, common_multiple }
 
-// A cell is `width` ticks long, and cell 0 starts at the tick `offset`. A ring has the fewest ticks
-// that put every edge on one, so they don't pile up as it's turned back and forth.
-pub type Ring { pub readonly count: Size, width: Int, pub readonly ticks: Int, offset: Int }
-  where count > 0, width > 0, ticks == count * width, 0 <= offset < ticks
-  claim euclid(@width, @offset) == 1
+// A cell is `cell_size` ticks long, and cell 0 starts at the tick `offset`. A ring has the fewest
+// ticks that put every edge on one, so they don't pile up as it's turned back and forth.
+pub type Ring { pub readonly count: Size, cell_size: Int, pub readonly ticks: Int, offset: Int }
+  where count > 0, cell_size > 0, ticks == count * cell_size, 0 <= offset < ticks
+  claim euclid(@cell_size, @offset) == 1
 
 pub fn Ring.new(count: Size) -> Ring {
   require count > 0
 
   claim result.count == count and result.ticks == count and result.offset == 0
 
-  Ring { count, width: 1, ticks: count, offset: 0 }
+  Ring { count, cell_size: 1, ticks: count, offset: 0 }
 }
 
 pub fn Ring.rotation(self) -> Turn {
@@ -30,27 +30,27 @@ pub fn Ring.rotation(self) -> Turn {
 }
 
 // Returns a cell's arc in the ring's ticks.
-pub fn Ring.arc(self, index: Int) -> Outline {
+pub fn Ring.outline(self, index: Int) -> Outline {
   require 0 <= index < @count
 
-  claim result.ticks == @ticks and result.size == @width and result.is_cell()
+  claim result.ticks == @ticks and result.size == @cell_size and result.is_cell()
   claim result.first == @edge(index)
 
   Outline {
-    first: ticks_from(@ticks - index * @width, @offset, @ticks),
-    size: @width,
+    first: ticks_from(@ticks - index * @cell_size, @offset, @ticks),
+    size: @cell_size,
     ticks: @ticks,
   }
 }
 
 pub fn Ring.index_at(self, angle: Turn) -> Int {
   claim 0 <= result < @count
-  claim every index in 0..@count { @arc(index).holds(angle) == (index == result) }
+  claim every index in 0..@count { @outline(index).holds(angle) == (index == result) }
 
   tick = angle.tick(@ticks)
-  found = ticks_from(@offset, tick, @ticks) / @width
-  prove every index in 0..@count { @arc(index).holds(angle) == (index == found) } by {
-    arc.holds_by_tick(@arc(index), angle)
+  found = ticks_from(@offset, tick, @ticks) / @cell_size
+  prove every index in 0..@count { @outline(index).holds(angle) == (index == found) } by {
+    arc.holds_by_tick(@outline(index), angle)
   }
 
   found
@@ -59,7 +59,7 @@ pub fn Ring.index_at(self, angle: Turn) -> Int {
 // Returns the cells that an arc overlaps, in the order that it reaches them.
 pub fn Ring.indexes_in(self, span: Outline) -> List<Int> {
   claim every index in result { 0 <= index < @count }
-  claim every index in 0..@count { result.has(index) == span.overlaps(@arc(index)) }
+  claim every index in 0..@count { result.has(index) == span.overlaps(@outline(index)) }
   claim every i in 0..result.size {
     every j in 0..i { result[i] != result[j] }
   }
@@ -75,12 +75,12 @@ pub fn Ring.indexes_in(self, span: Outline) -> List<Int> {
 }
 
 // Returns how much of a cell an arc overlaps. The arc's ticks are a multiple of the ring's.
-pub fn Ring.overlap(self, index: Int, span: Outline) -> Turn {
+pub fn Ring.overlap_length(self, index: Int, span: Outline) -> Turn {
   require 0 <= index < @count
 
-  claim result.equals(span.pieces_in(@arc(index).refined(span.ticks)).size(), span.ticks)
+  claim result.equals(span.pieces_in(@outline(index).refined(span.ticks)).size(), span.ticks)
 
-  Turn(span.pieces_in(@arc(index).refined(span.ticks)).size(), span.ticks)
+  Turn(span.pieces_in(@outline(index).refined(span.ticks)).size(), span.ticks)
 }
 
 // Returns the same arc in ticks that also measure this ring's edges.
@@ -98,24 +98,24 @@ data Run { first: Int, size: Int }
 fn Ring.run_of(self, span: Outline) -> Run {
   claim 0 <= result.first < @count and 0 <= result.size <= @count
   claim every index in 0..@count {
-    span.overlaps(@arc(index)) == (ticks_from(result.first, index, @count) < result.size)
+    span.overlaps(@outline(index)) == (ticks_from(result.first, index, @count) < result.size)
   }
 
   if span.size == 0 { return Run { first: 0, size: 0 } }
 
-  // Every edge is on a tick, so widening the arc to whole ticks takes in no other cell.
+  // Every edge is on a tick, so rounding the arc out to whole ticks takes in no other cell.
   low = Int(i128(span.first) * @ticks / span.ticks)
   high = divide_up((i128(span.first) + span.size) * @ticks, span.ticks)
 
   from = ticks_from(@offset, low, @ticks)
-  reach = divide_up(from % @width + (high - low), @width)
+  reach = divide_up(from % @cell_size + (high - low), @cell_size)
 
   // An arc that ends in the cell where it started reaches that cell twice, but it only counts once.
-  run = Run { first: from / @width, size: Int(min(reach, i128(@count))) }
+  run = Run { first: from / @cell_size, size: Int(min(reach, i128(@count))) }
   prove every index in 0..@count {
-    span.overlaps(@arc(index)) == (ticks_from(run.first, index, @count) < run.size)
+    span.overlaps(@outline(index)) == (ticks_from(run.first, index, @count) < run.size)
   } by {
-    widening_is_harmless(span, @arc(index), low, high)
+    rounding_out_is_harmless(span, @outline(index), low, high)
     cells_reached(self, index, low, high, reach)
   }
 
@@ -141,14 +141,19 @@ pub fn Ring.rotated(self, amount: Turn) -> Ring fails FractionOverflow {
 
   ticks = common_multiple(@ticks, amount.denominator)
   scale = ticks / @ticks
-  width = @width * scale
+  cell_size = @cell_size * scale
   offset = ticks_from(ticks - amount.tick(ticks), @offset * scale, ticks)
 
-  divisor = common_divisor(width, offset)
+  divisor = common_divisor(cell_size, offset)
   proof sum_in_ticks(self, amount, scale, amount.tick(ticks), offset)
-  proof divisors.reducing_leaves_no_divisor(width, offset)
-  proof cancel(offset, ticks, divisor, @turned(amount), @ticks * amount.denominator)
-  Ring { count: @count, width: width / divisor, ticks: ticks / divisor, offset: offset / divisor }
+  proof divisors.reducing_leaves_no_divisor(cell_size, offset)
+  proof cancel(offset, ticks, divisor, @rotated_offset(amount), @ticks * amount.denominator)
+  Ring {
+    count: @count,
+    cell_size: cell_size / divisor,
+    ticks: ticks / divisor,
+    offset: offset / divisor,
+  }
 }
 
 pub fn Ring.rotated_by_cells(self, cells: Int) -> Ring {
@@ -156,13 +161,13 @@ pub fn Ring.rotated_by_cells(self, cells: Int) -> Ring {
   claim result.offset == @edge(cells.floor_mod(@count))
 
   spec steps = cells.floor_mod(@count)
-  spec wraps = @offset + steps * @width >= @ticks
+  spec wraps = @offset + steps * @cell_size >= @ticks
   proof divisors.euclid_ignores_multiples(
-    @width,
+    @cell_size,
     @offset,
     if wraps { steps - @count } else { steps },
   )
-  Ring { ..self, offset: @arc(cells.floor_mod(@count)).first }
+  Ring { ..self, offset: @outline(cells.floor_mod(@count)).first }
 }
 
 // Whether the ring's edges, and multiples of 1/ticks, have a common denominator that fits in an
@@ -171,17 +176,17 @@ pub spec fn Ring.can_measure(self, ticks: Int) -> Bool { lcm(@ticks, ticks) <= I
 
 // The tick at which a cell starts.
 pub spec fn Ring.edge(self, index: Int) -> Int {
-  tick = @offset + index * @width
+  tick = @offset + index * @cell_size
   if tick < @ticks { tick } else { tick - @ticks }
 }
 
 // Whether this ring's rotation is the earlier one's plus the amount, less some whole turns.
 pub spec fn Ring.is_rotation_of(self, before: Ring, amount: Turn) -> Bool {
-  @offset * (before.ticks * amount.denominator) == before.turned(amount) * @ticks
+  @offset * (before.ticks * amount.denominator) == before.rotated_offset(amount) * @ticks
 }
 
 // The numerator of that sum, whose denominator is the product of the two.
-spec fn Ring.turned(self, amount: Turn) -> Int {
+spec fn Ring.rotated_offset(self, amount: Turn) -> Int {
   whole = @ticks * amount.denominator
   sum = @offset * amount.denominator + amount.past_zero() * @ticks
   if sum < whole { sum } else { sum - whole }

@@ -11,7 +11,7 @@ test "an angle on an edge belongs to the cell that starts there" {
 test "a rotated ring has a cell that crosses angle 0" {
   ring = Ring(4).rotated(Turn.degrees(-10))
   expect ring.rotation() == Turn.degrees(350)
-  expect ring.arc(0).reduced() == Arc(Turn.degrees(350), Turn(1, 4))
+  expect ring.outline(0).reduced() == Arc(Turn.degrees(350), Turn(1, 4))
   expect ring.index_at(Turn(0)) == 0 and ring.index_at(Turn.degrees(349)) == 3
 }
 

@@ -232,7 +232,7 @@ pub fn Grid.arc(self, cell: Cell) -> Arc {
 internal fn Grid.outline(self, cell: Cell) -> Outline {
   require @has(cell)
 
-  @rows[cell.ring].shape.arc(cell.index)
+  @rows[cell.ring].shape.outline(cell.index)
 }
 
 // Returns the value itself and not a copy, so it can be assigned to or changed in place.
@@ -331,7 +331,7 @@ pub fn Grid.wide_neighbors(self, cell: Cell, least: Width) -> List<Cell> {
     invariant has_no_repeats(cells)
 
     count = max(@cell_count(cell.ring), @cell_count(other.ring))
-    if other.ring == cell.ring or least.fits_in(@arc_between(cell, other).outline, count) {
+    if other.ring == cell.ring or least.fits_in(@shared_arc(cell, other).outline, count) {
       cells.push(other)
     }
   }
@@ -346,7 +346,7 @@ internal fn Grid.neighbors_in(self, ring: Int, cell: Cell) -> List<Neighbor> {
   claim every found in result {
     found.cell.ring == ring
       and @selects(@outline(cell), found.cell)
-      and found.shared == @arc_between(cell, found.cell)
+      and found.shared == @shared_arc(cell, found.cell)
   }
 
   claim every other: Cell {
@@ -366,17 +366,18 @@ internal fn Grid.neighbors_in(self, ring: Int, cell: Cell) -> List<Neighbor> {
   for at, index in indexes {
     // A user's proof may be brief, so this saves it a long search.
     invariant neighbors.size == at and every done, found in neighbors {
-      found.cell == Cell(ring, indexes[done]) and found.shared == @arc_between(cell, found.cell)
+      found.cell == Cell(ring, indexes[done]) and found.shared == @shared_arc(cell, found.cell)
     }
 
     other = Cell(ring, index)
-    neighbors.push(Neighbor { cell: other, shared: @arc_between(cell, other) })
+    neighbors.push(Neighbor { cell: other, shared: @shared_arc(cell, other) })
   }
 
   neighbors
 }
 
-internal fn Grid.arc_between(self, cell: Cell, other: Cell) -> Arc {
+// Returns the arc along which a cell meets a neighbor in an adjacent ring.
+internal fn Grid.shared_arc(self, cell: Cell, other: Cell) -> Arc {
   require @has(cell), @has(other), other.ring != cell.ring
   proved require other.ring == cell.ring - 1 or other.ring == cell.ring + 1
   proved require @selects(@outline(cell), other)
@@ -453,7 +454,8 @@ pub fn Grid.cover(self, ring: Int, span: Arc) -> List<Overlap> fails FractionOve
   shape = @rows[ring].shape
   fine = shape.measure(span.outline)
   prove every index in 0..shape.count {
-    shape.overlap(index, fine).equals(ticks_in(span.outline, shape.arc(index), ticks), ticks)
+    shape.overlap_length(index, fine)
+      .equals(ticks_in(span.outline, shape.outline(index), ticks), ticks)
   } by {
     units.overlap_counts_ticks(shape, index, span.outline, fine)
   }
@@ -462,7 +464,7 @@ pub fn Grid.cover(self, ring: Int, span: Arc) -> List<Overlap> fails FractionOve
   var overlaps = List<Overlap>()
   overlaps.reserve(cells.size)
   for cell in cells {
-    overlaps.push(Overlap { cell, length: shape.overlap(cell.index, fine) })
+    overlaps.push(Overlap { cell, length: shape.overlap_length(cell.index, fine) })
   }
 
   overlaps
@@ -722,14 +724,14 @@ internal spec fn values_of(grid: Grid<Int>, ring: Int) -> [Int] {
 // Whether each value is the target's, plus the source's total over that cell.
 spec fn was_poured(source: Row<Int>, target: Row<Int>, values: [Int]) -> Bool {
   values.size == target.values.size and every index, value in target.values {
-    values[index] == value + total_in(source.shape, source.values, target.shape.arc(index))
+    values[index] == value + total_in(source.shape, source.values, target.shape.outline(index))
   }
 }
 
 // Whether one of those sums doesn't fit in an Int.
 spec fn overfills(source: Row<Int>, target: Row<Int>) -> Bool {
   any index, value in target.values {
-    not fits(value + total_in(source.shape, source.values, target.shape.arc(index)))
+    not fits(value + total_in(source.shape, source.values, target.shape.outline(index)))
   }
 }
 
@@ -751,7 +753,7 @@ spec fn Grid.is_wide(self, cell: Cell, other: Cell, least: Width) -> Bool {
 
   if other.ring == cell.ring { return true }
   if not (@has(cell) and @are_neighbors(cell, other)) { return false }
-  shared = @arc_between(cell, other).outline
+  shared = @shared_arc(cell, other).outline
   count = max(@cell_count(cell.ring), @cell_count(other.ring))
   shared.size * count * least.denominator >= least.numerator * shared.ticks
 }

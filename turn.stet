@@ -68,7 +68,7 @@ pub fn Turn.plus(self, other: Turn) -> Turn fails FractionOverflow {
 
   ticks = common_multiple(@denominator, other.denominator)
   proof smaller_terms_fit(@in_ticks(ticks) + other.in_ticks(ticks), ticks, numerator, denominator)
-  from_wide(@in_ticks(ticks) + other.in_ticks(ticks), ticks)
+  from_i128(@in_ticks(ticks) + other.in_ticks(ticks), ticks)
 }
 
 pub fn Turn.minus(self, other: Turn) -> Turn fails FractionOverflow {
@@ -80,14 +80,14 @@ pub fn Turn.minus(self, other: Turn) -> Turn fails FractionOverflow {
 
   ticks = common_multiple(@denominator, other.denominator)
   proof smaller_terms_fit(@in_ticks(ticks) - other.in_ticks(ticks), ticks, numerator, denominator)
-  from_wide(@in_ticks(ticks) - other.in_ticks(ticks), ticks)
+  from_i128(@in_ticks(ticks) - other.in_ticks(ticks), ticks)
 }
 
 pub fn Turn.times(self, factor: Int) -> Turn fails FractionOverflow {
   claim if succeeds { result.equals(@numerator * factor, @denominator) }
   claim if fits(@numerator * factor) { succeeds }
 
-  from_wide(i128(@numerator) * factor, @denominator)
+  from_i128(i128(@numerator) * factor, @denominator)
 }
 
 // The package computes in ticks, which are equal parts of a turn that are small enough for every
@@ -125,7 +125,7 @@ internal fn common_multiple(a: Int, b: Int) -> Ticks fails FractionOverflow {
   (a / common_divisor(a, b)).checked_mul(b) else fail FractionOverflow {}
 }
 
-fn from_wide(numerator: i128, denominator: Int) -> Turn fails FractionOverflow {
+fn from_i128(numerator: i128, denominator: Int) -> Turn fails FractionOverflow {
   require denominator > 0
 
   claim if succeeds { result.equals(numerator, denominator) }

@@ -34,13 +34,15 @@ internal fn spread(shape: Ring, edit values: [Int], span: Outline, amount: Int)
   claim (fails FractionOverflow) == not is_measured
   claim (fails EmptyArc) == (is_measured and span.size == 0 and amount != 0)
   claim if fails ValueOverflow(_) {
-    any index, value in before { not fits(value + units_in(amount, span, shape.arc(index))) }
+    any index, value in before {
+      not fits(value + units_in(amount, span, shape.outline(index)))
+    }
   }
 
   claim if succeeds { values.sum() == before.sum() + amount } else { values == before }
   claim if succeeds {
     every index, value in before {
-      values[index] == value + units_in(amount, span, shape.arc(index))
+      values[index] == value + units_in(amount, span, shape.outline(index))
     }
   }
 
@@ -52,12 +54,12 @@ internal fn spread(shape: Ring, edit values: [Int], span: Outline, amount: Int)
   var sums = List<Int>()
   for step, index in indexes {
     invariant sums.size == step and every done, sum in sums {
-      sum == values[indexes[done]] + units_in(amount, span, shape.arc(indexes[done]))
+      sum == values[indexes[done]] + units_in(amount, span, shape.outline(indexes[done]))
     }
 
-    cell = shape.arc(index).refined(fine.ticks)
-    proof same_arcs_share_alike(amount, fine, span, cell, shape.arc(index))
-    sums.push(narrowed(values[index] + share(amount, fine, cell)))
+    cell = shape.outline(index).refined(fine.ticks)
+    proof same_arcs_share_alike(amount, fine, span, cell, shape.outline(index))
+    sums.push(to_int(values[index] + share(amount, fine, cell)))
   }
 
   for step, index in indexes {
@@ -68,14 +70,14 @@ internal fn spread(shape: Ring, edit values: [Int], span: Outline, amount: Int)
   }
 
   prove every index in 0..shape.count {
-    indexes.has(index) or units_in(amount, span, shape.arc(index)) == 0
+    indexes.has(index) or units_in(amount, span, shape.outline(index)) == 0
   } by {
-    units_need_an_overlap(amount, span, shape.arc(index))
+    units_need_an_overlap(amount, span, shape.outline(index))
   }
 
   proof ring.cells_divide_the_circle(shape)
-  proof no_unit_is_lost(amount, span, shape.cell_arcs())
-  proof sums_grow_alike(before, values, shape.cell_arcs(), cell => units_in(amount, span, cell))
+  proof no_unit_is_lost(amount, span, shape.outlines())
+  proof sums_grow_alike(before, values, shape.outlines(), cell => units_in(amount, span, cell))
 }
 
 internal fn total(shape: Ring, values: [Int], span: Outline) -> Int
@@ -90,7 +92,7 @@ internal fn total(shape: Ring, values: [Int], span: Outline) -> Int
 
   fine = shape.measure(span)
   proof same_arcs_total_alike(shape, values, fine, span)
-  narrowed(wide_total(shape, values, fine))
+  to_int(total_as_i128(shape, values, fine))
 }
 
 // Returns the target's new values.
@@ -103,32 +105,32 @@ internal fn poured(source: Ring, amounts: [Int], target: Ring, values: [Int]) ->
   claim (fails FractionOverflow) == not source.can_measure(target.ticks)
   claim if succeeds {
     every index, value in values {
-      result[index] == value + total_in(source, amounts, target.arc(index))
+      result[index] == value + total_in(source, amounts, target.outline(index))
     }
   }
 
   claim if fails ValueOverflow(_) {
     any index, value in values {
-      not fits(value + total_in(source, amounts, target.arc(index)))
+      not fits(value + total_in(source, amounts, target.outline(index)))
     }
   }
 
   ticks = common_multiple(source.ticks, target.ticks)
   var sums = List<Int>()
   for index, value in values {
-    cell = target.arc(index).refined(ticks)
-    proof same_arcs_total_alike(source, amounts, cell, target.arc(index))
-    sums.push(narrowed(value + wide_total(source, amounts, cell)))
+    cell = target.outline(index).refined(ticks)
+    proof same_arcs_total_alike(source, amounts, cell, target.outline(index))
+    sums.push(to_int(value + total_as_i128(source, amounts, cell)))
   }
 
   proof ring.cells_divide_the_circle(target)
-  proof totals_add_up(source, amounts, target.cell_arcs())
-  proof sums_grow_alike(values, sums, target.cell_arcs(), cell => total_in(source, amounts, cell))
+  proof totals_add_up(source, amounts, target.outlines())
+  proof sums_grow_alike(values, sums, target.outlines(), cell => total_in(source, amounts, cell))
   sums
 }
 
 // A sum along the way may not fit in an Int, but no ring has enough cells to fill an i128.
-fn wide_total(shape: Ring, values: [Int], span: Outline) -> i128 {
+fn total_as_i128(shape: Ring, values: [Int], span: Outline) -> i128 {
   require values.size == shape.count
   proved require span.ticks % shape.ticks == 0
 
@@ -141,22 +143,22 @@ fn wide_total(shape: Ring, values: [Int], span: Outline) -> i128 {
     invariant -step * (1 << 63) <= sum <= step * (1 << 63)
     invariant sum == indexes[..step].sum(done => units_of_cell(shape, values, done, span))
 
-    cell = shape.arc(index).refined(span.ticks)
-    proof same_arcs_share_alike(values[index], cell, shape.arc(index), span, span)
+    cell = shape.outline(index).refined(span.ticks)
+    proof same_arcs_share_alike(values[index], cell, shape.outline(index), span, span)
     sum += share(values[index], cell, span)
   }
 
   prove every index in 0..shape.count {
     indexes.has(index) or units_of_cell(shape, values, index, span) == 0
   } by {
-    units_need_an_overlap(values[index], shape.arc(index), span)
+    units_need_an_overlap(values[index], shape.outline(index), span)
   }
 
   proof others_add_nothing(indexes, shape.count, index => units_of_cell(shape, values, index, span))
   sum
 }
 
-fn narrowed(sum: i128) -> Int fails ValueOverflow { Int.of(sum) else fail ValueOverflow {} }
+fn to_int(sum: i128) -> Int fails ValueOverflow { Int.of(sum) else fail ValueOverflow {} }
 
 // Lays an amount along one arc, and adds up the units that fall in another.
 fn share(amount: Int, along: Outline, within: Outline) -> i128 {
@@ -197,7 +199,7 @@ internal spec fn middle_of(part: Int, parts: Int, along: Outline) -> Fraction {
 // The sum of the units that fall in one arc, when an amount is laid along another.
 internal spec fn units_in(amount: Int, along: Outline, within: Outline) -> Int {
   parts = max(amount, -amount)
-  found = range_list(0, parts).count(part => within.contains(middle_of(part, parts, along)))
+  found = range_list(0, parts).count(part => within.holds_fraction(middle_of(part, parts, along)))
   if amount < 0 { -found } else { found }
 }
 
@@ -208,7 +210,7 @@ internal spec fn total_in(shape: Ring, values: [Int], span: Outline) -> Int {
 
 spec fn units_of_cell(shape: Ring, values: [Int], index: Int, span: Outline) -> Int {
   if 0 <= index < min(shape.count, values.size) {
-    units_in(values[index], shape.arc(index), span)
+    units_in(values[index], shape.outline(index), span)
   } else {
     0
   }

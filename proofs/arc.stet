@@ -11,7 +11,7 @@ proof fn divides_multiple(divisor: Int, middle: Int, multiple: Int) {
 
 // An arc's ends are whole ticks, so an angle is in it just when the angle's tick is.
 internal proof fn holds_by_tick(arc: Outline, angle: Turn) {
-  claim arc.holds(angle) == arc.covers(angle.tick(arc.ticks))
+  claim arc.holds(angle) == arc.holds_tick(angle.tick(arc.ticks))
 }
 
 // It makes no difference to an arc how fine its ticks are.
@@ -59,7 +59,7 @@ proof fn refining_keeps_overlap(a: Outline, b: Outline, ticks: Int) {
   spec fine_b = b.refined(ticks)
 
   claim fine_a.is_cell() and fine_b.is_cell()
-  claim fine_a.covers(fine_b.first) or fine_b.covers(fine_a.first)
+  claim fine_a.holds_tick(fine_b.first) or fine_b.holds_tick(fine_a.first)
 
   overlap_means_shared_start(a, b)
   angle = shared_start(a, b)
@@ -79,28 +79,28 @@ internal proof fn common_divisor_scales(a: Int, b: Int, c: Int, scale: Int) {
 }
 
 // The next four are about angles whose terms may be of any size.
-internal proof fn contains_by_tick(arc: Outline, angle: Fraction, tick: Int) {
+internal proof fn holds_fraction_by_tick(arc: Outline, angle: Fraction, tick: Int) {
   require tick * angle.bottom
     <= angle.top.floor_mod(angle.bottom) * arc.ticks
     < (tick + 1) * angle.bottom
 
-  claim arc.contains(angle) == arc.covers(tick)
+  claim arc.holds_fraction(angle) == arc.holds_tick(tick)
 }
 
-internal proof fn same_arcs_contain_alike(a: Outline, b: Outline, angle: Fraction) {
+internal proof fn same_arcs_hold_fractions_alike(a: Outline, b: Outline, angle: Fraction) {
   require a.is_same_as(b)
 
-  claim a.contains(angle) == b.contains(angle)
+  claim a.holds_fraction(angle) == b.holds_fraction(angle)
 }
 
-internal proof fn same_angles_are_contained_alike(arc: Outline, a: Fraction, b: Fraction) {
+internal proof fn same_angles_are_held_alike(arc: Outline, a: Fraction, b: Fraction) {
   require a.is_same_angle(b)
 
-  claim arc.contains(a) == arc.contains(b)
+  claim arc.holds_fraction(a) == arc.holds_fraction(b)
 }
 
-internal proof fn containing_one_angle_means_overlap(a: Outline, b: Outline, angle: Fraction) {
-  require a.contains(angle), b.contains(angle)
+internal proof fn shared_fraction_means_overlap(a: Outline, b: Outline, angle: Fraction) {
+  require a.holds_fraction(angle), b.holds_fraction(angle)
 
   claim a.overlaps(b)
 }

@@ -60,12 +60,12 @@ proof fn nth_cell_holds_its_part(
   spec wrapped = Fraction { top: angle.past_zero(), bottom: angle.denominator }
   spec gap = wrapped.minus(offset)
   spec position = if gap.top < 0 { gap.top + gap.bottom } else { gap.top }
-  spec width = outline.size * angle.denominator
+  spec cell_size = outline.size * angle.denominator
   prove gap.top.floor_mod(gap.bottom) == position
-  prove gap.bottom == width * count
-  scaling_keeps_order(index * width, position, count)
-  scaling_keeps_order((index + 1) * width, position, count)
-  prove outline.holds(angle) == (index * width <= position < (index + 1) * width)
+  prove gap.bottom == cell_size * count
+  scaling_keeps_order(index * cell_size, position, count)
+  scaling_keeps_order((index + 1) * cell_size, position, count)
+  prove outline.holds(angle) == (index * cell_size <= position < (index + 1) * cell_size)
   fraction.same_angles_add_alike(exact(angle), wrapped, offset, offset)
 }
 
@@ -120,11 +120,11 @@ proof fn offset_after_rotate_cells(
   to: Fraction,
   cells: Int,
   count: Int,
-  width: Int,
+  cell_size: Int,
 ) {
-  require count > 0, from.bottom == count * width, to.bottom == from.bottom
+  require count > 0, from.bottom == count * cell_size, to.bottom == from.bottom
 
-  spec edge = from.top + cells.floor_mod(count) * width
+  spec edge = from.top + cells.floor_mod(count) * cell_size
 
   require to.top == if edge < from.bottom { edge } else { edge - from.bottom }
 

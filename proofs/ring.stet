@@ -10,7 +10,7 @@ proof fn sum_in_ticks(ring: Ring, amount: Turn, scale: Int, added: Int, offset: 
   require scale > 0, added * amount.denominator == amount.past_zero() * ticks
   require offset == if sum < ticks { sum } else { sum - ticks }
 
-  claim offset * (ring.ticks * amount.denominator) == ring.turned(amount) * ticks
+  claim offset * (ring.ticks * amount.denominator) == ring.rotated_offset(amount) * ticks
 }
 
 proof fn cancel(a: Int, b: Int, divisor: Int, numerator: Int, denominator: Int) {
@@ -25,7 +25,7 @@ spec fn reaches(cell: Outline, low: Int, high: Int) -> Bool {
   (low < end and cell.first < high) or cell.first + cell.ticks < high or low + cell.ticks < end
 }
 
-proof fn widening_is_harmless(span: Outline, cell: Outline, low: Int, high: Int) {
+proof fn rounding_out_is_harmless(span: Outline, cell: Outline, low: Int, high: Int) {
   require span.size > 0, cell.size > 0
   require low * span.ticks <= span.first * cell.ticks < (low + 1) * span.ticks
   require (high - 1) * span.ticks < (span.first + span.size) * cell.ticks <= high * span.ticks
@@ -38,43 +38,49 @@ proof fn cells_reached(ring: Ring, index: Int, low: Int, high: Int, reach: Int) 
 
   spec from = ticks_from(ring.offset, low, ring.ticks)
 
-  require (reach - 1) * ring.width < from % ring.width + high - low <= reach * ring.width
+  require (reach - 1) * ring.cell_size
+    < from % ring.cell_size + high - low
+    <= reach * ring.cell_size
 
-  claim reaches(ring.arc(index), low, high)
-    == (ticks_from(from / ring.width, index, ring.count) < reach)
+  claim reaches(ring.outline(index), low, high)
+    == (ticks_from(from / ring.cell_size, index, ring.count) < reach)
 }
 
-internal spec fn Ring.cell_arcs(self) -> List<Outline> {
-  claim result.size == @count and every index, cell in result { cell == @arc(index) }
+internal spec fn Ring.outlines(self) -> List<Outline> {
+  claim result.size == @count and every index, cell in result { cell == @outline(index) }
 
-  range_list(0, @count).map(index => @arc(index))
+  range_list(0, @count).map(index => @outline(index))
 }
 
 internal proof fn cells_divide_the_circle(ring: Ring) {
-  claim arc.divide_the_circle(ring.cell_arcs())
+  claim arc.divide_the_circle(ring.outlines())
 
-  prove every angle: Fraction { ring.cell_arcs().count(cell => cell.contains(angle)) == 1 } by {
-    one_cell_contains(ring, angle)
+  prove every angle: Fraction {
+    ring.outlines().count(cell => cell.holds_fraction(angle)) == 1
+  } by {
+    one_cell_holds(ring, angle)
   }
 }
 
-proof fn one_cell_contains(ring: Ring, angle: Fraction) {
-  claim ring.cell_arcs().count(cell => cell.contains(angle)) == 1
+proof fn one_cell_holds(ring: Ring, angle: Fraction) {
+  claim ring.outlines().count(cell => cell.holds_fraction(angle)) == 1
 
   spec tick = angle.top.floor_mod(angle.bottom) * ring.ticks / angle.bottom
-  spec found = ticks_from(ring.offset, tick, ring.ticks) / ring.width
-  prove every index in 0..ring.count { ring.arc(index).contains(angle) == (index == found) } by {
-    arc.contains_by_tick(ring.arc(index), angle, tick)
+  spec found = ticks_from(ring.offset, tick, ring.ticks) / ring.cell_size
+  prove every index in 0..ring.count {
+    ring.outline(index).holds_fraction(angle) == (index == found)
+  } by {
+    arc.holds_fraction_by_tick(ring.outline(index), angle, tick)
   }
 
-  only_one_counts(ring.cell_arcs(), found, angle)
+  only_one_counts(ring.outlines(), found, angle)
 }
 
 proof fn only_one_counts(arcs: [Outline], found: Int, angle: Fraction) {
-  require every index, one in arcs { one.contains(angle) == (index == found) }
+  require every index, one in arcs { one.holds_fraction(angle) == (index == found) }
   decreases arcs.size
 
-  claim arcs.count(one => one.contains(angle)) == if 0 <= found < arcs.size { 1 } else { 0 }
+  claim arcs.count(one => one.holds_fraction(angle)) == if 0 <= found < arcs.size { 1 } else { 0 }
 
   if arcs.size > 0 { only_one_counts(arcs[..arcs.size - 1], found, angle) }
 }

@@ -27,14 +27,15 @@ proof fn unit_is_in_its_tick(part: Int, parts: Int, along: Outline, within: Outl
   spec step = step_of(part, parts, along.size)
 
   claim 0 <= step < along.size
-  claim within.contains(middle_of(part, parts, along)) == within.covers(along.tick_at(step))
+  claim within.holds_fraction(middle_of(part, parts, along))
+    == within.holds_tick(along.tick_at(step))
 
   spec angle = middle_of(part, parts, along)
   spec tick = along.tick_at(step)
   spec rest = if along.first + step < along.ticks { angle.top } else { angle.top - angle.bottom }
   prove tick * (2 * parts) <= rest < (tick + 1) * (2 * parts)
   prove angle.top.floor_mod(angle.bottom) == rest
-  arc.contains_by_tick(within, angle, tick)
+  arc.holds_fraction_by_tick(within, angle, tick)
 }
 
 proof fn count_of_two_ranges(size: Int, head: Int, from: Int, to: Int) {
@@ -56,7 +57,7 @@ proof fn units_in_pieces(
 ) {
   require along.size > 0, along.ticks == within.ticks, parts == max(amount, -amount)
   require pieces.to <= along.size
-  require every step in 0..along.size { pieces.has(step) == within.covers(along.tick_at(step)) }
+  require every step in 0..along.size { pieces.has(step) == within.holds_tick(along.tick_at(step)) }
 
   spec head = first_unit_from(pieces.head, parts, along.size)
   spec from = first_unit_from(pieces.from, parts, along.size)
@@ -67,7 +68,7 @@ proof fn units_in_pieces(
     == if amount < 0 { from - to - head } else { head + to - from }
 
   prove every part in 0..parts {
-    within.contains(middle_of(part, parts, along)) == (part < head or from <= part < to)
+    within.holds_fraction(middle_of(part, parts, along)) == (part < head or from <= part < to)
   } by {
     unit_is_in_its_tick(part, parts, along, within)
     units_are_in_order(part, parts, along.size, pieces.head)
@@ -78,7 +79,7 @@ proof fn units_in_pieces(
   count_of_two_ranges(parts, head, from, to)
   count_same(
     range_list(0, parts),
-    part => within.contains(middle_of(part, parts, along)),
+    part => within.holds_fraction(middle_of(part, parts, along)),
     part => part < head or from <= part < to,
   )
 }
@@ -105,22 +106,22 @@ internal proof fn same_arcs_share_alike(
 
   spec parts = max(amount, -amount)
   prove every part in 0..parts {
-    within.contains(middle_of(part, parts, along))
-      == same_within.contains(middle_of(part, parts, same_along))
+    within.holds_fraction(middle_of(part, parts, along))
+      == same_within.holds_fraction(middle_of(part, parts, same_along))
   } by {
     same_arcs_have_the_same_middles(part, parts, along, same_along)
-    arc.same_angles_are_contained_alike(
+    arc.same_angles_are_held_alike(
       within,
       middle_of(part, parts, along),
       middle_of(part, parts, same_along),
     )
-    arc.same_arcs_contain_alike(within, same_within, middle_of(part, parts, same_along))
+    arc.same_arcs_hold_fractions_alike(within, same_within, middle_of(part, parts, same_along))
   }
 
   count_same(
     range_list(0, parts),
-    part => within.contains(middle_of(part, parts, along)),
-    part => same_within.contains(middle_of(part, parts, same_along)),
+    part => within.holds_fraction(middle_of(part, parts, along)),
+    part => same_within.holds_fraction(middle_of(part, parts, same_along)),
   )
 }
 
@@ -131,10 +132,10 @@ proof fn units_need_an_overlap(amount: Int, along: Outline, within: Outline) {
 
   spec parts = max(amount, -amount)
   prove every part in 0..parts {
-    along.overlaps(within) or not within.contains(middle_of(part, parts, along))
+    along.overlaps(within) or not within.holds_fraction(middle_of(part, parts, along))
   } by {
-    if within.contains(middle_of(part, parts, along)) {
-      arc.containing_one_angle_means_overlap(along, within, middle_of(part, parts, along))
+    if within.holds_fraction(middle_of(part, parts, along)) {
+      arc.shared_fraction_means_overlap(along, within, middle_of(part, parts, along))
     }
   }
 }
@@ -147,7 +148,7 @@ internal proof fn same_arcs_total_alike(shape: Ring, values: [Int], a: Outline, 
   prove every index in 0..values.size {
     units_of_cell(shape, values, index, a) == units_of_cell(shape, values, index, b)
   } by {
-    same_arcs_share_alike(values[index], shape.arc(index), shape.arc(index), a, b)
+    same_arcs_share_alike(values[index], shape.outline(index), shape.outline(index), a, b)
   }
 }
 
@@ -198,13 +199,13 @@ internal proof fn no_unit_is_lost(amount: Int, along: Outline, arcs: [Outline]) 
   spec parts = max(amount, -amount)
   spec worth = if amount < 0 { -1 } else { 1 }
   prove every part in 0..parts {
-    arcs.count(within => within.contains(middle_of(part, parts, along))) == 1
+    arcs.count(within => within.holds_fraction(middle_of(part, parts, along))) == 1
   }
 
   sum_by_rows_or_columns(
     arcs,
     range_list(0, parts),
-    (within, part) => if within.contains(middle_of(part, parts, along)) { 1 } else { 0 },
+    (within, part) => if within.holds_fraction(middle_of(part, parts, along)) { 1 } else { 0 },
     within => worth * units_in(amount, along, within),
     _ => 1,
   )
@@ -218,7 +219,7 @@ internal proof fn totals_add_up(shape: Ring, values: [Int], arcs: [Outline]) {
   prove every index in 0..values.size {
     arcs.sum(span => units_of_cell(shape, values, index, span)) == values[index]
   } by {
-    no_unit_is_lost(values[index], shape.arc(index), arcs)
+    no_unit_is_lost(values[index], shape.outline(index), arcs)
   }
 
   sum_by_rows_or_columns(
@@ -246,12 +247,13 @@ proof fn sums_grow_alike(before: [Int], after: [Int], arcs: [Outline], added: fn
 internal proof fn overlap_counts_ticks(shape: Ring, index: Int, span: Outline, fine: Outline) {
   require 0 <= index < shape.count, fine.is_same_as(span), fine.ticks % shape.ticks == 0
 
-  claim shape.overlap(index, fine).equals(ticks_in(span, shape.arc(index), fine.ticks), fine.ticks)
+  claim shape.overlap_length(index, fine)
+    .equals(ticks_in(span, shape.outline(index), fine.ticks), fine.ticks)
 
-  cell = shape.arc(index).refined(fine.ticks)
+  cell = shape.outline(index).refined(fine.ticks)
   pieces = fine.pieces_in(cell)
   prove span.size * fine.ticks / span.ticks == fine.size
-  same_arcs_share_alike(fine.size, fine, span, cell, shape.arc(index))
+  same_arcs_share_alike(fine.size, fine, span, cell, shape.outline(index))
   if fine.size > 0 {
     units_in_pieces(fine.size, fine, cell, fine.size, pieces)
     prove every tick in 0..=fine.size { first_unit_from(tick, fine.size, fine.size) == tick }
@@ -264,10 +266,12 @@ internal proof fn overlaps_add_up(shape: Ring, span: Outline, ticks: Int, indexe
     every j in 0..i { indexes[i] != indexes[j] }
   }
 
-  require every index in 0..shape.count { indexes.has(index) == span.overlaps(shape.arc(index)) }
+  require every index in 0..shape.count {
+    indexes.has(index) == span.overlaps(shape.outline(index))
+  }
 
   spec size = span.size * ticks / span.ticks
-  spec cells = shape.cell_arcs()
+  spec cells = shape.outlines()
 
   claim indexes.sum(index => ticks_in(span, cells[index], ticks)) == size
 
