@@ -16,7 +16,7 @@ pub module
 
 import ./arc { Outline, shared_arc }
 import ./divisors { common_divisor, lcm }
-import ./ring { Ring }
+import ./shape { Shape }
 import ./turn { Ticks, common_multiple, fits }
 import ./units { ticks_in, total_in, units_in }
 import ./width
@@ -54,8 +54,8 @@ pub type Grid<T: Owned> { rows: List<Row<T>>, border_ticks: List<Ticks> }
     measures(ticks, @rows[border].shape, @rows[border + 1].shape)
   }
 
-// A ring, and a value for each of its cells.
-type Row<T: Owned> { shape: Ring, values: List<T> } where values.size == shape.count
+// A ring's shape, and a value for each of its cells.
+type Row<T: Owned> { shape: Shape, values: List<T> } where values.size == shape.count
 
 // Returns counts that keep cells roughly square: about as wide, halfway across their ring, as the
 // ring is thick. The radius of the hole in the middle and each ring's thickness are in any one
@@ -92,7 +92,7 @@ pub fn Grid.new<T: Owned + Copy>(counts: [Int], value: T) -> Grid<T>
 
   claim if succeeds {
     result.ring_count() == counts.size
-      and every number, count in counts { result.cell_count(number) == count }
+      and every ring, count in counts { result.cell_count(ring) == count }
   }
 
   Grid.filled_by(counts, _ => copy value)
@@ -108,7 +108,7 @@ pub fn Grid.filled_by(counts: [Int], value_of: fn(Cell) -> T) -> Grid<T>
 
   claim if succeeds {
     result.ring_count() == counts.size
-      and every number, count in counts { result.cell_count(number) == count }
+      and every ring, count in counts { result.cell_count(ring) == count }
   }
 
   claim if succeeds {
@@ -116,56 +116,56 @@ pub fn Grid.filled_by(counts: [Int], value_of: fn(Cell) -> T) -> Grid<T>
   }
 
   claim if succeeds {
-    every number, row in result.rows {
-      every index, value in row.values { identical(value, value_of(Cell(number, index))) }
+    every ring, row in result.rows {
+      every index, value in row.values { identical(value, value_of(Cell(ring, index))) }
     }
   }
 
-  rings = rings_of(counts)
-  border_ticks = border_ticks_of(rings)
+  shapes = shapes_of(counts)
+  border_ticks = border_ticks_of(shapes)
   var rows = List<Row<T>>()
-  for number, ring in rings {
+  for ring, shape in shapes {
     rows.push(Row {
-      shape: ring,
-      values: List.filled_by(ring.count, index => value_of(Cell(number, index))),
+      shape,
+      values: List.filled_by(shape.count, index => value_of(Cell(ring, index))),
     })
   }
 
   Grid { rows, border_ticks }
 }
 
-fn rings_of(counts: [Int]) -> List<Ring> fails InvalidCount {
+fn shapes_of(counts: [Int]) -> List<Shape> fails InvalidCount {
   claim fails == counts.any(count => not (1 <= count <= Size.max_items()))
   claim if succeeds {
-    result.size == counts.size and every number, ring in result { ring.count == counts[number] }
+    result.size == counts.size and every ring, shape in result { shape.count == counts[ring] }
   }
 
   claim if succeeds {
-    every ring in result { is_unturned(ring) }
+    every shape in result { is_unturned(shape) }
   }
 
-  if counts.find_where(count => not (1 <= count <= Size.max_items())) is some(number) {
-    fail InvalidCount { ring: number, count: counts[number] }
+  if counts.find_where(count => not (1 <= count <= Size.max_items())) is some(ring) {
+    fail InvalidCount { ring, count: counts[ring] }
   }
 
-  counts.map(count => Ring(count))
+  counts.map(count => Shape(count))
 }
 
-fn border_ticks_of(rings: [Ring]) -> List<Ticks> fails FractionOverflow {
+fn border_ticks_of(shapes: [Shape]) -> List<Ticks> fails FractionOverflow {
   claim if fails {
-    any outer in 1..rings.size {
-      lcm(rings[outer - 1].ticks, rings[outer].ticks) > Int.max_value()
+    any outer in 1..shapes.size {
+      lcm(shapes[outer - 1].ticks, shapes[outer].ticks) > Int.max_value()
     }
   }
 
-  claim if succeeds { result.size == max(rings.size - 1, 0) }
+  claim if succeeds { result.size == max(shapes.size - 1, 0) }
   claim if succeeds {
-    every border, ticks in result { measures(ticks, rings[border], rings[border + 1]) }
+    every border, ticks in result { measures(ticks, shapes[border], shapes[border + 1]) }
   }
 
   var found = List<Ticks>()
-  for border in 0..max(rings.size - 1, 0) {
-    found.push(common_multiple(rings[border].ticks, rings[border + 1].ticks))
+  for border in 0..max(shapes.size - 1, 0) {
+    found.push(common_multiple(shapes[border].ticks, shapes[border + 1].ticks))
   }
 
   found
@@ -193,14 +193,14 @@ pub fn Grid.cells(self) -> List<Cell> {
   claim has_no_repeats(result)
 
   var cells = List<Cell>()
-  for number, row in @rows {
+  for ring, row in @rows {
     for index in 0..row.shape.count {
       invariant every cell: Cell {
         cells.has(cell)
-          == (@has(cell) and (cell.ring < number or (cell.ring == number and cell.index < index)))
+          == (@has(cell) and (cell.ring < ring or (cell.ring == ring and cell.index < index)))
       }
 
-      cells.push(Cell(number, index))
+      cells.push(Cell(ring, index))
     }
   }
 
@@ -614,7 +614,7 @@ pub fn Grid.rotate(edit self, ring: Int, amount: Turn) fails FractionOverflow {
 
   turned = @rows[ring].shape.rotated(amount)
   proof divisors.lcm_shrinks(turned.ticks, lcm(@rows[ring].shape.ticks, amount.denominator))
-  @replace_ring(ring, turned)
+  @replace_shape(ring, turned)
 }
 
 // Turns a ring so that its cell 0 starts at an angle, in constant time.
@@ -630,14 +630,14 @@ pub fn Grid.set_rotation(edit self, ring: Int, angle: Turn) fails FractionOverfl
   }
 
   claim if succeeds {
-    @rows[ring].shape.is_rotation_of(Ring(@rows[ring].shape.count), angle)
+    @rows[ring].shape.is_rotation_of(Shape(@rows[ring].shape.count), angle)
   }
 
   claim if succeeds { @differs_only_in(old self, ring) } else { identical(self, old self) }
 
-  turned = Ring(@rows[ring].shape.count).rotated(angle)
+  turned = Shape(@rows[ring].shape.count).rotated(angle)
   proof divisors.lcm_shrinks(turned.ticks, lcm(@rows[ring].shape.count, angle.denominator))
-  @replace_ring(ring, turned)
+  @replace_shape(ring, turned)
 }
 
 // Turns a ring by a whole number of its cells, in constant time. That needs no finer fractions, so
@@ -654,7 +654,7 @@ pub fn Grid.rotate_cells(edit self, ring: Int, cells: Int) {
   @rows[ring].shape = @rows[ring].shape.rotated_by_cells(cells)
 }
 
-fn Grid.replace_ring(edit self, ring: Int, turned: Ring) fails FractionOverflow {
+fn Grid.replace_shape(edit self, ring: Int, turned: Shape) fails FractionOverflow {
   require @has_ring(ring), turned.count == @rows[ring].shape.count
 
   claim succeeds == (old self).has_room(ring, turned.ticks)
@@ -682,9 +682,9 @@ spec fn is_roughly_square(count: Int, diameter: Int, thickness: Int) -> Bool {
   8_700 * count * thickness <= 31_415 * diameter and 31_416 * diameter <= 11_700 * count * thickness
 }
 
-spec fn is_unturned(ring: Ring) -> Bool { ring.ticks == ring.count and ring.edge(0) == 0 }
+spec fn is_unturned(shape: Shape) -> Bool { shape.ticks == shape.count and shape.edge(0) == 0 }
 
-spec fn measures(ticks: Int, inner: Ring, outer: Ring) -> Bool {
+spec fn measures(ticks: Int, inner: Shape, outer: Shape) -> Bool {
   ticks % inner.ticks == 0 and ticks % outer.ticks == 0
 }
 
@@ -697,21 +697,21 @@ internal spec fn Grid.has_room(self, ring: Int, ticks: Int) -> Bool {
 
 // Whether all the values, and all the other rings, are as they were.
 spec fn Grid.differs_only_in(self, before: Grid<T>, ring: Int) -> Bool {
-  @rows.size == before.rows.size and every number, row in @rows {
-    identical(row.values, before.rows[number].values)
-      and (number == ring or row.shape == before.rows[number].shape)
+  @rows.size == before.rows.size and every other, row in @rows {
+    identical(row.values, before.rows[other].values)
+      and (other == ring or row.shape == before.rows[other].shape)
   }
 }
 
 // Whether all the rings are turned as they were, and all the other rings hold what they did.
 spec fn Grid.has_new_values_only_in(self, before: Grid<T>, ring: Int) -> Bool {
-  @rows.size == before.rows.size and every number, row in @rows {
-    row.shape == before.rows[number].shape
-      and (number == ring or identical(row.values, before.rows[number].values))
+  @rows.size == before.rows.size and every other, row in @rows {
+    row.shape == before.rows[other].shape
+      and (other == ring or identical(row.values, before.rows[other].values))
   }
 }
 
-internal spec fn Grid.shape_of(self, ring: Int) -> Ring {
+internal spec fn Grid.shape_of(self, ring: Int) -> Shape {
   require @has_ring(ring)
 
   @rows[ring].shape

@@ -9,7 +9,7 @@ part proofs/units
 
 import ./arc { Outline }
 import ./fraction { Fraction }
-import ./ring { Ring }
+import ./shape { Shape, cells_divide_the_circle }
 import ./turn { FractionOverflow, common_multiple, fits }
 
 pub data ValueOverflow {}
@@ -24,7 +24,7 @@ pub EmptyArc is Shown {
   fn text(self) -> Text { "an empty arc can't hold any amount but 0" }
 }
 
-internal fn spread(shape: Ring, edit values: [Int], span: Outline, amount: Int)
+internal fn spread(shape: Shape, edit values: [Int], span: Outline, amount: Int)
     fails FractionOverflow | EmptyArc | ValueOverflow {
   require values.size == shape.count
 
@@ -75,12 +75,12 @@ internal fn spread(shape: Ring, edit values: [Int], span: Outline, amount: Int)
     units_need_an_overlap(amount, span, shape.outline(index))
   }
 
-  proof ring.cells_divide_the_circle(shape)
+  proof cells_divide_the_circle(shape)
   proof no_unit_is_lost(amount, span, shape.outlines())
   proof sums_grow_alike(before, values, shape.outlines(), cell => units_in(amount, span, cell))
 }
 
-internal fn total(shape: Ring, values: [Int], span: Outline) -> Int
+internal fn total(shape: Shape, values: [Int], span: Outline) -> Int
     fails FractionOverflow | ValueOverflow {
   require values.size == shape.count
 
@@ -96,7 +96,7 @@ internal fn total(shape: Ring, values: [Int], span: Outline) -> Int
 }
 
 // Returns the target's new values.
-internal fn poured(source: Ring, amounts: [Int], target: Ring, values: [Int]) -> List<Int>
+internal fn poured(source: Shape, amounts: [Int], target: Shape, values: [Int]) -> List<Int>
     fails FractionOverflow | ValueOverflow {
   require amounts.size == source.count, values.size == target.count
 
@@ -123,14 +123,14 @@ internal fn poured(source: Ring, amounts: [Int], target: Ring, values: [Int]) ->
     sums.push(to_int(value + total_as_i128(source, amounts, cell)))
   }
 
-  proof ring.cells_divide_the_circle(target)
+  proof cells_divide_the_circle(target)
   proof totals_add_up(source, amounts, target.outlines())
   proof sums_grow_alike(values, sums, target.outlines(), cell => total_in(source, amounts, cell))
   sums
 }
 
 // A sum along the way may not fit in an Int, but no ring has enough cells to fill an i128.
-fn total_as_i128(shape: Ring, values: [Int], span: Outline) -> i128 {
+fn total_as_i128(shape: Shape, values: [Int], span: Outline) -> i128 {
   require values.size == shape.count
   proved require span.ticks % shape.ticks == 0
 
@@ -204,11 +204,11 @@ internal spec fn units_in(amount: Int, along: Outline, within: Outline) -> Int {
 }
 
 // The sum of the units of all a ring's cells that fall in an arc.
-internal spec fn total_in(shape: Ring, values: [Int], span: Outline) -> Int {
+internal spec fn total_in(shape: Shape, values: [Int], span: Outline) -> Int {
   range_list(0, values.size).sum(index => units_of_cell(shape, values, index, span))
 }
 
-spec fn units_of_cell(shape: Ring, values: [Int], index: Int, span: Outline) -> Int {
+spec fn units_of_cell(shape: Shape, values: [Int], index: Int, span: Outline) -> Int {
   if 0 <= index < min(shape.count, values.size) {
     units_in(values[index], shape.outline(index), span)
   } else {

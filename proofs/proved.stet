@@ -93,7 +93,7 @@ proof fn length_in_cells(part: Arc, least: Width, whole: Arc, count: Int) {
   )
 }
 
-// These three restate what each kind of rotation claims of the private ring.
+// These three restate what each kind of rotation claims of the ring's private shape.
 proof fn offset_after_rotate(from: Fraction, to: Fraction, amount: Turn) {
   spec whole = from.bottom * amount.denominator
   spec sum = from.top * amount.denominator + amount.past_zero() * from.bottom

@@ -140,7 +140,7 @@ proof fn units_need_an_overlap(amount: Int, along: Outline, within: Outline) {
   }
 }
 
-internal proof fn same_arcs_total_alike(shape: Ring, values: [Int], a: Outline, b: Outline) {
+internal proof fn same_arcs_total_alike(shape: Shape, values: [Int], a: Outline, b: Outline) {
   require values.size == shape.count, a.is_same_as(b)
 
   claim total_in(shape, values, a) == total_in(shape, values, b)
@@ -211,7 +211,7 @@ internal proof fn no_unit_is_lost(amount: Int, along: Outline, arcs: [Outline]) 
   )
 }
 
-internal proof fn totals_add_up(shape: Ring, values: [Int], arcs: [Outline]) {
+internal proof fn totals_add_up(shape: Shape, values: [Int], arcs: [Outline]) {
   require values.size == shape.count, arc.divide_the_circle(arcs)
 
   claim arcs.sum(span => total_in(shape, values, span)) == values.sum()
@@ -244,7 +244,7 @@ proof fn sums_grow_alike(before: [Int], after: [Int], arcs: [Outline], added: fn
   }
 }
 
-internal proof fn overlap_counts_ticks(shape: Ring, index: Int, span: Outline, fine: Outline) {
+internal proof fn overlap_counts_ticks(shape: Shape, index: Int, span: Outline, fine: Outline) {
   require 0 <= index < shape.count, fine.is_same_as(span), fine.ticks % shape.ticks == 0
 
   claim shape.overlap_length(index, fine)
@@ -260,7 +260,7 @@ internal proof fn overlap_counts_ticks(shape: Ring, index: Int, span: Outline, f
   }
 }
 
-internal proof fn overlaps_add_up(shape: Ring, span: Outline, ticks: Int, indexes: [Int]) {
+internal proof fn overlaps_add_up(shape: Shape, span: Outline, ticks: Int, indexes: [Int]) {
   require every index in indexes { 0 <= index < shape.count }
   require every i in 0..indexes.size {
     every j in 0..i { indexes[i] != indexes[j] }
@@ -283,7 +283,7 @@ internal proof fn overlaps_add_up(shape: Ring, span: Outline, ticks: Int, indexe
 
   spec sizes = cells.map(cell => ticks_in(span, cell, ticks))
   others_add_nothing(indexes, shape.count, index => sizes.get(index) else 0)
-  ring.cells_divide_the_circle(shape)
+  cells_divide_the_circle(shape)
   no_unit_is_lost(size, span, cells)
   prove sizes.sum() == size
   prove range_list(0, shape.count).map(index => sizes.get(index) else 0) == sizes

@@ -1,8 +1,8 @@
-// The geometry of one ring: a circle that's cut into equal cells, and turned by some angle.
+// The shape of one ring: a circle that's cut into equal cells, and turned by some angle.
 
 must not panic
 
-part proofs/ring
+part proofs/shape
 
 import ./arc { Outline, ticks_from }
 import ./divisors { common_divisor, euclid, lcm }
@@ -11,26 +11,26 @@ import ./turn { FractionOverflow, Turn, common_multiple }
 
 // A cell is `cell_size` ticks long, and cell 0 starts at the tick `offset`. A ring has the fewest
 // ticks that put every edge on one, so they don't pile up as it's turned back and forth.
-pub type Ring { pub readonly count: Size, cell_size: Int, pub readonly ticks: Int, offset: Int }
+pub type Shape { pub readonly count: Size, cell_size: Int, pub readonly ticks: Int, offset: Int }
   where count > 0, cell_size > 0, ticks == count * cell_size, 0 <= offset < ticks
   claim euclid(@cell_size, @offset) == 1
 
-pub fn Ring.new(count: Size) -> Ring {
+pub fn Shape.new(count: Size) -> Shape {
   require count > 0
 
   claim result.count == count and result.ticks == count and result.offset == 0
 
-  Ring { count, cell_size: 1, ticks: count, offset: 0 }
+  Shape { count, cell_size: 1, ticks: count, offset: 0 }
 }
 
-pub fn Ring.rotation(self) -> Turn {
+pub fn Shape.rotation(self) -> Turn {
   claim result.equals(@offset, @ticks)
 
   Turn(@offset, @ticks)
 }
 
 // Returns a cell's arc in the ring's ticks.
-pub fn Ring.outline(self, index: Int) -> Outline {
+pub fn Shape.outline(self, index: Int) -> Outline {
   require 0 <= index < @count
 
   claim result.ticks == @ticks and result.size == @cell_size and result.is_cell()
@@ -43,7 +43,7 @@ pub fn Ring.outline(self, index: Int) -> Outline {
   }
 }
 
-pub fn Ring.index_at(self, angle: Turn) -> Int {
+pub fn Shape.index_at(self, angle: Turn) -> Int {
   claim 0 <= result < @count
   claim every index in 0..@count { @outline(index).holds(angle) == (index == result) }
 
@@ -57,7 +57,7 @@ pub fn Ring.index_at(self, angle: Turn) -> Int {
 }
 
 // Returns the cells that an arc overlaps, in the order that it reaches them.
-pub fn Ring.indexes_in(self, span: Outline) -> List<Int> {
+pub fn Shape.indexes_in(self, span: Outline) -> List<Int> {
   claim every index in result { 0 <= index < @count }
   claim every index in 0..@count { result.has(index) == span.overlaps(@outline(index)) }
   claim every i in 0..result.size {
@@ -75,7 +75,7 @@ pub fn Ring.indexes_in(self, span: Outline) -> List<Int> {
 }
 
 // Returns how much of a cell an arc overlaps. The arc's ticks are a multiple of the ring's.
-pub fn Ring.overlap_length(self, index: Int, span: Outline) -> Turn {
+pub fn Shape.overlap_length(self, index: Int, span: Outline) -> Turn {
   require 0 <= index < @count
 
   claim result.equals(span.pieces_in(@outline(index).refined(span.ticks)).size(), span.ticks)
@@ -84,7 +84,7 @@ pub fn Ring.overlap_length(self, index: Int, span: Outline) -> Turn {
 }
 
 // Returns the same arc in ticks that also measure this ring's edges.
-pub fn Ring.measure(self, span: Outline) -> Outline fails FractionOverflow {
+pub fn Shape.measure(self, span: Outline) -> Outline fails FractionOverflow {
   claim succeeds == @can_measure(span.ticks)
   claim if succeeds { result.is_same_as(span) and result.ticks % @ticks == 0 }
   claim if succeeds { result.ticks == lcm(@ticks, span.ticks) }
@@ -95,7 +95,7 @@ pub fn Ring.measure(self, span: Outline) -> Outline fails FractionOverflow {
 // Consecutive cells, which may go on from the last cell to cell 0.
 data Run { first: Int, size: Int }
 
-fn Ring.run_of(self, span: Outline) -> Run {
+fn Shape.run_of(self, span: Outline) -> Run {
   claim 0 <= result.first < @count and 0 <= result.size <= @count
   claim every index in 0..@count {
     span.overlaps(@outline(index)) == (ticks_from(result.first, index, @count) < result.size)
@@ -130,7 +130,7 @@ fn divide_up(amount: i128, divisor: Int) -> i128 {
   (amount - 1) / divisor + 1
 }
 
-pub fn Ring.rotated(self, amount: Turn) -> Ring fails FractionOverflow {
+pub fn Shape.rotated(self, amount: Turn) -> Shape fails FractionOverflow {
   claim if succeeds {
     result.count == @count and result.is_rotation_of(self, amount)
   }
@@ -148,7 +148,7 @@ pub fn Ring.rotated(self, amount: Turn) -> Ring fails FractionOverflow {
   proof sum_in_ticks(self, amount, scale, amount.tick(ticks), offset)
   proof divisors.reducing_leaves_no_divisor(cell_size, offset)
   proof cancel(offset, ticks, divisor, @rotated_offset(amount), @ticks * amount.denominator)
-  Ring {
+  Shape {
     count: @count,
     cell_size: cell_size / divisor,
     ticks: ticks / divisor,
@@ -156,7 +156,7 @@ pub fn Ring.rotated(self, amount: Turn) -> Ring fails FractionOverflow {
   }
 }
 
-pub fn Ring.rotated_by_cells(self, cells: Int) -> Ring {
+pub fn Shape.rotated_by_cells(self, cells: Int) -> Shape {
   claim result.count == @count and result.ticks == @ticks
   claim result.offset == @edge(cells.floor_mod(@count))
 
@@ -167,26 +167,26 @@ pub fn Ring.rotated_by_cells(self, cells: Int) -> Ring {
     @offset,
     if wraps { steps - @count } else { steps },
   )
-  Ring { ..self, offset: @outline(cells.floor_mod(@count)).first }
+  Shape { ..self, offset: @outline(cells.floor_mod(@count)).first }
 }
 
 // Whether the ring's edges, and multiples of 1/ticks, have a common denominator that fits in an
 // Int.
-pub spec fn Ring.can_measure(self, ticks: Int) -> Bool { lcm(@ticks, ticks) <= Int.max_value() }
+pub spec fn Shape.can_measure(self, ticks: Int) -> Bool { lcm(@ticks, ticks) <= Int.max_value() }
 
 // The tick at which a cell starts.
-pub spec fn Ring.edge(self, index: Int) -> Int {
+pub spec fn Shape.edge(self, index: Int) -> Int {
   tick = @offset + index * @cell_size
   if tick < @ticks { tick } else { tick - @ticks }
 }
 
 // Whether this ring's rotation is the earlier one's plus the amount, less some whole turns.
-pub spec fn Ring.is_rotation_of(self, before: Ring, amount: Turn) -> Bool {
+pub spec fn Shape.is_rotation_of(self, before: Shape, amount: Turn) -> Bool {
   @offset * (before.ticks * amount.denominator) == before.rotated_offset(amount) * @ticks
 }
 
 // The numerator of that sum, whose denominator is the product of the two.
-spec fn Ring.rotated_offset(self, amount: Turn) -> Int {
+spec fn Shape.rotated_offset(self, amount: Turn) -> Int {
   whole = @ticks * amount.denominator
   sum = @offset * amount.denominator + amount.past_zero() * @ticks
   if sum < whole { sum } else { sum - whole }

@@ -1,16 +1,16 @@
-// Lemmas about rings. None of this is compiled.
+// Lemmas about a ring's shape. None of this is compiled.
 
-part of ring
+part of shape
 
 // Adding an amount in a finer ring's ticks gives the same fraction as adding it exactly.
-proof fn sum_in_ticks(ring: Ring, amount: Turn, scale: Int, added: Int, offset: Int) {
-  spec ticks = ring.ticks * scale
-  spec sum = ring.offset * scale + added
+proof fn sum_in_ticks(shape: Shape, amount: Turn, scale: Int, added: Int, offset: Int) {
+  spec ticks = shape.ticks * scale
+  spec sum = shape.offset * scale + added
 
   require scale > 0, added * amount.denominator == amount.past_zero() * ticks
   require offset == if sum < ticks { sum } else { sum - ticks }
 
-  claim offset * (ring.ticks * amount.denominator) == ring.rotated_offset(amount) * ticks
+  claim offset * (shape.ticks * amount.denominator) == shape.rotated_offset(amount) * ticks
 }
 
 proof fn cancel(a: Int, b: Int, divisor: Int, numerator: Int, denominator: Int) {
@@ -33,47 +33,47 @@ proof fn rounding_out_is_harmless(span: Outline, cell: Outline, low: Int, high: 
   claim span.overlaps(cell) == reaches(cell, low, high)
 }
 
-proof fn cells_reached(ring: Ring, index: Int, low: Int, high: Int, reach: Int) {
-  require 0 <= index < ring.count, 0 <= low < ring.ticks, low < high
+proof fn cells_reached(shape: Shape, index: Int, low: Int, high: Int, reach: Int) {
+  require 0 <= index < shape.count, 0 <= low < shape.ticks, low < high
 
-  spec from = ticks_from(ring.offset, low, ring.ticks)
+  spec from = ticks_from(shape.offset, low, shape.ticks)
 
-  require (reach - 1) * ring.cell_size
-    < from % ring.cell_size + high - low
-    <= reach * ring.cell_size
+  require (reach - 1) * shape.cell_size
+    < from % shape.cell_size + high - low
+    <= reach * shape.cell_size
 
-  claim reaches(ring.outline(index), low, high)
-    == (ticks_from(from / ring.cell_size, index, ring.count) < reach)
+  claim reaches(shape.outline(index), low, high)
+    == (ticks_from(from / shape.cell_size, index, shape.count) < reach)
 }
 
-internal spec fn Ring.outlines(self) -> List<Outline> {
+internal spec fn Shape.outlines(self) -> List<Outline> {
   claim result.size == @count and every index, cell in result { cell == @outline(index) }
 
   range_list(0, @count).map(index => @outline(index))
 }
 
-internal proof fn cells_divide_the_circle(ring: Ring) {
-  claim arc.divide_the_circle(ring.outlines())
+internal proof fn cells_divide_the_circle(shape: Shape) {
+  claim arc.divide_the_circle(shape.outlines())
 
   prove every angle: Fraction {
-    ring.outlines().count(cell => cell.holds_fraction(angle)) == 1
+    shape.outlines().count(cell => cell.holds_fraction(angle)) == 1
   } by {
-    one_cell_holds(ring, angle)
+    one_cell_holds(shape, angle)
   }
 }
 
-proof fn one_cell_holds(ring: Ring, angle: Fraction) {
-  claim ring.outlines().count(cell => cell.holds_fraction(angle)) == 1
+proof fn one_cell_holds(shape: Shape, angle: Fraction) {
+  claim shape.outlines().count(cell => cell.holds_fraction(angle)) == 1
 
-  spec tick = angle.top.floor_mod(angle.bottom) * ring.ticks / angle.bottom
-  spec found = ticks_from(ring.offset, tick, ring.ticks) / ring.cell_size
-  prove every index in 0..ring.count {
-    ring.outline(index).holds_fraction(angle) == (index == found)
+  spec tick = angle.top.floor_mod(angle.bottom) * shape.ticks / angle.bottom
+  spec found = ticks_from(shape.offset, tick, shape.ticks) / shape.cell_size
+  prove every index in 0..shape.count {
+    shape.outline(index).holds_fraction(angle) == (index == found)
   } by {
-    arc.holds_fraction_by_tick(ring.outline(index), angle, tick)
+    arc.holds_fraction_by_tick(shape.outline(index), angle, tick)
   }
 
-  only_one_counts(ring.outlines(), found, angle)
+  only_one_counts(shape.outlines(), found, angle)
 }
 
 proof fn only_one_counts(arcs: [Outline], found: Int, angle: Fraction) {
