@@ -17,7 +17,8 @@ pub type Arc { internal readonly outline: Outline }
 Arc is Equal
 
 // An arc as the package computes with it, in ticks of any fineness, of which `ticks` make a turn.
-// One arc has many outlines, so users never see one.
+// One arc has many outlines, so users never see one. A variable called `span` is always an Arc, and
+// one called `outline` is an Outline.
 pub type Outline { internal first: Int, internal size: Int, internal ticks: Int }
   where 0 <= first < ticks, 0 <= size <= ticks
 
@@ -244,8 +245,8 @@ internal spec fn Outline.holds_tick(self, tick: Int) -> Bool {
 }
 
 // Whether every angle is in exactly one of the arcs.
-internal spec fn divide_the_circle(arcs: [Outline]) -> Bool {
-  every angle: Fraction { arcs.count(one => one.holds_fraction(angle)) == 1 }
+internal spec fn divide_the_circle(outlines: [Outline]) -> Bool {
+  every angle: Fraction { outlines.count(one => one.holds_fraction(angle)) == 1 }
 }
 
 // The tick that's some steps forward of the start.

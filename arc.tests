@@ -1,10 +1,10 @@
 import ./tests/helpers { between, highest, lowest, refusal_of }
 
 test "an arc may cross angle 0" {
-  arc = between(350, 10)
-  expect arc == Arc(Turn.degrees(-10), Turn.degrees(20))
-  expect arc.start() == Turn.degrees(350) and arc.end() == Turn.degrees(10)
-  expect "{arc}" == "1/18 of a turn from 35/36"
+  span = between(350, 10)
+  expect span == Arc(Turn.degrees(-10), Turn.degrees(20))
+  expect span.start() == Turn.degrees(350) and span.end() == Turn.degrees(10)
+  expect "{span}" == "1/18 of a turn from 35/36"
 }
 
 test "an arc has its start but not its end, on any lap" {
@@ -41,21 +41,21 @@ test "between needs a common denominator even for the whole circle, which Arc ca
 
 test "the finest arcs don't overflow" {
   ticks = highest
-  arc = Arc(Turn(-1, ticks), Turn(ticks - 1, ticks))
-  expect arc.end() == Turn(ticks - 2, ticks)
-  expect arc.has(Turn(lowest)) and not arc.has(arc.end())
+  span = Arc(Turn(-1, ticks), Turn(ticks - 1, ticks))
+  expect span.end() == Turn(ticks - 2, ticks)
+  expect span.has(Turn(lowest)) and not span.has(span.end())
   expect Arc.between(Turn(lowest), Turn(1, ticks)).length() == Turn(1)
 }
 
 test "between reaches the end that it was given" (a: i16, b: u8, c: i16, d: u8) {
   from = Turn(a, Int(b) + 1)
   to = Turn(c, Int(d) + 1)
-  arc = Arc.between(from, to)
-  expect arc == Arc(from, arc.length())
+  span = Arc.between(from, to)
+  expect span == Arc(from, span.length())
   if to.minus(from).is_less_than(Turn(1)) {
-    expect arc.end().minus(to).denominator == 1 and arc.length() != Turn(1)
+    expect span.end().minus(to).denominator == 1 and span.length() != Turn(1)
   } else {
-    expect arc.length() == Turn(1)
+    expect span.length() == Turn(1)
   }
 }
 

@@ -656,11 +656,11 @@ pub fn so_does_a_pour_within_a_grid(edit grid: Grid<Int>, from: Int, to: Int) {
   proof sum_is_of_the_values(grid, to)
 }
 
-pub proof fn totals_add_up_to_the_ring(grid: Grid<Int>, ring: Int, arcs: [Arc], totals: [Int]) {
-  spec outlines = arcs.map(span => span.outline)
+pub proof fn totals_add_up_to_the_ring(grid: Grid<Int>, ring: Int, spans: [Arc], totals: [Int]) {
+  spec outlines = spans.map(span => span.outline)
 
-  require grid.has_ring(ring), arc.divide_the_circle(outlines), totals.size == arcs.size
-  require every at, span in arcs {
+  require grid.has_ring(ring), arc.divide_the_circle(outlines), totals.size == spans.size
+  require every at, span in spans {
     rings.total(grid, ring, span) returns found and found == totals[at]
   }
 

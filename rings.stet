@@ -735,8 +735,8 @@ spec fn overfills(source: Row<Int>, target: Row<Int>) -> Bool {
   }
 }
 
-internal spec fn Grid.selects(self, span: Outline, cell: Cell) -> Bool {
-  @has(cell) and span.overlaps(@outline(cell))
+internal spec fn Grid.selects(self, outline: Outline, cell: Cell) -> Bool {
+  @has(cell) and outline.overlaps(@outline(cell))
 }
 
 spec fn Grid.are_neighbors(self, cell: Cell, other: Cell) -> Bool {

@@ -57,14 +57,14 @@ pub fn Shape.index_at(self, angle: Turn) -> Int {
 }
 
 // Returns the cells that an arc overlaps, in the order that it reaches them.
-pub fn Shape.indexes_in(self, span: Outline) -> List<Int> {
+pub fn Shape.indexes_in(self, outline: Outline) -> List<Int> {
   claim every index in result { 0 <= index < @count }
-  claim every index in 0..@count { result.has(index) == span.overlaps(@outline(index)) }
+  claim every index in 0..@count { result.has(index) == outline.overlaps(@outline(index)) }
   claim every i in 0..result.size {
     every j in 0..i { result[i] != result[j] }
   }
 
-  run = @run_of(span)
+  run = @run_of(outline)
   indexes = List.filled_by(run.size, step => ticks_from(@count - step, run.first, @count))
   prove every index in 0..@count {
     step = ticks_from(run.first, index, @count)
@@ -75,37 +75,40 @@ pub fn Shape.indexes_in(self, span: Outline) -> List<Int> {
 }
 
 // Returns how much of a cell an arc overlaps. The arc's ticks are a multiple of the ring's.
-pub fn Shape.overlap_length(self, index: Int, span: Outline) -> Turn {
+pub fn Shape.overlap_length(self, index: Int, outline: Outline) -> Turn {
   require 0 <= index < @count
 
-  claim result.equals(span.pieces_in(@outline(index).refined(span.ticks)).size(), span.ticks)
+  claim result.equals(
+    outline.pieces_in(@outline(index).refined(outline.ticks)).size(),
+    outline.ticks,
+  )
 
-  Turn(span.pieces_in(@outline(index).refined(span.ticks)).size(), span.ticks)
+  Turn(outline.pieces_in(@outline(index).refined(outline.ticks)).size(), outline.ticks)
 }
 
 // Returns the same arc in ticks that also measure this ring's edges.
-pub fn Shape.measure(self, span: Outline) -> Outline fails FractionOverflow {
-  claim succeeds == @can_measure(span.ticks)
-  claim if succeeds { result.is_same_as(span) and result.ticks % @ticks == 0 }
-  claim if succeeds { result.ticks == lcm(@ticks, span.ticks) }
+pub fn Shape.measure(self, outline: Outline) -> Outline fails FractionOverflow {
+  claim succeeds == @can_measure(outline.ticks)
+  claim if succeeds { result.is_same_as(outline) and result.ticks % @ticks == 0 }
+  claim if succeeds { result.ticks == lcm(@ticks, outline.ticks) }
 
-  span.refined(common_multiple(@ticks, span.ticks))
+  outline.refined(common_multiple(@ticks, outline.ticks))
 }
 
 // Consecutive cells, which may go on from the last cell to cell 0.
 data Run { first: Int, size: Int }
 
-fn Shape.run_of(self, span: Outline) -> Run {
+fn Shape.run_of(self, outline: Outline) -> Run {
   claim 0 <= result.first < @count and 0 <= result.size <= @count
   claim every index in 0..@count {
-    span.overlaps(@outline(index)) == (ticks_from(result.first, index, @count) < result.size)
+    outline.overlaps(@outline(index)) == (ticks_from(result.first, index, @count) < result.size)
   }
 
-  if span.size == 0 { return Run { first: 0, size: 0 } }
+  if outline.size == 0 { return Run { first: 0, size: 0 } }
 
   // Every edge is on a tick, so rounding the arc out to whole ticks takes in no other cell.
-  low = Int(i128(span.first) * @ticks / span.ticks)
-  high = divide_up((i128(span.first) + span.size) * @ticks, span.ticks)
+  low = Int(i128(outline.first) * @ticks / outline.ticks)
+  high = divide_up((i128(outline.first) + outline.size) * @ticks, outline.ticks)
 
   from = ticks_from(@offset, low, @ticks)
   reach = divide_up(from % @cell_size + (high - low), @cell_size)
@@ -113,9 +116,9 @@ fn Shape.run_of(self, span: Outline) -> Run {
   // An arc that ends in the cell where it started reaches that cell twice, but it only counts once.
   run = Run { first: from / @cell_size, size: Int(min(reach, i128(@count))) }
   prove every index in 0..@count {
-    span.overlaps(@outline(index)) == (ticks_from(run.first, index, @count) < run.size)
+    outline.overlaps(@outline(index)) == (ticks_from(run.first, index, @count) < run.size)
   } by {
-    rounding_out_is_harmless(span, @outline(index), low, high)
+    rounding_out_is_harmless(outline, @outline(index), low, high)
     cells_reached(self, index, low, high, reach)
   }
 

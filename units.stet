@@ -24,42 +24,42 @@ pub EmptyArc is Shown {
   fn text(self) -> Text { "an empty arc can't hold any amount but 0" }
 }
 
-internal fn spread(shape: Shape, edit values: [Int], span: Outline, amount: Int)
+internal fn spread(shape: Shape, edit values: [Int], outline: Outline, amount: Int)
     fails FractionOverflow | EmptyArc | ValueOverflow {
   require values.size == shape.count
 
   spec before = old values
-  spec is_measured = shape.can_measure(span.ticks)
+  spec is_measured = shape.can_measure(outline.ticks)
 
   claim (fails FractionOverflow) == not is_measured
-  claim (fails EmptyArc) == (is_measured and span.size == 0 and amount != 0)
+  claim (fails EmptyArc) == (is_measured and outline.size == 0 and amount != 0)
   claim if fails ValueOverflow(_) {
     any index, value in before {
-      not fits(value + units_in(amount, span, shape.outline(index)))
+      not fits(value + units_in(amount, outline, shape.outline(index)))
     }
   }
 
   claim if succeeds { values.sum() == before.sum() + amount } else { values == before }
   claim if succeeds {
     every index, value in before {
-      values[index] == value + units_in(amount, span, shape.outline(index))
+      values[index] == value + units_in(amount, outline, shape.outline(index))
     }
   }
 
-  fine = shape.measure(span)
-  if span.size == 0 and amount != 0 { fail EmptyArc {} }
+  fine = shape.measure(outline)
+  if outline.size == 0 and amount != 0 { fail EmptyArc {} }
 
   // Every new value is found before any is stored, since the last may not fit.
-  indexes = shape.indexes_in(span)
+  indexes = shape.indexes_in(outline)
   var sums = List<Int>()
   for step, index in indexes {
     invariant sums.size == step and every done, sum in sums {
-      sum == values[indexes[done]] + units_in(amount, span, shape.outline(indexes[done]))
+      sum == values[indexes[done]] + units_in(amount, outline, shape.outline(indexes[done]))
     }
 
-    cell = shape.outline(index).refined(fine.ticks)
-    proof same_arcs_share_alike(amount, fine, span, cell, shape.outline(index))
-    sums.push(to_int(values[index] + share(amount, fine, cell)))
+    fine_cell = shape.outline(index).refined(fine.ticks)
+    proof same_arcs_share_alike(amount, fine, outline, fine_cell, shape.outline(index))
+    sums.push(to_int(values[index] + share(amount, fine, fine_cell)))
   }
 
   for step, index in indexes {
@@ -70,28 +70,33 @@ internal fn spread(shape: Shape, edit values: [Int], span: Outline, amount: Int)
   }
 
   prove every index in 0..shape.count {
-    indexes.has(index) or units_in(amount, span, shape.outline(index)) == 0
+    indexes.has(index) or units_in(amount, outline, shape.outline(index)) == 0
   } by {
-    units_need_an_overlap(amount, span, shape.outline(index))
+    units_need_an_overlap(amount, outline, shape.outline(index))
   }
 
   proof cells_divide_the_circle(shape)
-  proof no_unit_is_lost(amount, span, shape.outlines())
-  proof sums_grow_alike(before, values, shape.outlines(), cell => units_in(amount, span, cell))
+  proof no_unit_is_lost(amount, outline, shape.outlines())
+  proof sums_grow_alike(
+    before,
+    values,
+    shape.outlines(),
+    within => units_in(amount, outline, within),
+  )
 }
 
-internal fn total(shape: Shape, values: [Int], span: Outline) -> Int
+internal fn total(shape: Shape, values: [Int], outline: Outline) -> Int
     fails FractionOverflow | ValueOverflow {
   require values.size == shape.count
 
-  spec sum = total_in(shape, values, span)
+  spec sum = total_in(shape, values, outline)
 
-  claim (fails FractionOverflow) == not shape.can_measure(span.ticks)
+  claim (fails FractionOverflow) == not shape.can_measure(outline.ticks)
   claim if succeeds { result == sum }
   claim if fails ValueOverflow(_) { not fits(sum) }
 
-  fine = shape.measure(span)
-  proof same_arcs_total_alike(shape, values, fine, span)
+  fine = shape.measure(outline)
+  proof same_arcs_total_alike(shape, values, fine, outline)
   to_int(total_as_i128(shape, values, fine))
 }
 
@@ -118,43 +123,52 @@ internal fn poured(source: Shape, amounts: [Int], target: Shape, values: [Int]) 
   ticks = common_multiple(source.ticks, target.ticks)
   var sums = List<Int>()
   for index, value in values {
-    cell = target.outline(index).refined(ticks)
-    proof same_arcs_total_alike(source, amounts, cell, target.outline(index))
-    sums.push(to_int(value + total_as_i128(source, amounts, cell)))
+    fine_cell = target.outline(index).refined(ticks)
+    proof same_arcs_total_alike(source, amounts, fine_cell, target.outline(index))
+    sums.push(to_int(value + total_as_i128(source, amounts, fine_cell)))
   }
 
   proof cells_divide_the_circle(target)
   proof totals_add_up(source, amounts, target.outlines())
-  proof sums_grow_alike(values, sums, target.outlines(), cell => total_in(source, amounts, cell))
+  proof sums_grow_alike(
+    values,
+    sums,
+    target.outlines(),
+    within => total_in(source, amounts, within),
+  )
   sums
 }
 
 // A sum along the way may not fit in an Int, but no ring has enough cells to fill an i128.
-fn total_as_i128(shape: Shape, values: [Int], span: Outline) -> i128 {
+fn total_as_i128(shape: Shape, values: [Int], outline: Outline) -> i128 {
   require values.size == shape.count
-  proved require span.ticks % shape.ticks == 0
+  proved require outline.ticks % shape.ticks == 0
 
-  claim result == total_in(shape, values, span)
+  claim result == total_in(shape, values, outline)
   claim -(1 << 120) <= result <= 1 << 120
 
-  indexes = shape.indexes_in(span)
+  indexes = shape.indexes_in(outline)
   var sum: i128 = 0
   for step, index in indexes {
     invariant -step * (1 << 63) <= sum <= step * (1 << 63)
-    invariant sum == indexes[..step].sum(done => units_of_cell(shape, values, done, span))
+    invariant sum == indexes[..step].sum(done => units_of_cell(shape, values, done, outline))
 
-    cell = shape.outline(index).refined(span.ticks)
-    proof same_arcs_share_alike(values[index], cell, shape.outline(index), span, span)
-    sum += share(values[index], cell, span)
+    fine_cell = shape.outline(index).refined(outline.ticks)
+    proof same_arcs_share_alike(values[index], fine_cell, shape.outline(index), outline, outline)
+    sum += share(values[index], fine_cell, outline)
   }
 
   prove every index in 0..shape.count {
-    indexes.has(index) or units_of_cell(shape, values, index, span) == 0
+    indexes.has(index) or units_of_cell(shape, values, index, outline) == 0
   } by {
-    units_need_an_overlap(values[index], shape.outline(index), span)
+    units_need_an_overlap(values[index], shape.outline(index), outline)
   }
 
-  proof others_add_nothing(indexes, shape.count, index => units_of_cell(shape, values, index, span))
+  proof others_add_nothing(
+    indexes,
+    shape.count,
+    index => units_of_cell(shape, values, index, outline),
+  )
   sum
 }
 
@@ -204,13 +218,13 @@ internal spec fn units_in(amount: Int, along: Outline, within: Outline) -> Int {
 }
 
 // The sum of the units of all a ring's cells that fall in an arc.
-internal spec fn total_in(shape: Shape, values: [Int], span: Outline) -> Int {
-  range_list(0, values.size).sum(index => units_of_cell(shape, values, index, span))
+internal spec fn total_in(shape: Shape, values: [Int], outline: Outline) -> Int {
+  range_list(0, values.size).sum(index => units_of_cell(shape, values, index, outline))
 }
 
-spec fn units_of_cell(shape: Shape, values: [Int], index: Int, span: Outline) -> Int {
+spec fn units_of_cell(shape: Shape, values: [Int], index: Int, outline: Outline) -> Int {
   if 0 <= index < min(shape.count, values.size) {
-    units_in(values[index], shape.outline(index), span)
+    units_in(values[index], shape.outline(index), outline)
   } else {
     0
   }

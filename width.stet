@@ -19,10 +19,10 @@ pub fn Width.new(numerator: Int, denominator: Int = 1) -> Width {
 }
 
 // Whether an arc is at least this fraction of a cell, in a ring of `count` cells.
-internal fn Width.fits_in(self, span: Outline, count: Size) -> Bool {
-  claim result == (span.size * count * @denominator >= @numerator * span.ticks)
+internal fn Width.fits_in(self, outline: Outline, count: Size) -> Bool {
+  claim result == (outline.size * count * @denominator >= @numerator * outline.ticks)
 
   // The arc is size * count / ticks cells long. Multiplying that by the denominator too would take
   // three factors, so the other side is divided by it.
-  i128(span.size) * count > (i128(@numerator) * span.ticks - 1).floor_div(@denominator)
+  i128(outline.size) * count > (i128(@numerator) * outline.ticks - 1).floor_div(@denominator)
 }

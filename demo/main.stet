@@ -9,7 +9,7 @@ const thickness = 28  // This is in pixels, and is also the radius of the centra
 
 fn radius_of(ring: Int) -> F64 { F64(ring * thickness) }
 
-fn middle_of(arc: Arc) -> F64 { arc.start().radians() + arc.length().radians() / 2.0 }
+fn middle_of(span: Arc) -> F64 { span.start().radians() + span.length().radians() / 2.0 }
 
 // An SVG's y axis points down, so forward is clockwise here.
 fn point(radius: F64, angle: F64) -> Text {
@@ -22,9 +22,9 @@ fn curve(radius: F64, from: F64, to: F64) -> Text {
   "A{radius} {radius} 0 0 {sweep} {point(radius, to)}"
 }
 
-fn curved_wall(radius: F64, arc: Arc) -> Text {
-  from = arc.start().radians()
-  "M{point(radius, from)}{curve(radius, from, arc.end().radians())}"
+fn curved_wall(radius: F64, span: Arc) -> Text {
+  from = span.start().radians()
+  "M{point(radius, from)}{curve(radius, from, span.end().radians())}"
 }
 
 fn walls(maze: Maze) -> Text {
@@ -59,8 +59,8 @@ fn solution(maze: Maze) -> Text {
   var path = "M{point(lane(cell.ring + 1), angle)}L{point(lane(cell.ring), angle)}"
   for next in maze.route(cell)[1..] {
     door = (grid.inward(cell) + grid.outward(cell)).first_where(found => found.cell == next)?.shared
-    to = if door is some(arc) {
-      middle_of(arc)
+    to = if door is some(span) {
+      middle_of(span)
     } else {
       grid.arc(if next == grid.next(cell) { next } else { cell }).start().radians()
     }

@@ -10,8 +10,8 @@ proof fn divides_multiple(divisor: Int, middle: Int, multiple: Int) {
 }
 
 // An arc's ends are whole ticks, so an angle is in it just when the angle's tick is.
-internal proof fn holds_by_tick(arc: Outline, angle: Turn) {
-  claim arc.holds(angle) == arc.holds_tick(angle.tick(arc.ticks))
+internal proof fn holds_by_tick(outline: Outline, angle: Turn) {
+  claim outline.holds(angle) == outline.holds_tick(angle.tick(outline.ticks))
 }
 
 // It makes no difference to an arc how fine its ticks are.
@@ -79,12 +79,12 @@ internal proof fn common_divisor_scales(a: Int, b: Int, c: Int, scale: Int) {
 }
 
 // The next four are about angles whose terms may be of any size.
-internal proof fn holds_fraction_by_tick(arc: Outline, angle: Fraction, tick: Int) {
+internal proof fn holds_fraction_by_tick(outline: Outline, angle: Fraction, tick: Int) {
   require tick * angle.bottom
-    <= angle.top.floor_mod(angle.bottom) * arc.ticks
+    <= angle.top.floor_mod(angle.bottom) * outline.ticks
     < (tick + 1) * angle.bottom
 
-  claim arc.holds_fraction(angle) == arc.holds_tick(tick)
+  claim outline.holds_fraction(angle) == outline.holds_tick(tick)
 }
 
 internal proof fn same_arcs_hold_fractions_alike(a: Outline, b: Outline, angle: Fraction) {
@@ -93,10 +93,10 @@ internal proof fn same_arcs_hold_fractions_alike(a: Outline, b: Outline, angle: 
   claim a.holds_fraction(angle) == b.holds_fraction(angle)
 }
 
-internal proof fn same_angles_are_held_alike(arc: Outline, a: Fraction, b: Fraction) {
+internal proof fn same_angles_are_held_alike(outline: Outline, a: Fraction, b: Fraction) {
   require a.is_same_angle(b)
 
-  claim arc.holds_fraction(a) == arc.holds_fraction(b)
+  claim outline.holds_fraction(a) == outline.holds_fraction(b)
 }
 
 internal proof fn shared_fraction_means_overlap(a: Outline, b: Outline, angle: Fraction) {

@@ -27,22 +27,22 @@ spec fn is_nth_cell(outline: Outline, offset: Fraction, index: Int, count: Int) 
 }
 
 proof fn nth_cell_has_its_ends(
-  shown: Arc,
+  span: Arc,
   outline: Outline,
   offset: Fraction,
   index: Int,
   count: Int,
 ) {
-  require is_nth_cell(outline, offset, index, count), shown.outline.is_same_as(outline)
+  require is_nth_cell(outline, offset, index, count), span.outline.is_same_as(outline)
 
   spec edge = offset.plus(Fraction { top: index, bottom: count })
 
-  claim shown.length().equals(1, count)
-  claim exact(shown.start()).is_same_angle(edge)
+  claim span.length().equals(1, count)
+  claim exact(span.start()).is_same_angle(edge)
 
   spec first = Fraction { top: outline.first, bottom: outline.ticks }
-  prove shown.outline.size * count == shown.outline.ticks
-  fraction.whole_turns_apart(exact(shown.start()), first, 0)
+  prove span.outline.size * count == span.outline.ticks
+  fraction.whole_turns_apart(exact(span.start()), first, 0)
   fraction.whole_turns_apart(first, edge, if outline.first < offset.top { -1 } else { 0 })
 }
 

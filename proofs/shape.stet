@@ -20,17 +20,21 @@ proof fn cancel(a: Int, b: Int, divisor: Int, numerator: Int, denominator: Int) 
 }
 
 // Whether a cell shares a tick with the range low..high, which may run past angle 0.
-spec fn reaches(cell: Outline, low: Int, high: Int) -> Bool {
-  end = cell.first + cell.size
-  (low < end and cell.first < high) or cell.first + cell.ticks < high or low + cell.ticks < end
+spec fn reaches(cell_outline: Outline, low: Int, high: Int) -> Bool {
+  end = cell_outline.first + cell_outline.size
+  (low < end and cell_outline.first < high)
+    or cell_outline.first + cell_outline.ticks < high
+    or low + cell_outline.ticks < end
 }
 
-proof fn rounding_out_is_harmless(span: Outline, cell: Outline, low: Int, high: Int) {
-  require span.size > 0, cell.size > 0
-  require low * span.ticks <= span.first * cell.ticks < (low + 1) * span.ticks
-  require (high - 1) * span.ticks < (span.first + span.size) * cell.ticks <= high * span.ticks
+proof fn rounding_out_is_harmless(outline: Outline, cell_outline: Outline, low: Int, high: Int) {
+  require outline.size > 0, cell_outline.size > 0
+  require low * outline.ticks <= outline.first * cell_outline.ticks < (low + 1) * outline.ticks
+  require (high - 1) * outline.ticks
+    < (outline.first + outline.size) * cell_outline.ticks
+    <= high * outline.ticks
 
-  claim span.overlaps(cell) == reaches(cell, low, high)
+  claim outline.overlaps(cell_outline) == reaches(cell_outline, low, high)
 }
 
 proof fn cells_reached(shape: Shape, index: Int, low: Int, high: Int, reach: Int) {
@@ -47,7 +51,7 @@ proof fn cells_reached(shape: Shape, index: Int, low: Int, high: Int, reach: Int
 }
 
 internal spec fn Shape.outlines(self) -> List<Outline> {
-  claim result.size == @count and every index, cell in result { cell == @outline(index) }
+  claim result.size == @count and every index, one in result { one == @outline(index) }
 
   range_list(0, @count).map(index => @outline(index))
 }
@@ -56,14 +60,14 @@ internal proof fn cells_divide_the_circle(shape: Shape) {
   claim arc.divide_the_circle(shape.outlines())
 
   prove every angle: Fraction {
-    shape.outlines().count(cell => cell.holds_fraction(angle)) == 1
+    shape.outlines().count(one => one.holds_fraction(angle)) == 1
   } by {
     one_cell_holds(shape, angle)
   }
 }
 
 proof fn one_cell_holds(shape: Shape, angle: Fraction) {
-  claim shape.outlines().count(cell => cell.holds_fraction(angle)) == 1
+  claim shape.outlines().count(one => one.holds_fraction(angle)) == 1
 
   spec tick = angle.top.floor_mod(angle.bottom) * shape.ticks / angle.bottom
   spec found = ticks_from(shape.offset, tick, shape.ticks) / shape.cell_size
@@ -76,11 +80,12 @@ proof fn one_cell_holds(shape: Shape, angle: Fraction) {
   only_one_counts(shape.outlines(), found, angle)
 }
 
-proof fn only_one_counts(arcs: [Outline], found: Int, angle: Fraction) {
-  require every index, one in arcs { one.holds_fraction(angle) == (index == found) }
-  decreases arcs.size
+proof fn only_one_counts(outlines: [Outline], found: Int, angle: Fraction) {
+  require every index, one in outlines { one.holds_fraction(angle) == (index == found) }
+  decreases outlines.size
 
-  claim arcs.count(one => one.holds_fraction(angle)) == if 0 <= found < arcs.size { 1 } else { 0 }
+  claim outlines.count(one => one.holds_fraction(angle))
+    == if 0 <= found < outlines.size { 1 } else { 0 }
 
-  if arcs.size > 0 { only_one_counts(arcs[..arcs.size - 1], found, angle) }
+  if outlines.size > 0 { only_one_counts(outlines[..outlines.size - 1], found, angle) }
 }

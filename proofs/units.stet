@@ -191,19 +191,19 @@ proof fn others_add_nothing(indexes: [Int], count: Int, term: fn(Int) -> Int) {
 }
 
 // Each unit is in exactly one of the arcs.
-internal proof fn no_unit_is_lost(amount: Int, along: Outline, arcs: [Outline]) {
-  require arc.divide_the_circle(arcs)
+internal proof fn no_unit_is_lost(amount: Int, along: Outline, outlines: [Outline]) {
+  require arc.divide_the_circle(outlines)
 
-  claim arcs.sum(within => units_in(amount, along, within)) == amount
+  claim outlines.sum(within => units_in(amount, along, within)) == amount
 
   spec parts = max(amount, -amount)
   spec worth = if amount < 0 { -1 } else { 1 }
   prove every part in 0..parts {
-    arcs.count(within => within.holds_fraction(middle_of(part, parts, along))) == 1
+    outlines.count(within => within.holds_fraction(middle_of(part, parts, along))) == 1
   }
 
   sum_by_rows_or_columns(
-    arcs,
+    outlines,
     range_list(0, parts),
     (within, part) => if within.holds_fraction(middle_of(part, parts, along)) { 1 } else { 0 },
     within => worth * units_in(amount, along, within),
@@ -211,80 +211,85 @@ internal proof fn no_unit_is_lost(amount: Int, along: Outline, arcs: [Outline]) 
   )
 }
 
-internal proof fn totals_add_up(shape: Shape, values: [Int], arcs: [Outline]) {
-  require values.size == shape.count, arc.divide_the_circle(arcs)
+internal proof fn totals_add_up(shape: Shape, values: [Int], outlines: [Outline]) {
+  require values.size == shape.count, arc.divide_the_circle(outlines)
 
-  claim arcs.sum(span => total_in(shape, values, span)) == values.sum()
+  claim outlines.sum(outline => total_in(shape, values, outline)) == values.sum()
 
   prove every index in 0..values.size {
-    arcs.sum(span => units_of_cell(shape, values, index, span)) == values[index]
+    outlines.sum(outline => units_of_cell(shape, values, index, outline)) == values[index]
   } by {
-    no_unit_is_lost(values[index], shape.outline(index), arcs)
+    no_unit_is_lost(values[index], shape.outline(index), outlines)
   }
 
   sum_by_rows_or_columns(
-    arcs,
+    outlines,
     range_list(0, values.size),
-    (span, index) => units_of_cell(shape, values, index, span),
-    span => total_in(shape, values, span),
+    (outline, index) => units_of_cell(shape, values, index, outline),
+    outline => total_in(shape, values, outline),
     index => values[index],
   )
 }
 
-proof fn sums_grow_alike(before: [Int], after: [Int], arcs: [Outline], added: fn(Outline) -> Int) {
-  require before.size == arcs.size, after.size == arcs.size
-  require every index, value in before { after[index] == value + added(arcs[index]) }
-  decreases arcs.size
+proof fn sums_grow_alike(
+  before: [Int],
+  after: [Int],
+  outlines: [Outline],
+  added: fn(Outline) -> Int,
+) {
+  require before.size == outlines.size, after.size == outlines.size
+  require every index, value in before { after[index] == value + added(outlines[index]) }
+  decreases outlines.size
 
-  claim after.sum() == before.sum() + arcs.sum(added)
+  claim after.sum() == before.sum() + outlines.sum(added)
 
-  spec last = arcs.size - 1
+  spec last = outlines.size - 1
   if last >= 0 {
-    sums_grow_alike(before[..last], after[..last], arcs[..last], added)
+    sums_grow_alike(before[..last], after[..last], outlines[..last], added)
   }
 }
 
-internal proof fn overlap_counts_ticks(shape: Shape, index: Int, span: Outline, fine: Outline) {
-  require 0 <= index < shape.count, fine.is_same_as(span), fine.ticks % shape.ticks == 0
+internal proof fn overlap_counts_ticks(shape: Shape, index: Int, outline: Outline, fine: Outline) {
+  require 0 <= index < shape.count, fine.is_same_as(outline), fine.ticks % shape.ticks == 0
 
   claim shape.overlap_length(index, fine)
-    .equals(ticks_in(span, shape.outline(index), fine.ticks), fine.ticks)
+    .equals(ticks_in(outline, shape.outline(index), fine.ticks), fine.ticks)
 
-  cell = shape.outline(index).refined(fine.ticks)
-  pieces = fine.pieces_in(cell)
-  prove span.size * fine.ticks / span.ticks == fine.size
-  same_arcs_share_alike(fine.size, fine, span, cell, shape.outline(index))
+  fine_cell = shape.outline(index).refined(fine.ticks)
+  pieces = fine.pieces_in(fine_cell)
+  prove outline.size * fine.ticks / outline.ticks == fine.size
+  same_arcs_share_alike(fine.size, fine, outline, fine_cell, shape.outline(index))
   if fine.size > 0 {
-    units_in_pieces(fine.size, fine, cell, fine.size, pieces)
+    units_in_pieces(fine.size, fine, fine_cell, fine.size, pieces)
     prove every tick in 0..=fine.size { first_unit_from(tick, fine.size, fine.size) == tick }
   }
 }
 
-internal proof fn overlaps_add_up(shape: Shape, span: Outline, ticks: Int, indexes: [Int]) {
+internal proof fn overlaps_add_up(shape: Shape, outline: Outline, ticks: Int, indexes: [Int]) {
   require every index in indexes { 0 <= index < shape.count }
   require every i in 0..indexes.size {
     every j in 0..i { indexes[i] != indexes[j] }
   }
 
   require every index in 0..shape.count {
-    indexes.has(index) == span.overlaps(shape.outline(index))
+    indexes.has(index) == outline.overlaps(shape.outline(index))
   }
 
-  spec size = span.size * ticks / span.ticks
-  spec cells = shape.outlines()
+  spec size = outline.size * ticks / outline.ticks
+  spec outlines = shape.outlines()
 
-  claim indexes.sum(index => ticks_in(span, cells[index], ticks)) == size
+  claim indexes.sum(index => ticks_in(outline, outlines[index], ticks)) == size
 
   prove every index in 0..shape.count {
-    indexes.has(index) or ticks_in(span, cells[index], ticks) == 0
+    indexes.has(index) or ticks_in(outline, outlines[index], ticks) == 0
   } by {
-    units_need_an_overlap(size, span, cells[index])
+    units_need_an_overlap(size, outline, outlines[index])
   }
 
-  spec sizes = cells.map(cell => ticks_in(span, cell, ticks))
+  spec sizes = outlines.map(within => ticks_in(outline, within, ticks))
   others_add_nothing(indexes, shape.count, index => sizes.get(index) else 0)
   cells_divide_the_circle(shape)
-  no_unit_is_lost(size, span, cells)
+  no_unit_is_lost(size, outline, outlines)
   prove sizes.sum() == size
   prove range_list(0, shape.count).map(index => sizes.get(index) else 0) == sizes
 }

@@ -15,9 +15,9 @@ fn Strip.rotate(edit self, degrees: Int) {
 }
 
 // Lists the degrees of an arc in order, without using Arc.has.
-fn degrees_of(arc: Arc) -> List<Int> {
-  start = arc.start().times(360)
-  length = arc.length().times(360)
+fn degrees_of(span: Arc) -> List<Int> {
+  start = span.start().times(360)
+  length = span.length().times(360)
   expect start.denominator == 1 and length.denominator == 1
   List.filled_by(length.numerator, step => (start.numerator + step) % 360)
 }
