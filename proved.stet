@@ -6,7 +6,7 @@ part proofs/proved
 import ./arc { Outline }
 import ./divisors { euclid, lcm }
 import ./fraction { Fraction, exact }
-import ./rings { Arc, Cell, Grid, Neighbor, Overlap, Turn, Width }
+import ./rings { Arc, Cell, Grid, Neighbor, Overlap, Turn, Width, are_adjacent, is_allowed_count }
 import ./units
 
 // Comparing fractions with == compares their values.
@@ -241,6 +241,8 @@ pub proof fn shared_arcs_never_overlap(
   neighbors_share_an_arc(grid, cell, side, found[j], angle)
 
   // The two neighbors are different cells of one ring, so the angle can't be in both.
+  spec cells = found.map(one => one.cell)
+  prove cells[i] != cells[j]
   an_angle_is_in_exactly_one_cell(grid, found[i].cell, angle)
   an_angle_is_in_exactly_one_cell(grid, found[j].cell, angle)
 }
@@ -275,9 +277,7 @@ pub proof fn cells_that_share_an_arc_are_neighbors(
   other: Cell,
   angle: Turn,
 ) {
-  require grid.has(cell),
-    grid.has(other),
-    other.ring == cell.ring - 1 or other.ring == cell.ring + 1
+  require grid.has(cell), grid.has(other), are_adjacent(cell.ring, other.ring)
   require grid.arc(cell).has(angle), grid.arc(other).has(angle)
 
   claim grid.neighbors(cell).has(other)
@@ -406,7 +406,7 @@ pub proof fn wide_neighbors_are_mutual(grid: Grid<Int>, cell: Cell, other: Cell,
   a = grid.outline(cell)
   b = grid.outline(other)
   prove a.overlaps(b) == b.overlaps(a)
-  if (other.ring == cell.ring - 1 or other.ring == cell.ring + 1) and a.overlaps(b) {
+  if are_adjacent(cell.ring, other.ring) and a.overlaps(b) {
     prove grid.shared_arc(cell, other) == grid.shared_arc(other, cell)
   }
 }
@@ -554,9 +554,7 @@ pub fn rotation_is_accepted_if_it_fits(
 pub type Move = by_steps(Int) | by_cells(Int) | to_step(Int)
 
 spec fn steps_fit(steps: Int, counts: [Int]) -> Bool {
-  every count in counts {
-    1 <= count <= Size.max_items() and steps * count <= Int.max_value()
-  }
+  every count in counts { is_allowed_count(count) and steps * count <= Int.max_value() }
     and every outer in 1..counts.size {
       steps * counts[outer - 1] * counts[outer] <= Int.max_value()
     }

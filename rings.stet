@@ -23,6 +23,7 @@ part grid/wedges, grid/rotation, grid/sharing
 
 import ./arc { Outline, shared_arc }
 import ./divisors { common_divisor, lcm }
+import ./lists { has_no_repeats }
 import ./shape { Shape }
 import ./turn { Ticks, common_multiple, fits }
 import ./units { ticks_in, total_in, units_in }
@@ -71,8 +72,7 @@ pub fn Grid.has(self, cell: Cell) -> Bool {
   @has_ring(cell.ring) and 0 <= cell.index < @rows[cell.ring].shape.count
 }
 
-spec fn has_no_repeats(cells: [Cell]) -> Bool {
-  every i in 0..cells.size {
-    every j in 0..i { cells[i] != cells[j] }
-  }
+// Whether one ring is the next one in or out from the other.
+internal spec fn are_adjacent(ring: Int, other: Int) -> Bool {
+  other == ring - 1 or other == ring + 1
 }

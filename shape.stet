@@ -7,6 +7,7 @@ part proofs/shape
 import ./arc { Outline, ticks_from }
 import ./divisors { common_divisor, euclid, lcm }
 import ./fraction { Fraction }
+import ./lists { has_no_repeats }
 import ./turn { FractionOverflow, Turn, common_multiple }
 
 // A cell is `cell_size` ticks long, and cell 0 starts at the tick `offset`. A ring has the fewest
@@ -60,9 +61,7 @@ pub fn Shape.index_at(self, angle: Turn) -> Int {
 pub fn Shape.indexes_in(self, outline: Outline) -> List<Int> {
   claim every index in result { 0 <= index < @count }
   claim every index in 0..@count { result.has(index) == outline.overlaps(@outline(index)) }
-  claim every i in 0..result.size {
-    every j in 0..i { result[i] != result[j] }
-  }
+  claim has_no_repeats(result)
 
   run = @run_of(outline)
   indexes = List.filled_by(run.size, step => ticks_from(@count - step, run.first, @count))

@@ -9,6 +9,7 @@ part proofs/units
 
 import ./arc { Outline }
 import ./fraction { Fraction }
+import ./lists { has_no_repeats }
 import ./shape { Shape, cells_divide_the_circle }
 import ./turn { FractionOverflow, common_multiple, fits }
 

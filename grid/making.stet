@@ -37,15 +37,15 @@ spec fn is_roughly_square(count: Int, diameter: Int, thickness: Int) -> Bool {
 pub fn Grid.new<T: Owned + Copy>(counts: [Int], value: T) -> Grid<T>
     fails InvalidCount | FractionOverflow {
   claim never panics
-  claim (fails InvalidCount) == counts.any(count => not (1 <= count <= Size.max_items()))
+  claim (fails InvalidCount) == counts.any(count => not is_allowed_count(count))
   claim if fails InvalidCount(bad) {
-    counts.get(bad.ring) == bad.count and not (1 <= bad.count <= Size.max_items())
+    counts.get(bad.ring) == bad.count and not is_allowed_count(bad.count)
   }
 
-  claim if fails FractionOverflow(_) {
-    any outer in 1..counts.size { lcm(counts[outer - 1], counts[outer]) > Int.max_value() }
-  }
+  claim if fails FractionOverflow(_) { are_too_fine(counts) }
 
+  // This is spelled out here and in `filled_by`. A user's `must not panic` learns from it which
+  // cells are there, and test/mixes.sh fails if it's moved into a spec function.
   claim if succeeds {
     result.ring_count() == counts.size
       and every ring, count in counts { result.cell_count(ring) == count }
@@ -57,10 +57,8 @@ pub fn Grid.new<T: Owned + Copy>(counts: [Int], value: T) -> Grid<T>
 // Makes a grid whose values come from a function, which is called in the order of `cells`.
 pub fn Grid.filled_by(counts: [Int], value_of: fn(Cell) -> T) -> Grid<T>
     fails InvalidCount | FractionOverflow {
-  claim (fails InvalidCount) == counts.any(count => not (1 <= count <= Size.max_items()))
-  claim if fails FractionOverflow(_) {
-    any outer in 1..counts.size { lcm(counts[outer - 1], counts[outer]) > Int.max_value() }
-  }
+  claim (fails InvalidCount) == counts.any(count => not is_allowed_count(count))
+  claim if fails FractionOverflow(_) { are_too_fine(counts) }
 
   claim if succeeds {
     result.ring_count() == counts.size
@@ -90,10 +88,18 @@ pub fn Grid.filled_by(counts: [Int], value_of: fn(Cell) -> T) -> Grid<T>
   Grid { rows, border_ticks }
 }
 
+// Whether a ring can have so many cells. `shapes_of` has a test of its own, which this checks.
+internal spec fn is_allowed_count(count: Int) -> Bool { 1 <= count <= Size.max_items() }
+
+// Whether the counts of some two adjacent rings have no common multiple that fits in an Int.
+spec fn are_too_fine(counts: [Int]) -> Bool {
+  any outer in 1..counts.size { lcm(counts[outer - 1], counts[outer]) > Int.max_value() }
+}
+
 spec fn is_unturned(shape: Shape) -> Bool { shape.ticks == shape.count and shape.edge(0) == 0 }
 
 fn shapes_of(counts: [Int]) -> List<Shape> fails InvalidCount {
-  claim fails == counts.any(count => not (1 <= count <= Size.max_items()))
+  claim fails == counts.any(count => not is_allowed_count(count))
   claim if succeeds {
     result.size == counts.size and every ring, shape in result { shape.count == counts[ring] }
   }

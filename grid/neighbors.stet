@@ -27,6 +27,8 @@ pub fn Grid.outward(self, cell: Cell) -> List<Neighbor> {
 }
 
 internal fn Grid.neighbors_in(self, ring: Int, cell: Cell) -> List<Neighbor> {
+  // This spells `are_adjacent` out. A user's `must not panic` needs a plain `require` here, and one
+  // of those may run, so it can't call a spec function.
   require @has(cell), ring == cell.ring - 1 or ring == cell.ring + 1
 
   claim every found in result { @has(found.cell) }
@@ -42,9 +44,7 @@ internal fn Grid.neighbors_in(self, ring: Int, cell: Cell) -> List<Neighbor> {
     }
   }
 
-  claim every i in 0..result.size {
-    every j in 0..i { result[i].cell != result[j].cell }
-  }
+  claim has_no_repeats(result.map(found => found.cell))
 
   if not @has_ring(ring) { return [] }
   indexes = @rows[ring].shape.indexes_in(@outline(cell))
@@ -66,7 +66,7 @@ internal fn Grid.neighbors_in(self, ring: Int, cell: Cell) -> List<Neighbor> {
 // Returns the arc along which a cell meets a neighbor in an adjacent ring.
 internal fn Grid.shared_arc(self, cell: Cell, other: Cell) -> Arc {
   require @has(cell), @has(other), other.ring != cell.ring
-  proved require other.ring == cell.ring - 1 or other.ring == cell.ring + 1
+  proved require are_adjacent(cell.ring, other.ring)
   proved require @selects(@outline(cell), other)
 
   ticks = @border_ticks[min(cell.ring, other.ring)]
@@ -121,6 +121,6 @@ spec fn Grid.are_neighbors(self, cell: Cell, other: Cell) -> Bool {
   if other.ring == cell.ring {
     other != cell and (other == @previous(cell) or other == @next(cell))
   } else {
-    (other.ring == cell.ring - 1 or other.ring == cell.ring + 1) and @selects(@outline(cell), other)
+    are_adjacent(cell.ring, other.ring) and @selects(@outline(cell), other)
   }
 }

@@ -87,7 +87,7 @@ pub fn pour_within(edit grid: Grid<Int>, from: Int, to: Int)
   claim never panics
   claim (fails FractionOverflow)
     == not before.rows[from].shape.can_measure(before.rows[to].shape.ticks)
-  claim if fails FractionOverflow(_) { from < to - 1 or to + 1 < from }
+  claim if fails FractionOverflow(_) { from != to and not are_adjacent(from, to) }
   claim if fails ValueOverflow(_) { overfills(before.rows[from], before.rows[to]) }
   claim if succeeds {
     was_poured(before.rows[from], before.rows[to], grid.rows[to].values)
@@ -96,7 +96,7 @@ pub fn pour_within(edit grid: Grid<Int>, from: Int, to: Int)
   claim if succeeds { grid.has_new_values_only_in(before, to) } else { identical(grid, before) }
 
   // A ring's own ticks measure it, and a border's measure the rings on both sides.
-  proof if -1 <= from - to <= 1 {
+  proof if from == to or are_adjacent(from, to) {
     ticks = if from == to { grid.rows[to].shape.ticks } else { grid.border_ticks[min(from, to)] }
     divisors.lcm_is_least(grid.rows[from].shape.ticks, grid.rows[to].shape.ticks, ticks)
   }

@@ -155,10 +155,7 @@ internal proof fn same_arcs_total_alike(shape: Shape, values: [Int], a: Outline,
 // A sum over some different indexes is the sum over them all, with the others left out.
 proof fn sum_over_some(indexes: [Int], count: Int, term: fn(Int) -> Int) {
   require every index in indexes { 0 <= index < count }
-  require every i in 0..indexes.size {
-    every j in 0..i { indexes[i] != indexes[j] }
-  }
-
+  require has_no_repeats(indexes)
   decreases indexes.size
 
   claim indexes.sum(term)
@@ -179,10 +176,7 @@ proof fn sum_over_some(indexes: [Int], count: Int, term: fn(Int) -> Int) {
 // So it's the whole sum, if the others add nothing.
 proof fn others_add_nothing(indexes: [Int], count: Int, term: fn(Int) -> Int) {
   require every index in indexes { 0 <= index < count }
-  require every i in 0..indexes.size {
-    every j in 0..i { indexes[i] != indexes[j] }
-  }
-
+  require has_no_repeats(indexes)
   require every index in 0..count { indexes.has(index) or term(index) == 0 }
 
   claim indexes.sum(term) == range_list(0, count).sum(term)
@@ -267,10 +261,7 @@ internal proof fn overlap_counts_ticks(shape: Shape, index: Int, outline: Outlin
 
 internal proof fn overlaps_add_up(shape: Shape, outline: Outline, ticks: Int, indexes: [Int]) {
   require every index in indexes { 0 <= index < shape.count }
-  require every i in 0..indexes.size {
-    every j in 0..i { indexes[i] != indexes[j] }
-  }
-
+  require has_no_repeats(indexes)
   require every index in 0..shape.count {
     indexes.has(index) == outline.overlaps(shape.outline(index))
   }
