@@ -411,7 +411,18 @@ pub proof fn wide_neighbors_are_mutual(grid: Grid<Int>, cell: Cell, other: Cell,
   }
 }
 
+// A call that turns a ring.
 pub type Rotation = by_amount(Turn) | by_cells(Int) | to_angle(Turn)
+
+fn apply(edit grid: Grid<Int>, ring: Int, how: Rotation) {
+  require grid.has_ring(ring)
+
+  match how {
+    :by_amount(amount) => grid.rotate(ring, amount)
+    :by_cells(cells) => grid.rotate_cells(ring, cells)
+    :to_angle(angle) => grid.set_rotation(ring, angle)
+  }
+}
 
 // Whether or not it's refused, a rotation loses no value and moves no cell of another ring.
 pub fn rotation_disturbs_nothing_else(edit grid: Grid<Int>, ring: Int, how: Rotation, cell: Cell) {
@@ -421,11 +432,7 @@ pub fn rotation_disturbs_nothing_else(edit grid: Grid<Int>, ring: Int, how: Rota
   claim cell.ring == ring or grid.arc(cell) == (old grid).arc(cell)
   claim if fails { identical(grid, old grid) }
 
-  match how {
-    :by_amount(amount) => grid.rotate(ring, amount)
-    :by_cells(cells) => grid.rotate_cells(ring, cells)
-    :to_angle(angle) => grid.set_rotation(ring, angle)
-  }
+  apply(edit grid, ring, how)
 }
 
 spec fn amount_of(how: Rotation, grid: Grid<Int>, ring: Int) -> Fraction {
@@ -544,14 +551,16 @@ pub fn rotation_is_accepted_if_it_fits(
 
   proof serving_makes_room(grid, ring, how, inner, ring - 1)
   proof serving_makes_room(grid, ring, how, outer, ring + 1)
-  match how {
-    :by_amount(amount) => grid.rotate(ring, amount)
-    :by_cells(cells) => grid.rotate_cells(ring, cells)
-    :to_angle(angle) => grid.set_rotation(ring, angle)
-  }
+  apply(edit grid, ring, how)
 }
 
-pub type Move = by_steps(Int) | by_cells(Int) | to_step(Int)
+// Whether a rotation is by whole cells, or by or to a multiple of 1/steps of a turn.
+spec fn is_in_steps(how: Rotation, steps: Int) -> Bool {
+  match how {
+    :by_amount(turn) | :to_angle(turn) => steps % turn.denominator == 0
+    :by_cells(_) => true
+  }
+}
 
 spec fn steps_fit(steps: Int, counts: [Int]) -> Bool {
   every count in counts { is_allowed_count(count) and steps * count <= Int.max_value() }
@@ -562,41 +571,37 @@ spec fn steps_fit(steps: Int, counts: [Int]) -> Bool {
 
 // However often its rings are turned by multiples of one step, a grid never refuses, as long as the
 // steps per turn times the counts of any two adjacent rings fits in an Int.
-pub fn turning_by_steps_is_never_refused(counts: [Int], steps: Int, moves: [(Int, Move)]) {
+pub fn turning_by_steps_is_never_refused(counts: [Int], steps: Int, rotations: [(Int, Rotation)]) {
   require steps > 0
+  proved require every (_, how) in rotations { is_in_steps(how, steps) }
 
   claim if steps_fit(steps, counts) { succeeds }
 
   var grid = Grid(counts, 0)
-  for (ring, move) in moves {
-    // Ticks don't pile up, so the last move has as much room as the first.
+  for (ring, how) in rotations {
+    // Ticks don't pile up, so the last rotation has as much room as the first.
     invariant is_on_steps(grid, counts, steps)
 
-    if grid.has_ring(ring) { turn_by_steps(edit grid, ring, move, steps, counts) }
+    if grid.has_ring(ring) { turn_by_steps(edit grid, ring, how, steps, counts) }
   }
 }
 
-fn turn_by_steps(edit grid: Grid<Int>, ring: Int, move: Move, steps: Int, counts: [Int]) {
+fn turn_by_steps(edit grid: Grid<Int>, ring: Int, how: Rotation, steps: Int, counts: [Int]) {
   require grid.has_ring(ring), steps > 0
-  proved require is_on_steps(grid, counts, steps)
+  proved require is_in_steps(how, steps), is_on_steps(grid, counts, steps)
 
   claim if steps_fit(steps, counts) { succeeds }
   claim is_on_steps(grid, counts, steps)
 
-  spec before = grid
-  match move {
-    :by_steps(size) => {
-      amount = Turn(size, steps)
-      proof steps_make_room(grid, counts, steps, ring, ticks_of(grid, ring), amount.denominator)
-      grid.rotate(ring, amount)
-    }
-    :by_cells(cells) => grid.rotate_cells(ring, cells)
-    :to_step(step) => {
-      angle = Turn(step, steps)
-      proof steps_make_room(grid, counts, steps, ring, counts[ring], angle.denominator)
-      grid.set_rotation(ring, angle)
-    }
+  proof if how is :by_amount(amount) {
+    steps_make_room(grid, counts, steps, ring, ticks_of(grid, ring), amount.denominator)
   }
+
+  proof if how is :to_angle(angle) {
+    steps_make_room(grid, counts, steps, ring, counts[ring], angle.denominator)
+  }
+
+  apply(edit grid, ring, how)
 }
 
 // The claims about units use `holds_fraction`, since a unit's angle may be too fine for a Turn. For
