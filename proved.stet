@@ -162,18 +162,13 @@ pub proof fn a_wedge_only_has_cells_that_it_overlaps(grid: Grid<Int>, span: Arc,
   prove span.has(angle) and grid.arc(cell).has(angle)
 }
 
-pub proof fn neighbors_are_mutual(grid: Grid<Int>, cell: Cell, other: Cell, shared: Arc) {
+pub proof fn inward_and_outward_are_mutual(grid: Grid<Int>, cell: Cell, other: Cell, shared: Arc) {
   require grid.has(cell), grid.has(other)
 
   claim grid.outward(cell).has(Neighbor { cell: other, shared })
     == grid.inward(other).has(Neighbor { cell, shared })
 
-  a = grid.outline(cell)
-  b = grid.outline(other)
-  prove a.overlaps(b) == b.overlaps(a)
-  if other.ring == cell.ring + 1 and a.overlaps(b) {
-    prove grid.shared_arc(cell, other) == grid.shared_arc(other, cell)
-  }
+  cells_meet_alike_from_both_sides(grid, cell, other)
 }
 
 pub type Side = inward | outward
@@ -192,7 +187,7 @@ pub spec fn ring_on(side: Side, cell: Cell) -> Int {
 }
 
 // A shared arc is just what the two cells have in common, and is more than a point.
-pub proof fn neighbors_share_an_arc(
+pub proof fn a_shared_arc_is_what_both_cells_have(
   grid: Grid<Int>,
   cell: Cell,
   side: Side,
@@ -237,8 +232,8 @@ pub proof fn shared_arcs_never_overlap(
 
   claim not (found[i].shared.has(angle) and found[j].shared.has(angle))
 
-  neighbors_share_an_arc(grid, cell, side, found[i], angle)
-  neighbors_share_an_arc(grid, cell, side, found[j], angle)
+  a_shared_arc_is_what_both_cells_have(grid, cell, side, found[i], angle)
+  a_shared_arc_is_what_both_cells_have(grid, cell, side, found[j], angle)
 
   // The two neighbors are different cells of one ring, so the angle can't be in both.
   spec cells = found.map(one => one.cell)
@@ -248,7 +243,7 @@ pub proof fn shared_arcs_never_overlap(
 }
 
 // The next five are about `neighbors`, which looks sideways as well.
-pub proof fn all_neighbors_are_mutual(grid: Grid<Int>, cell: Cell, other: Cell) {
+pub proof fn neighbors_are_mutual(grid: Grid<Int>, cell: Cell, other: Cell) {
   require grid.has(cell), grid.has(other)
 
   claim grid.neighbors(cell).has(other) == grid.neighbors(other).has(cell)
@@ -402,13 +397,7 @@ pub proof fn wide_neighbors_are_mutual(grid: Grid<Int>, cell: Cell, other: Cell,
 
   claim grid.wide_neighbors(cell, least).has(other) == grid.wide_neighbors(other, least).has(cell)
 
-  // Each cell overlaps the other or neither does, and both measure the same shared arc.
-  a = grid.outline(cell)
-  b = grid.outline(other)
-  prove a.overlaps(b) == b.overlaps(a)
-  if are_adjacent(cell.ring, other.ring) and a.overlaps(b) {
-    prove grid.shared_arc(cell, other) == grid.shared_arc(other, cell)
-  }
+  cells_meet_alike_from_both_sides(grid, cell, other)
 }
 
 // A call that turns a ring.
@@ -645,7 +634,7 @@ pub fn a_pour_adds_exactly_the_source(
   proof sum_is_of_the_values(target, to)
 }
 
-pub fn so_does_a_pour_within_a_grid(edit grid: Grid<Int>, from: Int, to: Int) {
+pub fn a_pour_within_adds_exactly_the_source(edit grid: Grid<Int>, from: Int, to: Int) {
   require grid.has_ring(from), grid.has_ring(to)
 
   claim grid.has_ring(to)

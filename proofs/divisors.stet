@@ -38,12 +38,6 @@ internal proof fn euclid_commutes(a: Int, b: Int) {
   claim euclid(a, b) == euclid(b, a)
 }
 
-internal proof fn division_chains(a: Int, b: Int, c: Int) {
-  require a > 0, b > 0, c > 0, b % a == 0, c % b == 0
-
-  claim c % a == 0 and a <= c
-}
-
 internal proof fn lcm_is_a_multiple(a: Int, b: Int) {
   require a > 0, b > 0
 

@@ -75,6 +75,18 @@ proof fn scaling_keeps_order(a: Int, b: Int, scale: Int) {
   claim (a <= b) == (a * scale <= b * scale)
 }
 
+// Each cell overlaps the other or neither does, and both find the same shared arc.
+proof fn cells_meet_alike_from_both_sides(grid: Grid<Int>, cell: Cell, other: Cell) {
+  require grid.has(cell), grid.has(other)
+
+  spec overlaps = grid.outline(cell).overlaps(grid.outline(other))
+
+  claim overlaps == grid.outline(other).overlaps(grid.outline(cell))
+  claim if are_adjacent(cell.ring, other.ring) and overlaps {
+    grid.shared_arc(cell, other) == grid.shared_arc(other, cell)
+  }
+}
+
 // In a ring of `count` cells, an arc is size * count / ticks cells long.
 proof fn length_in_cells(part: Arc, least: Width, whole: Arc, count: Int) {
   require count > 0, whole.length().equals(1, count)
