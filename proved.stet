@@ -1,5 +1,9 @@
 // The spec's rules, stated with the calls that a user has. This file is only here for its proofs,
 // and the package's users can't import it.
+//
+// A `pub` function with claims is a law. It promises its claims whenever its `require` lines hold,
+// and the rest of its body is the calls that it's about, or their proof. The other declarations are
+// terms for the laws that follow them, and the lemmas are in proofs/proved.stet.
 
 part proofs/proved
 
@@ -8,6 +12,8 @@ import ./divisors { euclid, lcm }
 import ./fraction { Fraction, exact }
 import ./rings { Arc, Cell, Grid, Neighbor, Overlap, Turn, Width, are_adjacent, is_allowed_count }
 import ./units
+
+// ---- Fractions and arcs ----
 
 // Comparing fractions with == compares their values.
 pub proof fn equal_fractions_compare_as_equal(a: Turn, b: Turn) {
@@ -27,6 +33,39 @@ pub proof fn equal_arcs_compare_as_equal(a: Arc, b: Arc) {
   arc.common_divisor_scales(a.outline.size, a.outline.first, a.outline.ticks, b.outline.ticks)
   arc.common_divisor_scales(b.outline.size, b.outline.first, b.outline.ticks, a.outline.ticks)
 }
+
+// An arc has the angles that are less than its length forward of its start, even across angle 0.
+pub proof fn an_arc_runs_forward_from_its_start(span: Arc, angle: Turn) {
+  spec gap = exact(angle).minus(exact(span.start()))
+
+  claim span.has(angle) == gap.is_within(exact(span.length()))
+
+  spec wrapped = Fraction { top: angle.past_zero(), bottom: angle.denominator }
+  spec first = Fraction { top: span.outline.first, bottom: span.outline.ticks }
+  spec near = wrapped.minus(first)
+  prove near.top.floor_mod(near.bottom)
+    == if near.top < 0 { near.top + near.bottom } else { near.top }
+  scaling_keeps_order(
+    span.outline.size * angle.denominator,
+    near.top.floor_mod(near.bottom),
+    span.outline.ticks,
+  )
+  fraction.whole_turns_apart(exact(span.start()), first, 0)
+  fraction.same_angles_add_alike(exact(angle), wrapped, exact(span.start()), first)
+  fraction.same_angles_are_within_alike(gap, near, exact(span.length()), Fraction {
+    top: span.outline.size,
+    bottom: span.outline.ticks,
+  })
+}
+
+// The claims about units use `holds_fraction`, since a unit's angle may be too fine for a Turn. For
+// any other angle, that's just what `has` says.
+pub proof fn an_arc_holds_the_fractions_that_it_has(span: Arc, angle: Turn) {
+  claim span.outline.holds_fraction(exact(angle)) == span.has(angle)
+}
+
+// ---- Cells and values ----
+// `value` and `at` can't have claims of their own, so theirs are here.
 
 // A new grid has the counts and the value that it was given, and no ring is turned.
 pub proof fn a_new_grid_is_as_asked(counts: [Int], value: Int, cell: Cell) {
@@ -74,7 +113,6 @@ pub proof fn an_angle_is_in_exactly_one_cell(grid: Grid<Int>, cell: Cell, angle:
   claim grid.arc(cell).has(angle) == (grid.cell_at(cell.ring, angle) == cell)
 }
 
-// `value` and `at` can't have claims of their own, so theirs are here.
 pub proof fn at_reads_the_cell_at_that_angle(grid: Grid<Int>, ring: Int, angle: Turn) {
   require grid.has_ring(ring)
 
@@ -116,52 +154,11 @@ pub fn lookups_never_panic(edit grid: Grid<Int>, cell: Cell, angle: Turn) {
   grid.at(cell.ring, angle) = grid.value(cell)
 }
 
-// An arc has the angles that are less than its length forward of its start, even across angle 0.
-pub proof fn an_arc_runs_forward_from_its_start(span: Arc, angle: Turn) {
-  spec gap = exact(angle).minus(exact(span.start()))
+// ---- Inward and outward neighbors ----
+// A cell's shared arcs lie within it, leave no gap and never overlap, so they add up to its own
+// arc.
 
-  claim span.has(angle) == gap.is_within(exact(span.length()))
-
-  spec wrapped = Fraction { top: angle.past_zero(), bottom: angle.denominator }
-  spec first = Fraction { top: span.outline.first, bottom: span.outline.ticks }
-  spec near = wrapped.minus(first)
-  prove near.top.floor_mod(near.bottom)
-    == if near.top < 0 { near.top + near.bottom } else { near.top }
-  scaling_keeps_order(
-    span.outline.size * angle.denominator,
-    near.top.floor_mod(near.bottom),
-    span.outline.ticks,
-  )
-  fraction.whole_turns_apart(exact(span.start()), first, 0)
-  fraction.same_angles_add_alike(exact(angle), wrapped, exact(span.start()), first)
-  fraction.same_angles_are_within_alike(gap, near, exact(span.length()), Fraction {
-    top: span.outline.size,
-    bottom: span.outline.ticks,
-  })
-}
-
-pub proof fn a_wedge_misses_no_cell(grid: Grid<Int>, span: Arc, cell: Cell, angle: Turn) {
-  require grid.has(cell), span.has(angle), grid.arc(cell).has(angle)
-
-  claim grid.wedge(span).has(cell)
-
-  arc.shared_angle_means_overlap(span.outline, grid.outline(cell), angle)
-}
-
-// An arc never holds its end, so two arcs that hold the same angle share more than a point.
-pub proof fn a_wedge_only_has_cells_that_it_overlaps(grid: Grid<Int>, span: Arc, cell: Cell) {
-  require grid.wedge(span).has(cell)
-
-  claim grid.has(cell)
-  claim any angle: Turn { span.has(angle) and grid.arc(cell).has(angle) }
-
-  arc.overlap_means_shared_start(span.outline, grid.outline(cell))
-
-  // Naming the angle saves the prover a long search.
-  angle = arc.shared_start(span.outline, grid.outline(cell))
-  prove span.has(angle) and grid.arc(cell).has(angle)
-}
-
+// If one cell lists another, that one lists it back, with the same shared arc.
 pub proof fn inward_and_outward_are_mutual(grid: Grid<Int>, cell: Cell, other: Cell, shared: Arc) {
   require grid.has(cell), grid.has(other)
 
@@ -171,6 +168,7 @@ pub proof fn inward_and_outward_are_mutual(grid: Grid<Int>, cell: Cell, other: C
   cells_meet_alike_from_both_sides(grid, cell, other)
 }
 
+// With a side, one law can speak of both `inward` and `outward`.
 pub type Side = inward | outward
 
 pub fn across(grid: Grid<Int>, cell: Cell, side: Side) -> List<Neighbor> {
@@ -204,7 +202,7 @@ pub proof fn a_shared_arc_is_what_both_cells_have(
   arc.same_arcs_hold_alike(grid.arc(found.cell).outline, grid.outline(found.cell), angle)
 }
 
-// With the law above, the next two say that a cell's shared arcs add up to exactly its own arc.
+// Every angle of a cell is in one of the arcs that it shares with an adjacent ring.
 pub proof fn shared_arcs_leave_no_gap(grid: Grid<Int>, cell: Cell, side: Side, angle: Turn) {
   require grid.has(cell), grid.arc(cell).has(angle)
   require 0 <= ring_on(side, cell) < grid.ring_count()
@@ -216,6 +214,7 @@ pub proof fn shared_arcs_leave_no_gap(grid: Grid<Int>, cell: Cell, side: Side, a
   prove any found in across(grid, cell, side) { found.cell == other }
 }
 
+// No angle is in two of the arcs that a cell shares with one ring.
 pub proof fn shared_arcs_never_overlap(
   grid: Grid<Int>,
   cell: Cell,
@@ -242,7 +241,8 @@ pub proof fn shared_arcs_never_overlap(
   an_angle_is_in_exactly_one_cell(grid, found[j].cell, angle)
 }
 
-// The next five are about `neighbors`, which looks sideways as well.
+// ---- Neighbors on all sides ----
+
 pub proof fn neighbors_are_mutual(grid: Grid<Int>, cell: Cell, other: Cell) {
   require grid.has(cell), grid.has(other)
 
@@ -280,6 +280,11 @@ pub proof fn cells_that_share_an_arc_are_neighbors(
   arc.shared_angle_means_overlap(grid.outline(cell), grid.outline(other), angle)
 }
 
+spec fn ends_where_starts(grid: Grid<Int>, cell: Cell, other: Cell) -> Bool {
+  start = grid.arc(other).start()
+  grid.arc(cell).end().equals(start.numerator, start.denominator)
+}
+
 // Two cells of one ring share an edge if one ends where the other starts.
 pub proof fn neighbors_in_a_ring_share_an_edge(grid: Grid<Int>, cell: Cell, other: Cell) {
   require grid.has(cell), grid.has(other), other.ring == cell.ring, other != cell
@@ -300,10 +305,7 @@ pub proof fn only_the_next_cell_follows(grid: Grid<Int>, cell: Cell, other: Cell
   ends_meet_in_any_ticks(grid.arc(cell), grid.outline(cell), grid.arc(other), grid.outline(other))
 }
 
-spec fn ends_where_starts(grid: Grid<Int>, cell: Cell, other: Cell) -> Bool {
-  start = grid.arc(other).start()
-  grid.arc(cell).end().equals(start.numerator, start.denominator)
-}
+// ---- Wide neighbors ----
 
 // Whether one arc is at least that fraction of another.
 spec fn is_at_least(part: Arc, least: Width, whole: Arc) -> Bool {
@@ -344,6 +346,7 @@ pub proof fn a_wide_neighbor_shares_enough(
     == (max(here, there) >= least.numerator * shared.ticks)
 }
 
+// In the cell's own ring, or at a width of 0 or less, every neighbor is wide as well.
 pub proof fn wide_neighbors_are_neighbors(grid: Grid<Int>, cell: Cell, other: Cell, least: Width) {
   require grid.has(cell)
 
@@ -400,6 +403,58 @@ pub proof fn wide_neighbors_are_mutual(grid: Grid<Int>, cell: Cell, other: Cell,
   cells_meet_alike_from_both_sides(grid, cell, other)
 }
 
+// ---- Wedges and covers ----
+
+pub proof fn a_wedge_misses_no_cell(grid: Grid<Int>, span: Arc, cell: Cell, angle: Turn) {
+  require grid.has(cell), span.has(angle), grid.arc(cell).has(angle)
+
+  claim grid.wedge(span).has(cell)
+
+  arc.shared_angle_means_overlap(span.outline, grid.outline(cell), angle)
+}
+
+// An arc never holds its end, so two arcs that hold the same angle share more than a point.
+pub proof fn a_wedge_only_has_cells_that_it_overlaps(grid: Grid<Int>, span: Arc, cell: Cell) {
+  require grid.wedge(span).has(cell)
+
+  claim grid.has(cell)
+  claim any angle: Turn { span.has(angle) and grid.arc(cell).has(angle) }
+
+  arc.overlap_means_shared_start(span.outline, grid.outline(cell))
+
+  // Naming the angle saves the prover a long search.
+  angle = arc.shared_start(span.outline, grid.outline(cell))
+  prove span.has(angle) and grid.arc(cell).has(angle)
+}
+
+// The sum of the overlaps' lengths.
+spec fn length_of(overlaps: [Overlap]) -> Fraction {
+  last = overlaps.last() else return Fraction { top: 0, bottom: 1 }
+  length_of(overlaps[..overlaps.size - 1]).plus(exact(last.length))
+}
+
+pub fn a_cover_adds_up_to_its_arc(grid: Grid<Int>, ring: Int, span: Arc) -> List<Overlap> {
+  require grid.has_ring(ring)
+
+  claim if succeeds {
+    span.length().equals(length_of(result).top, length_of(result).bottom)
+  }
+
+  overlaps = grid.cover(ring, span)
+  spec shape = grid.shape_of(ring)
+  spec ticks = lcm(shape.ticks, span.outline.ticks)
+  spec indexes = shape.indexes_in(span.outline)
+  spec sizes = indexes.map(index => units.ticks_in(span.outline, shape.outlines()[index], ticks))
+  proof divisors.lcm_is_a_multiple(shape.ticks, span.outline.ticks)
+  prove overlaps.map(found => found.cell) == indexes.map(index => Cell(ring, index))
+  proof units.overlaps_add_up(shape, span.outline, ticks, indexes)
+  proof lengths_add_up(overlaps, sizes, ticks)
+  prove sizes.sum() * span.outline.ticks == span.outline.size * ticks
+  overlaps
+}
+
+// ---- Rotation ----
+
 // A call that turns a ring.
 pub type Rotation = by_amount(Turn) | by_cells(Int) | to_angle(Turn)
 
@@ -424,6 +479,7 @@ pub fn rotation_disturbs_nothing_else(edit grid: Grid<Int>, ring: Int, how: Rota
   apply(edit grid, ring, how)
 }
 
+// How far forward a rotation is meant to turn its ring.
 spec fn amount_of(how: Rotation, grid: Grid<Int>, ring: Int) -> Fraction {
   match how {
     :by_amount(amount) => exact(amount)
@@ -551,6 +607,7 @@ spec fn is_in_steps(how: Rotation, steps: Int) -> Bool {
   }
 }
 
+// Whether the counts make a grid that's within README.md's limit for so many steps per turn.
 spec fn steps_fit(steps: Int, counts: [Int]) -> Bool {
   every count in counts { is_allowed_count(count) and steps * count <= Int.max_value() }
     and every outer in 1..counts.size {
@@ -575,37 +632,16 @@ pub fn turning_by_steps_is_never_refused(counts: [Int], steps: Int, rotations: [
   }
 }
 
-fn turn_by_steps(edit grid: Grid<Int>, ring: Int, how: Rotation, steps: Int, counts: [Int]) {
-  require grid.has_ring(ring), steps > 0
-  proved require is_in_steps(how, steps), is_on_steps(grid, counts, steps)
+// ---- Sharing amounts out ----
+// No unit is lost or made up.
 
-  claim if steps_fit(steps, counts) { succeeds }
-  claim is_on_steps(grid, counts, steps)
-
-  proof if how is :by_amount(amount) {
-    steps_make_room(grid, counts, steps, ring, ticks_of(grid, ring), amount.denominator)
-  }
-
-  proof if how is :to_angle(angle) {
-    steps_make_room(grid, counts, steps, ring, counts[ring], angle.denominator)
-  }
-
-  apply(edit grid, ring, how)
-}
-
-// The claims about units use `holds_fraction`, since a unit's angle may be too fine for a Turn. For
-// any other angle, that's just what `has` says.
-pub proof fn an_arc_holds_the_fractions_that_it_has(span: Arc, angle: Turn) {
-  claim span.outline.holds_fraction(exact(angle)) == span.has(angle)
-}
-
+// The sum of a ring's values.
 spec fn sum_of(grid: Grid<Int>, ring: Int) -> Int {
   require grid.has_ring(ring)
 
   range_list(0, grid.cell_count(ring)).sum(index => grid.value(Cell(ring, index)))
 }
 
-// The next four say that no unit is lost or made up.
 pub fn a_spread_adds_exactly_its_amount(edit grid: Grid<Int>, ring: Int, span: Arc, amount: Int) {
   require grid.has_ring(ring)
 
@@ -648,6 +684,7 @@ pub fn a_pour_within_adds_exactly_the_source(edit grid: Grid<Int>, from: Int, to
   proof sum_is_of_the_values(grid, to)
 }
 
+// If every angle is in exactly one of some arcs, their totals add up to the ring's sum.
 pub proof fn totals_add_up_to_the_ring(grid: Grid<Int>, ring: Int, spans: [Arc], totals: [Int]) {
   spec outlines = spans.map(span => span.outline)
 
@@ -662,29 +699,4 @@ pub proof fn totals_add_up_to_the_ring(grid: Grid<Int>, ring: Int, spans: [Arc],
   spec values = rings.values_of(grid, ring)
   sum_is_of_the_values(grid, ring)
   units.totals_add_up(shape, values, outlines)
-}
-
-spec fn length_of(overlaps: [Overlap]) -> Fraction {
-  last = overlaps.last() else return Fraction { top: 0, bottom: 1 }
-  length_of(overlaps[..overlaps.size - 1]).plus(exact(last.length))
-}
-
-pub fn a_cover_adds_up_to_its_arc(grid: Grid<Int>, ring: Int, span: Arc) -> List<Overlap> {
-  require grid.has_ring(ring)
-
-  claim if succeeds {
-    span.length().equals(length_of(result).top, length_of(result).bottom)
-  }
-
-  overlaps = grid.cover(ring, span)
-  spec shape = grid.shape_of(ring)
-  spec ticks = lcm(shape.ticks, span.outline.ticks)
-  spec indexes = shape.indexes_in(span.outline)
-  spec sizes = indexes.map(index => units.ticks_in(span.outline, shape.outlines()[index], ticks))
-  proof divisors.lcm_is_a_multiple(shape.ticks, span.outline.ticks)
-  prove overlaps.map(found => found.cell) == indexes.map(index => Cell(ring, index))
-  proof units.overlaps_add_up(shape, span.outline, ticks, indexes)
-  proof lengths_add_up(overlaps, sizes, ticks)
-  prove sizes.sum() * span.outline.ticks == span.outline.size * ticks
-  overlaps
 }

@@ -78,7 +78,7 @@ internal proof fn common_divisor_scales(a: Int, b: Int, c: Int, scale: Int) {
   divisors.euclid_scales(euclid(a, b), c, scale)
 }
 
-// The next four are about angles whose terms may be of any size.
+// The lemmas from here on are about angles whose terms may be of any size.
 internal proof fn holds_fraction_by_tick(outline: Outline, angle: Fraction, tick: Int) {
   require tick * angle.bottom
     <= angle.top.floor_mod(angle.bottom) * outline.ticks

@@ -1,4 +1,4 @@
-// Lemmas for the laws in proved.stet. None of this is compiled.
+// Lemmas for the laws in proved.stet. None of this is in a user's program.
 
 part of proved
 
@@ -105,7 +105,7 @@ proof fn length_in_cells(part: Arc, least: Width, whole: Arc, count: Int) {
   )
 }
 
-// These three restate what each kind of rotation claims of the ring's private shape.
+// Each `offset_after` lemma restates what one kind of rotation claims of the ring's private shape.
 proof fn offset_after_rotate(from: Fraction, to: Fraction, amount: Turn) {
   spec whole = from.bottom * amount.denominator
   spec sum = from.top * amount.denominator + amount.past_zero() * from.bottom
@@ -267,6 +267,25 @@ spec fn is_on_steps(grid: Grid<Int>, counts: [Int], steps: Int) -> Bool {
   grid.ring_count() == counts.size and every ring, count in counts {
     grid.cell_count(ring) == count and (steps * count) % ticks_of(grid, ring) == 0
   }
+}
+
+// One pass of the loop in `turning_by_steps_is_never_refused`.
+fn turn_by_steps(edit grid: Grid<Int>, ring: Int, how: Rotation, steps: Int, counts: [Int]) {
+  require grid.has_ring(ring), steps > 0
+  proved require is_in_steps(how, steps), is_on_steps(grid, counts, steps)
+
+  claim if steps_fit(steps, counts) { succeeds }
+  claim is_on_steps(grid, counts, steps)
+
+  proof if how is :by_amount(amount) {
+    steps_make_room(grid, counts, steps, ring, ticks_of(grid, ring), amount.denominator)
+  }
+
+  proof if how is :to_angle(angle) {
+    steps_make_room(grid, counts, steps, ring, counts[ring], angle.denominator)
+  }
+
+  apply(edit grid, ring, how)
 }
 
 proof fn steps_make_room(
