@@ -29,7 +29,14 @@ pub fn Maze.new(counts: [Int], seed: u64) -> Maze {
   Maze { grid }
 }
 
-// Leaves out the neighbors that share too little of an arc for a door to fit.
+// Lists the neighbors that share enough of an arc for a door to fit.
+//
+// In a maze of your own, call `grid.wide_neighbors(cell, Width(1, 2))` and don't copy this. The
+// demo is older than that call, and keeps its own list only so that each seed still draws the same
+// maze. A seed picks doors by their places in the list, which differs from `wide_neighbors` in two
+// ways:
+// - The cells on either side come first, and not between the inward and the outward ones.
+// - A door has to be more than half a cell wide, so one of exactly half is left out.
 fn possible_doors(grid: Grid<Cell?>, cell: Cell) -> List<Cell> {
   var cells: List<Cell> = [grid.previous(cell), grid.next(cell)]
   for neighbor in grid.inward(cell) + grid.outward(cell) {
