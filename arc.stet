@@ -148,7 +148,7 @@ internal fn shared_arc(a: Outline, b: Outline, ticks: Int) -> Arc {
   // Refining changes neither arc, and in the same ticks, all three can be compared tick by tick.
   prove every angle: Turn { shared.holds(angle) == (a.holds(angle) and b.holds(angle)) } by {
     same_arcs_hold_alike(fine_a, a, angle)
-    same_arcs_hold_alike(fine_b, b, angle)
+    same_arcs_hold_alike(fine_b, b, angle)  // The second cell is like the first.
     holds_by_tick(fine_a, angle)
     holds_by_tick(fine_b, angle)
     holds_by_tick(shared, angle)

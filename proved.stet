@@ -238,7 +238,7 @@ pub proof fn shared_arcs_never_overlap(
   spec cells = found.map(one => one.cell)
   prove cells[i] != cells[j]
   an_angle_is_in_exactly_one_cell(grid, found[i].cell, angle)
-  an_angle_is_in_exactly_one_cell(grid, found[j].cell, angle)
+  an_angle_is_in_exactly_one_cell(grid, found[j].cell, angle)  // The same goes for the other.
 }
 
 // ---- Neighbors on all sides ----
@@ -334,6 +334,8 @@ pub proof fn a_wide_neighbor_shares_enough(
   cells_are_equal_parts(grid, cell, Turn(0))
   cells_are_equal_parts(grid, found.cell, Turn(0))
   length_in_cells(found.shared, least, grid.arc(cell), grid.cell_count(cell.ring))
+
+  // This measures it in the neighbor's ring.
   length_in_cells(found.shared, least, grid.arc(found.cell), grid.cell_count(found.cell.ring))
 
   // The arc is more cells long in the ring that has more cells. Saying so saves a long search.

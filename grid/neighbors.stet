@@ -74,9 +74,9 @@ internal fn Grid.shared_arc(self, cell: Cell, other: Cell) -> Arc {
   // The border's ticks measure both rings, and so both cells. Each step saves a search, also in a
   // user's brief proof.
   prove ticks % @rows[cell.ring].shape.ticks == 0
-  prove ticks % @rows[other.ring].shape.ticks == 0
-  prove ticks % @outline(cell).ticks == 0
-  prove ticks % @outline(other).ticks == 0
+  prove ticks % @rows[other.ring].shape.ticks == 0  // They measure the other ring too.
+  prove ticks % @outline(cell).ticks == 0           // A cell has its ring's ticks.
+  prove ticks % @outline(other).ticks == 0          // So does its neighbor.
   shared_arc(@outline(cell), @outline(other), ticks)
 }
 

@@ -336,7 +336,6 @@ proof fn ends_meet_in_any_ticks(a: Arc, fine_a: Outline, b: Arc, fine_b: Outline
   claim a.end().equals(b.start().numerator, b.start().denominator) == (end == fine_b.first)
 
   spec coarse = a.outline.first + a.outline.size
-  prove (coarse < a.outline.ticks) == (sum < fine_a.ticks)
   prove coarse % a.outline.ticks
     == if coarse < a.outline.ticks { coarse } else { coarse - a.outline.ticks }
   equal_numerators(a.end(), b.start(), end, fine_b.first, fine_a.ticks)
